@@ -1,0 +1,119 @@
+// What a battery does in one half hour. Energy is counted in whole watt-hours, so none is made or
+// lost by rounding.
+import json { Json }
+
+pub const max_half_hour_energy = 25_000
+
+// What a house uses, or a roof makes, in half an hour.
+pub type Energy = Int where 0 <= it <= max_half_hour_energy
+pub type Capacity = Int where 500 <= it <= 100_000
+pub type Watts = Int where 100 <= it <= 30_000
+pub type ReservePercent = Int where 0 <= it <= 100
+pub type EfficiencyPercent = Int where 50 <= it <= 100
+
+pub table Mode | label: Str {
+  charge       | "Charge"
+  hold         | "Hold"
+  supply       | "Supply"
+}
+
+pub data Battery is Json {
+  capacity: Capacity,
+  reserve_percent: ReservePercent,
+  charge_watts: Watts,
+  supply_watts: Watts,
+  // The whole round trip's loss is taken on the way in, so what's stored can all be given back.
+  efficiency_percent: EfficiencyPercent,
+  stores_sun_on_hold: Bool,
+}
+
+// Where one half hour's energy went, and the level at which it left the battery.
+pub data Flow {
+  sun_to_house: Int,
+  battery_to_house: Int,
+  grid_to_house: Int,
+  sun_to_battery: Int,
+  grid_to_battery: Int,
+  sold: Int,
+  lost: Int,
+  level: Int,
+}
+
+pub fn Flow.bought(self) -> Int { @grid_to_house + @grid_to_battery }
+pub fn Flow.drawn(self) -> Int { @sun_to_battery + @grid_to_battery }
+
+// The lowest that the battery may go. It's rounded up, so it's never under the chosen share.
+pub fn Battery.reserve(self) -> Int {
+  claim result * 100 >= @capacity * @reserve_percent > (result - 1) * 100
+  claim 0 <= result <= @capacity
+
+  (@capacity * @reserve_percent + 99) / 100
+}
+
+pub fn Battery.can_hold(self, level: Int) -> Bool { @reserve() <= level <= @capacity }
+
+// How far the level would move if the battery could never be full or empty.
+pub fn Battery.wanted_change(self, mode: Mode, use: Energy, sun: Energy) -> Int {
+  most_drawn = @charge_watts / 2
+  if mode == :charge { return most_drawn * @efficiency_percent / 100 }
+  if use > sun {
+    return if mode == :supply { -min(use - sun, @supply_watts / 2) } else { 0 }
+  }
+
+  if mode == :hold and not @stores_sun_on_hold { return 0 }
+  min(sun - use, most_drawn) * @efficiency_percent / 100
+}
+
+// What the battery has to draw in order to store `gain`. Rounding counts as a loss.
+pub fn Battery.draw_for(self, gain: Int) -> Int {
+  require 0 <= gain <= @capacity
+  claim result * @efficiency_percent >= gain * 100 > (result - 1) * @efficiency_percent
+  claim result >= gain
+
+  (gain * 100 + @efficiency_percent - 1) / @efficiency_percent
+}
+
+// Runs one half hour from `level`. The sun serves the house first, and then the battery.
+pub fn Battery.run(self, level: Int, mode: Mode, use: Energy, sun: Energy) -> Flow {
+  require @can_hold(level)
+  claim @can_hold(result.level)
+  claim result.level == (level + @wanted_change(mode, use, sun)).clamp(@reserve(), @capacity)
+
+  // Every watt-hour of the house, the roof and the battery is accounted for, and none runs
+  // backward.
+  claim result.sun_to_house + result.battery_to_house + result.grid_to_house == use
+  claim result.sun_to_house + result.sun_to_battery + result.sold == sun
+  claim result.level == level + result.drawn() - result.lost - result.battery_to_house
+  claim result.sun_to_house >= 0 and result.battery_to_house >= 0 and result.grid_to_house >= 0
+  claim result.sun_to_battery >= 0 and result.grid_to_battery >= 0 and result.sold >= 0
+
+  // The loss is the battery's share of what it drew, to within a watt-hour and never less.
+  claim 0 <= result.lost * 100 - result.drawn() * (100 - @efficiency_percent) < 100
+
+  // The battery keeps to its power, and does only what the mode allows.
+  claim result.drawn() * 2 <= @charge_watts and result.battery_to_house * 2 <= @supply_watts
+  claim mode == :charge or result.grid_to_battery == 0
+  claim mode == :supply or result.battery_to_house == 0
+
+  // On Supply, the house buys only once the battery is at its reserve or at full power.
+  claim if mode == :supply and result.grid_to_house > 0 {
+    result.level == @reserve() or result.battery_to_house == @supply_watts / 2
+  }
+
+  next = (level + @wanted_change(mode, use, sun)).clamp(@reserve(), @capacity)
+  gain = max(next - level, 0)
+  drawn = @draw_for(gain)
+  battery_to_house = max(level - next, 0)
+  sun_to_house = min(use, sun)
+  sun_to_battery = min(sun - sun_to_house, drawn)
+  Flow {
+    sun_to_house,
+    battery_to_house,
+    grid_to_house: use - sun_to_house - battery_to_house,
+    sun_to_battery,
+    grid_to_battery: drawn - sun_to_battery,
+    sold: sun - sun_to_house - sun_to_battery,
+    lost: drawn - gain,
+    level: next,
+  }
+}
