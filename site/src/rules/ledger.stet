@@ -1,0 +1,113 @@
+// Follows the stored energy through a painted week, and prices it.
+//
+// A timer repeats its week, so Monday starts with whatever Sunday left. The ledger is of the week
+// that the battery settles into, which ends with exactly the charge that it started with. A
+// painting that drains the battery therefore starts empty too, and gains nothing by it.
+import ./battery { Flow }
+import ./home { Conditions, Home }
+import ./painting { Painting }
+import ./week { Slot, week_size }
+
+// A cost is watt-hours times a Price, which makes it millionths of a penny.
+pub const penny = 1_000_000
+
+pub data Ledger { start_level: Int, flows: List<Flow>, cost: Int } where flows.size == week_size
+
+pub fn Ledger.end_level(self) -> Int { @flows[week_size - 1].level }
+
+pub fn Ledger.level_before(self, slot: Slot) -> Int {
+  if slot == 0 { @start_level } else { @flows[slot - 1].level }
+}
+
+pub fn cost_of(flow: Flow, now: Conditions) -> Int {
+  flow.bought() * now.price - flow.sold * now.export_price
+}
+
+// What a half hour would cost if the house had no battery.
+pub fn cost_without_battery(now: Conditions) -> Int {
+  (now.use - now.sun) * if now.use > now.sun { now.price } else { now.export_price }
+}
+
+// Rounds to the nearest penny, with a half going up.
+pub fn pennies(cost: Int) -> Int { (cost + penny / 2).floor_div(penny) }
+
+pub fn follow(home: Home, painting: Painting) -> Ledger {
+  // The week ends with the charge that it started with.
+  claim result.end_level() == result.start_level
+
+  // Each half hour starts where the last one ended, and stays between the reserve and the capacity.
+  claim every slot in 0..week_size {
+    home.battery.can_hold(result.level_before(slot))
+      and result.flows[slot] == run(home, painting, slot, result.level_before(slot))
+  }
+
+  // Over the week, the house gets no more from the battery than went in, less the losses.
+  claim result.flows.sum(flow => flow.battery_to_house) * 100
+    <= result.flows.sum(flow => flow.drawn()) * home.battery.efficiency_percent
+  claim result.cost
+    == range_list(0, week_size).sum(slot => cost_of(result.flows[slot], home.week[slot]))
+
+  start_level = settled_level(home, painting)
+  var flows = List<Flow>(), level = start_level, cost = 0
+  for slot in 0..week_size {
+    invariant level == level_after(home, painting, start_level, slot)
+    invariant (level - start_level + flows.sum(flow => flow.battery_to_house)) * 100
+      <= flows.sum(flow => flow.drawn()) * home.battery.efficiency_percent
+    invariant cost == range_list(0, slot).sum(past => cost_of(flows[past], home.week[past]))
+
+    flow = run(home, painting, slot, level)
+    level = flow.level
+    cost += cost_of(flow, home.week[slot])
+    flows.push(flow)
+  }
+
+  Ledger { start_level, flows, cost }
+}
+
+fn run(home: Home, painting: Painting, slot: Slot, level: Int) -> Flow {
+  require home.battery.can_hold(level)
+
+  home.battery.run(level, painting[slot], home.week[slot].use, home.week[slot].sun)
+}
+
+fn wanted_change(home: Home, painting: Painting, slot: Slot) -> Int {
+  home.battery.wanted_change(painting[slot], home.week[slot].use, home.week[slot].sun)
+}
+
+// The level after the first `count` half hours.
+spec fn level_after(home: Home, painting: Painting, start: Int, count: Int) -> Int {
+  if count <= 0 or count > week_size { return start }
+  (level_after(home, painting, start, count - 1) + wanted_change(home, painting, count - 1)).clamp(
+    home.battery.reserve(),
+    home.battery.capacity,
+  )
+}
+
+// The level from which the week comes back to the same level.
+//
+// Any start is moved by the same total, except that it can't end lower than an empty start does, or
+// higher than a full one. So if the total is a gain, repeating the week climbs to where a full
+// start ends, and otherwise it sinks to where an empty one does.
+fn settled_level(home: Home, painting: Painting) -> Int {
+  claim home.battery.can_hold(result)
+  claim level_after(home, painting, result, week_size) == result
+
+  (reserve, capacity) = (home.battery.reserve(), home.battery.capacity)
+  var from_empty = reserve, from_full: Int = capacity, total = 0
+  for slot in 0..week_size {
+    invariant reserve <= from_empty <= from_full <= capacity
+    invariant every start in reserve..=capacity {
+      level_after(home, painting, start, slot) == (start + total).clamp(from_empty, from_full)
+    }
+
+    invariant from_empty == level_after(home, painting, reserve, slot)
+    invariant from_full == level_after(home, painting, capacity, slot)
+
+    change = wanted_change(home, painting, slot)
+    from_empty = (from_empty + change).clamp(reserve, capacity)
+    from_full = (from_full + change).clamp(reserve, capacity)
+    total += change
+  }
+
+  if total > 0 { from_full } else { from_empty }
+}
