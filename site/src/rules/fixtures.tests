@@ -2,6 +2,7 @@
 import ./battery { Battery, Mode }
 import ./home { Conditions, Home }
 import ./painting { Painting, Stroke }
+import ./timer { Timer }
 import ./week { Days, HalfHour, week_size }
 
 // It uses 500 Wh in every half hour, and has no sun. A kilowatt-hour is 10p until 04:00, 40p from
@@ -34,4 +35,11 @@ pub fn over(background: Mode, strokes: [Stroke]) -> Painting {
   var result = painting.filled(background)
   for each in strokes { result = painting.painted(result, each) }
   result
+}
+
+pub const plain_timer = Timer {
+  window_count: 2,
+  day_choice: :every_day,
+  can_cross_midnight: true,
+  idle_mode: :supply,
 }
