@@ -1,0 +1,76 @@
+// The four things that vary through the week, and the ways to change one of them.
+import ./battery { max_half_hour_energy }
+import ./home { Conditions, Home, max_price }
+import ./week { Period, Slot, week_size }
+
+// Each is counted in thousandths: of a kilowatt-hour, or of a penny for one.
+pub table Series | label: Str      | is_price: Bool {
+  price          | "Prices"        | true
+  use            | "Household use" | false
+  sun            | "Solar"         | false
+  export_price   | "Export prices" | true
+}
+
+pub fn Series.lowest(self) -> Int {
+  if @is_price { -max_price } else { 0 }
+}
+
+pub fn Series.highest(self) -> Int {
+  if @is_price { max_price } else { max_half_hour_energy }
+}
+
+pub fn Series.allows(self, amount: Int) -> Bool { @lowest() <= amount <= @highest() }
+
+pub fn Series.at(self, now: Conditions) -> Int {
+  match self {
+    :price => now.price
+    :use => now.use
+    :sun => now.sun
+    :export_price => now.export_price
+  }
+}
+
+pub fn Series.amounts(self, home: Home) -> List<Int> { home.week.map(now => @at(now)) }
+
+pub fn Series.set(self, edit home: Home, slot: Slot, amount: Int) {
+  require @allows(amount)
+
+  match self {
+    :price => home.week[slot].price = amount
+    :use => home.week[slot].use = amount
+    :sun => home.week[slot].sun = amount
+    :export_price => home.week[slot].export_price = amount
+  }
+}
+
+pub fn Series.set_period(self, edit home: Home, period: Period, amount: Int) {
+  require @allows(amount)
+
+  for slot in 0..week_size {
+    if period.covers(slot) { @set(edit home, slot, amount) }
+  }
+}
+
+pub type ScaleRefusal = no_shape | too_large
+
+// Stretches the week's shape until it adds up to exactly `total`. A refusal changes nothing.
+pub fn Series.scale(self, edit home: Home, total: Int) {
+  require not @is_price and total >= 0
+
+  amounts = @amounts(home)
+  old_total = amounts.sum()
+  if old_total == 0 and total > 0 { fail ScaleRefusal.no_shape }
+  if total > week_size * @highest() { fail ScaleRefusal.too_large }
+  if old_total == 0 { return }
+
+  // What rounding leaves over from one half hour is carried into the next.
+  var scaled = List<Int>(), carry = 0
+  for amount in amounts {
+    due = amount * total + carry
+    scaled.push(due / old_total)
+    carry = due % old_total
+  }
+
+  if not scaled.all(amount => @allows(amount)) { fail ScaleRefusal.too_large }
+  for slot, amount in scaled { @set(edit home, slot, amount) }
+}
