@@ -1,6 +1,6 @@
 // A painting gives each half hour of the week a mode.
 import ./battery { Mode }
-import ./week { Period, week_size }
+import ./week { Period, Slot, day_size, week_size }
 
 pub type Painting = [Mode; week_size]
 
@@ -15,9 +15,29 @@ pub fn painted(base: Painting, stroke: Stroke) -> Painting {
   }
 
   var painting = base
-  for slot in 0..week_size {
-    if stroke.period.covers(slot) { painting[slot] = stroke.mode }
+  for day in 0..7 {
+    invariant every slot in 0..week_size {
+      painting[slot]
+        == if is_reached(stroke.period, slot, day, 0) { stroke.mode } else { base[slot] }
+    }
+
+    if not stroke.period.days[day] { continue }
+    first = week.slot_at(day, stroke.period.start)
+    for offset in 0..stroke.period.length {
+      invariant every slot in 0..week_size {
+        painting[slot]
+          == if is_reached(stroke.period, slot, day, offset) { stroke.mode } else { base[slot] }
+      }
+
+      painting[(first + offset) % week_size] = stroke.mode
+    }
   }
 
   painting
+}
+
+// Whether the brush has passed `slot` by the time that it's `offset` half hours into `day`'s
+// stretch.
+spec fn is_reached(period: Period, slot: Slot, day: Int, offset: Int) -> Bool {
+  period.covers(slot) and (slot - period.start).floor_mod(week_size) < day * day_size + offset
 }

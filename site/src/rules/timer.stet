@@ -9,6 +9,9 @@ pub const max_windows = 8
 
 pub type WindowCount = Int where 1 <= it <= max_windows
 
+// What the battery does when no window is open.
+pub type IdleMode = Mode where it != :charge
+
 // Which days a window can be set for.
 pub table DayChoice | label: Str {
   every_day         | "Every day alike"
@@ -20,8 +23,7 @@ pub data Timer is Json {
   window_count: WindowCount,
   day_choice: DayChoice,
   can_cross_midnight: Bool,
-  // What the battery does when no window is open.
-  idle_mode: Mode,
+  idle_mode: IdleMode,
 }
 
 pub fn Timer.allows_days(self, days: Days) -> Bool {
@@ -71,8 +73,6 @@ pub fn Timer.reproduces(self, windows: [Stroke], painting: Painting) -> Bool {
 // The windows that make up a painting, whether or not the timer has room for them. Stretches that
 // have the same mode and times share a window.
 pub fn Timer.windows_for(self, painting: Painting) -> List<Stroke> {
-  tested claim @reproduces(result, painting)
-
   by_day = List.filled_by(7, day => runs(painting[day * day_size..(day + 1) * day_size]))
   cut = @gather(by_day)
   if not @can_cross_midnight { return cut }

@@ -51,6 +51,7 @@ test "a painting's windows give it back, and never overlap" (timer: Timer, strok
   painting = over(:hold, strokes)
   windows = timer.windows_for(painting)
   expect over(timer.idle_mode, windows) == painting
+  expect timer.reproduces(windows, painting)
   for slot in 0..week_size {
     expect windows.count(window => window.period.covers(slot)) <= 1
   }

@@ -1,0 +1,63 @@
+// Prices many paintings of one home quickly, for the search. It gives the ledger's cost without the
+// ledger's detail. The numbers are floats, which a browser is fastest at, but all of them are whole
+// and small enough to be exact.
+import ./battery { Mode }
+import ./home { Home }
+import ./painting { Painting }
+import ./week { week_size }
+
+pub type Pricer {
+  reserve: F64,
+  capacity: F64,
+  efficiency_percent: F64,
+  // A week of wanted changes for each mode, one after another.
+  changes: List<F64>,
+  shortfalls: List<F64>,
+  prices: List<F64>,
+  export_prices: List<F64>,
+}
+
+pub fn Pricer.new(home: Home) -> Pricer {
+  battery = home.battery
+  Pricer {
+    reserve: F64(battery.reserve()),
+    capacity: F64(battery.capacity),
+    efficiency_percent: F64(battery.efficiency_percent),
+    changes: Mode.all.flat_map(
+      mode => home.week.map(now => F64(battery.wanted_change(mode, now.use, now.sun)))
+    ),
+    shortfalls: home.week.map(now => F64(now.use - now.sun)),
+    prices: home.week.map(now => F64(now.price)),
+    export_prices: home.week.map(now => F64(now.export_price)),
+  }
+}
+
+pub fn Pricer.cost(self, painting: Painting) -> Int {
+  var level = @settled_level(painting), total = 0.0
+  for slot in 0..week_size {
+    next = @within_limits(level + @changes[Int(painting[slot]) * week_size + slot])
+    gain = next - level
+    drawn = if gain > 0.0 { (gain * 100.0 / @efficiency_percent).ceil() } else { gain }
+    bought = @shortfalls[slot] + drawn
+    total += bought * if bought > 0.0 { @prices[slot] } else { @export_prices[slot] }
+    level = next
+  }
+
+  total.to_int() else panic("a week's cost is a whole number")
+}
+
+fn Pricer.settled_level(self, painting: Painting) -> F64 {
+  var from_empty = @reserve, from_full = @capacity, total = 0.0
+  for slot in 0..week_size {
+    change = @changes[Int(painting[slot]) * week_size + slot]
+    from_empty = @within_limits(from_empty + change)
+    from_full = @within_limits(from_full + change)
+    total += change
+  }
+
+  if total > 0.0 { from_full } else { from_empty }
+}
+
+fn Pricer.within_limits(self, level: F64) -> F64 {
+  if level < @reserve { @reserve } else if level > @capacity { @capacity } else { level }
+}

@@ -1,0 +1,166 @@
+// Looks for the cheapest painting that a timer accepts. It adds one window at a time, and then
+// tries each of them somewhere else. It may miss the very best, and nothing here is trusted:
+// proposal.stet checks whatever it finds.
+import ./battery { Mode }
+import ./home { Home }
+import ./ledger { penny }
+import ./painting { Painting, Stroke, painted }
+import ./pricer { Pricer }
+import ./timer { Timer }
+import ./week { Days, HalfHour, Period, day_size, week_size }
+
+// A window has to save this much in a week to be worth setting.
+const window_worth = penny
+
+// New windows start and end at these intervals, or where the price jumps, before they're adjusted.
+const edge_spacing = 6
+const price_jumps_tried = 6
+
+// A candidate's score is its cost, with `window_worth` added for each window.
+data Candidate { painting: Painting, windows: List<Stroke>, score: Int }
+
+data Search { pricer: Pricer, timer: Timer, edges: List<HalfHour>, day_sets: List<Days> }
+
+// The best painting found for one window, for two, and so on up to the number that the timer holds.
+pub fn cheapest_paintings(home: Home, timer: Timer) -> List<Painting> {
+  var search = Search {
+    pricer: Pricer(home),
+    timer,
+    edges: likely_edges(home),
+    day_sets: likely_days(home).filter(days => timer.allows_days(days)),
+  }
+
+  idle = painting.filled(timer.idle_mode)
+  var best = Candidate { painting: idle, windows: [], score: search.pricer.cost(idle) }
+  var found = List<Painting>()
+  for window_count in 1..=timer.window_count {
+    search.timer.window_count = window_count
+    search.improve(edit best)
+    found.push(best.painting)
+  }
+
+  found
+}
+
+// The usual groups of days, and the day with the lowest price, which may deserve its own window.
+fn likely_days(home: Home) -> List<Days> {
+  var cheapest = 0
+  for slot, now in home.week {
+    if now.price < home.week[cheapest].price { cheapest = slot }
+  }
+
+  [week.every_day, week.weekdays, week.weekend, week.only(cheapest / day_size)]
+}
+
+fn likely_edges(home: Home) -> List<HalfHour> {
+  times = List.filled_by(day_size, at => HalfHour(at))
+  jumps = times
+    .sorted_by(at => -price_jump(home, at))[..price_jumps_tried]
+    .filter(at => price_jump(home, at) > 0)
+  times.filter(at => at % edge_spacing == 0 or jumps.has(at))
+}
+
+// How much the price changes at this time of day, over the whole week.
+fn price_jump(home: Home, at: HalfHour) -> Int {
+  var total = 0
+  for day in 0..7 {
+    slot = week.slot_at(day, at)
+    total += (home.week[slot].price - home.week[(slot - 1).floor_mod(week_size)].price).abs()
+  }
+
+  total
+}
+
+fn Search.improve(self, edit best: Candidate) {
+  @add_stroke(copy best.painting, edit best)
+
+  // Neither charging nor supplying saves anything without the other, so a timer that idles on Hold
+  // would never take a first step. Filling its gaps with Supply takes both steps at once.
+  @add_stroke(@with_gaps_filled(best.painting), edit best)
+
+  loop {
+    before = copy best
+    for window in before.windows { @add_stroke(@erased(before.painting, window), edit best) }
+    if best.score > before.score - window_worth { return }
+  }
+}
+
+// Tries the most promising stroke of each kind on `base`, and keeps the result if it beats `best`.
+fn Search.add_stroke(self, base: Painting, edit best: Candidate) {
+  base_cost = @pricer.cost(base)
+  for days in @day_sets {
+    for mode in Mode.all {
+      var candidate = @best_stroke(base, @strokes(mode, days), base_cost) else continue
+      @adjust(edit candidate)
+      if candidate.score < best.score { best = candidate }
+    }
+  }
+}
+
+fn Search.strokes(self, mode: Mode, days: Days) -> List<Stroke> {
+  @edges.flat_map(start => @edges.map(end => Stroke {
+    mode,
+    period: week.between(days, start, end),
+  }))
+}
+
+// Makes small changes to the windows for as long as one of them helps.
+fn Search.adjust(self, edit candidate: Candidate) {
+  var turn = 0, turns_in_vain = 0
+  while turns_in_vain < candidate.windows.size {
+    window = copy candidate.windows[turn % candidate.windows.size]
+    strokes = @nudges(window.period).map(period => Stroke { ..window, period })
+    next = @best_stroke(@erased(candidate.painting, window), strokes, candidate.score)
+    if next is some(nudged) and nudged.score < candidate.score {
+      (candidate, turns_in_vain) = (nudged, 0)
+    } else {
+      (turn, turns_in_vain) = (turn + 1, turns_in_vain + 1)
+    }
+  }
+}
+
+// The periods that differ a little from this one, in their times or their days.
+fn Search.nudges(self, period: Period) -> List<Period> {
+  var periods = @day_sets.map(days => Period { ..period, days })
+  for step in [-3, -1, 1, 3] {
+    start = (period.start + step).floor_mod(day_size)
+    periods.push(Period { ..period, start })
+    periods.push(week.between(period.days, start, period.end() % day_size))
+    periods.push(week.between(period.days, period.start, (period.end() + step).floor_mod(day_size)))
+  }
+
+  for day in 0..7 {
+    var days = period.days
+    days[day] = not days[day]
+    periods.push(Period { ..period, days })
+  }
+
+  periods.filter(other => other != period and @timer.allows(other))
+}
+
+fn Search.with_gaps_filled(self, take painting: Painting) -> Painting {
+  filler: Mode = if @timer.idle_mode == :supply { :hold } else { :supply }
+  for edit mode in painting {
+    if mode == @timer.idle_mode { mode = filler }
+  }
+
+  painting
+}
+
+fn Search.erased(self, base: Painting, window: Stroke) -> Painting {
+  painted(base, Stroke { ..window, mode: @timer.idle_mode })
+}
+
+// The cheapest result of one of these strokes that the timer accepts, if it's under `cost_limit`.
+fn Search.best_stroke(self, base: Painting, strokes: [Stroke], cost_limit: Int) -> Candidate? {
+  priced = strokes.map(stroke => (@pricer.cost(painted(base, stroke)), stroke))
+  for (cost, stroke) in priced.filter(it => it.0 < cost_limit).sorted_by(it => it.0) {
+    painting = painted(base, stroke)
+    windows = @timer.windows_for(painting)
+    if @timer.accepts(windows) {
+      return Candidate { painting, windows, score: cost + windows.size * window_worth }
+    }
+  }
+
+  none
+}

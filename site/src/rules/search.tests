@@ -1,0 +1,69 @@
+import ./fixtures { over, plain_home, plain_timer, stroke }
+import ./plan
+import ./presets { Preset }
+
+fn pennies(home: Home, painting: Painting) -> Int {
+  ledger.pennies(ledger.follow(home, painting).cost)
+}
+
+fn costs_found(home: Home, timer: Timer) -> List<Int> {
+  cheapest_paintings(home, timer).map(painting => pennies(home, painting))
+}
+
+test "it charges at night and keeps the charge for the evening" (idle_mode: timer.IdleMode) {
+  // Each day, 4 kWh at 40p are replaced by 5 kWh at 10p.
+  expect costs_found(plain_home(), Timer { ..plain_timer, idle_mode })[1] == 7 * (520 - 160 + 50)
+}
+
+test "with flat prices and no sun, it sets no window" {
+  var home = plain_home()
+  Preset.flat_price.apply(edit home)
+  expect cheapest_paintings(home, plain_timer).last() == over(:supply, [])
+}
+
+test "it gives a single free half hour a window, if the timer can name the day" {
+  var home = plain_home()
+  Preset.flat_price.apply(edit home)
+  home.week[week.slot_at(2, 27)].price = 0
+  timer = Timer { ..plain_timer, day_choice: :any_days }
+  expect cheapest_paintings(home, timer).last()
+    == over(:supply, [stroke(:charge, 27, 28, days: week.only(2))])
+}
+
+test "no single daily window beats the one that it finds" {
+  timer = Timer { ..plain_timer, window_count: 1 }
+  for preset in Preset.all {
+    var home = plan.example().home
+    preset.apply(edit home)
+    pricer = Pricer(home)
+    found = pricer.cost(cheapest_paintings(home, timer)[0])
+    for start in 0..day_size {
+      for end in 0..day_size {
+        for mode in [Mode.charge, :hold] {
+          expect pricer.cost(over(:supply, [stroke(mode, start, end)])) >= found - window_worth
+        }
+      }
+    }
+  }
+}
+
+test "each painting fits its number of windows, and another window never costs more" {
+  var home = plan.example().home
+  Preset.half_hourly.apply(edit home)
+  timer = Timer {
+    window_count: 4,
+    day_choice: :any_days,
+    can_cross_midnight: false,
+    idle_mode: :hold,
+  }
+
+  found = cheapest_paintings(home, timer)
+  for index, painting in found {
+    expect Timer { ..timer, window_count: index + 1 }.accepts(timer.windows_for(painting))
+    if index > 0 {
+      expect pennies(home, painting) <= pennies(home, found[index - 1])
+    }
+  }
+
+  expect pennies(home, found[3]) < pennies(home, found[1])
+}
