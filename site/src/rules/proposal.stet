@@ -1,0 +1,53 @@
+// Decides what the page proposes. The search only suggests paintings. Here each one is checked
+// against the timer, and priced by the same ledger as the owner's own.
+import ./home { Home }
+import ./ledger
+import ./painting { Painting, Stroke }
+import ./timer { Timer }
+
+pub type Proposal {
+  pub readonly timer: Timer,
+  pub readonly windows: List<Stroke>,
+  pub readonly painting: Painting,
+}
+  // A proposal never uses more windows than the timer holds, or a window that it can't be set to.
+  claim @windows.size <= @timer.window_count and @timer.accepts(@windows)
+  // Those windows are all that it takes to get the painting that's shown and priced.
+  claim @timer.reproduces(@windows, @painting)
+
+pub fn fits(timer: Timer, painting: Painting) -> Bool {
+  windows = timer.windows_for(painting)
+  timer.accepts(windows) and timer.reproduces(windows, painting)
+}
+
+// What the page shows as a painting's cost for the week.
+pub fn weekly_pennies(home: Home, painting: Painting) -> Int {
+  ledger.pennies(ledger.follow(home, painting).cost)
+}
+
+// Picks the cheapest choice that fits. Of two that cost the same to the penny, it takes the
+// earlier. If none fits, the timer is left with no windows.
+pub fn choose(home: Home, timer: Timer, choices: [Painting]) -> Proposal {
+  claim result.timer == timer
+  claim every choice in choices {
+    not fits(timer, choice) or weekly_pennies(home, result.painting) <= weekly_pennies(home, choice)
+  }
+
+  best = choices
+      .filter(choice => fits(timer, choice))
+      .min_by(choice => weekly_pennies(home, choice))
+    else return Proposal { timer, windows: [], painting: painting.filled(timer.idle_mode) }
+  Proposal { timer, windows: timer.windows_for(best), painting: best }
+}
+
+// The owner's painting goes first, so that she's only asked to change it for a real saving.
+pub fn propose(home: Home, timer: Timer, own: Painting, found: [Painting]) -> Proposal {
+  claim result.windows.size <= timer.window_count and result.timer == timer
+
+  // If her painting fits her timer, taking the proposal never costs her more.
+  claim if fits(timer, own) {
+    weekly_pennies(home, result.painting) <= weekly_pennies(home, own)
+  }
+
+  choose(home, timer, [own] + found)
+}
