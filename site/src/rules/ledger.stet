@@ -6,7 +6,7 @@
 import ./battery { Flow }
 import ./home { Conditions, Home }
 import ./painting { Painting }
-import ./week { Slot, week_size }
+import ./week { Day, Slot, week_size }
 
 // A cost is watt-hours times a Price, which makes it millionths of a penny.
 pub const penny = 1_000_000
@@ -17,6 +17,10 @@ pub fn Ledger.end_level(self) -> Int { @flows[week_size - 1].level }
 
 pub fn Ledger.level_before(self, slot: Slot) -> Int {
   if slot == 0 { @start_level } else { @flows[slot - 1].level }
+}
+
+pub fn Ledger.day_cost(self, home: Home, day: Day) -> Int {
+  week.slots_of(day).sum(slot => cost_of(@flows[slot], home.week[slot]))
 }
 
 pub fn cost_of(flow: Flow, now: Conditions) -> Int {

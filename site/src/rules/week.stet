@@ -23,6 +23,8 @@ pub fn only(day: Day) -> Days {
 
 pub fn slot_at(day: Day, half_hour: HalfHour) -> Slot { day * day_size + half_hour }
 
+pub fn slots_of(day: Day) -> List<Slot> { List.filled_by(day_size, at => slot_at(day, at)) }
+
 // A stretch that starts at the same time on each of `days`. It may run on past midnight, and
 // Sunday's runs on into Monday.
 pub data Period { days: Days, start: HalfHour, length: Length }

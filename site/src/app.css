@@ -1,0 +1,25 @@
+.page {
+  display: grid;
+  grid-template-columns: minmax(0, 1fr);
+  gap: 0.9rem;
+  max-width: 88rem;
+  margin-inline: auto;
+  padding: 1rem clamp(0.5rem, 2vw, 1.5rem) 2rem;
+}
+
+header { display: flex; align-items: center; gap: 0.75rem; }
+hgroup { flex: 1; }
+h1 { margin: 0; font-size: 1.35rem; letter-spacing: -0.02em; }
+hgroup p { margin: 0; color: var(--muted-foreground); font-size: 0.88rem; }
+
+.logo {
+  display: grid;
+  flex: none;
+  place-items: center;
+  width: 2.6rem;
+  height: 2.6rem;
+  border-radius: 0.75rem;
+  background: linear-gradient(135deg, var(--charge), var(--supply));
+  color: white;
+  font-size: 1.5rem;
+}

@@ -1,0 +1,48 @@
+// Steps and readings that the page tests share.
+import json
+import test_tabs { BrowserTab, css, open_blank_tab }
+import ./rules/fixtures { over, plain_home, plain_timer }
+import ./rules/painting { Stroke }
+import ./rules/plan { Plan }
+
+// The plain home of rules/fixtures.tests, with these strokes over a week of Supply.
+pub fn plain_plan(strokes: [Stroke]) -> Plan {
+  Plan {
+    home: plain_home(),
+    timer: plain_timer,
+    painting: over(:supply, strokes),
+    currency: :pound,
+  }
+}
+
+pub fn open_plan(plan: Plan) -> BrowserTab {
+  tab = test_tabs.open_tab("/")
+  tab.store(:local, "home-battery-hours", json.encode(plan))
+  tab
+}
+
+pub fn day_costs(tab: BrowserTab) -> List<Text> { tab.texts(css(".day-cost")) }
+
+// The periods that are drawn on a day, such as "charge 0 8".
+pub fn periods(tab: BrowserTab, day: Int) -> List<Text> {
+  group = ".track[data-day='{day}'] .period"
+  List.filled_by(tab.count(css(group)), index => {
+    nth = "{group}:nth-of-type({index + 1})"
+    mode =
+      ["charge", "hold", "supply"].first_where(name => tab.count(css("{nth}.{name}")) == 1) else "?"
+    start = number(tab, "{nth} rect", "x")
+    "{mode} {start} {start + number(tab, "{nth} rect", "width")}"
+  })
+}
+
+fn number(tab: BrowserTab, selector: Str, attribute: Str) -> Int {
+  tab.attribute(css(selector), attribute)?.to_int() else panic("the attribute isn't a number")
+}
+
+// Some of the points of a line on a day's track. Each is a half hour, and a percentage from the
+// top.
+pub fn points(tab: BrowserTab, day: Int, line: Str, half_hours: [Int]) -> List<Text> {
+  text = tab.attribute(css(".track[data-day='{day}'] .{line}"), "points") else ""
+  all = text.words().list()
+  half_hours.map(at => Text(all[at]))
+}

@@ -1,0 +1,68 @@
+// How times, days and amounts are written on the page.
+import ./rules/plan { Currency }
+import ./rules/runs { runs }
+import ./rules/week { Day, Days, Period, day_size }
+
+const day_names: List<Text> = [
+  "Monday", "Tuesday", "Wednesday", "Thursday", "Friday", "Saturday", "Sunday",
+]
+
+pub fn day_name(day: Day) -> Text { day_names[day] }
+pub fn short_day_name(day: Day) -> Text { day_names[day].first_bytes(3) }
+
+// The end of a day is written 24:00, and anything later is on the next day's clock.
+pub fn clock(half_hours: Int) -> Text {
+  at = if half_hours > day_size { half_hours - day_size } else { half_hours }
+  "{(at / 2).zero_pad(2)}:{(at % 2 * 30).zero_pad(2)}"
+}
+
+pub fn times(period: Period) -> Text { "{clock(period.start)}–{clock(period.end())}" }
+
+pub fn days(chosen: Days) -> Text {
+  if chosen == week.every_day { return "Every day" }
+  runs(chosen)
+    .filter(run => run.value)
+    .map(run => {
+      (first, last) = (short_day_name(run.start), short_day_name(run.end() - 1))
+      match run.length {
+        1 => first
+        2 => "{first}, {last}"
+        else => "{first}–{last}"
+      }
+    })
+    .join(", ")
+}
+
+pub fn money(pennies: Int, currency: Currency) -> Text {
+  amount = pennies.abs()
+  "{sign(pennies)}{currency.symbol}{(amount / 100).with_commas()}.{(amount % 100).zero_pad(2)}"
+}
+
+pub fn price(thousandths: Int, currency: Currency) -> Text {
+  "{sign(thousandths)}{decimal(thousandths.abs())}{currency.small_symbol}"
+}
+
+// Rounded to a tenth, which suits a day or a week.
+pub fn kwh(watt_hours: Int) -> Text {
+  tenths = (watt_hours + 50) / 100
+  "{(tenths / 10).with_commas()}.{tenths % 10} kWh"
+}
+
+// Exact, with no zeros at the end.
+pub fn decimal(thousandths: Int) -> Text {
+  var (fraction, digits) = (thousandths.abs() % 1000, 3)
+  while digits > 0 and fraction % 10 == 0 { (fraction, digits) = (fraction / 10, digits - 1) }
+  whole = "{if thousandths < 0 { "-" } else { "" }}{thousandths.abs() / 1000}"
+  if digits == 0 { whole } else { "{whole}.{fraction.zero_pad(digits)}" }
+}
+
+fn sign(amount: Int) -> Str {
+  if amount < 0 { "−" } else { "" }
+}
+
+expect [0, 35, 48, 59].map(clock) == ["00:00", "17:30", "24:00", "05:30"]
+expect days([true, true, true, false, false, true, true]) == "Mon–Wed, Sat, Sun"
+expect [5, -5, 123_456].map(it => money(it, :euro)) == ["€0.05", "−€0.05", "€1,234.56"]
+expect [9000, -500, 24_075].map(it => price(it, :pound)) == ["9p", "−0.5p", "24.075p"]
+expect [49, 50, 9960].map(kwh) == ["0.0 kWh", "0.1 kWh", "10.0 kWh"]
+expect [0, -50, 1200].map(decimal) == ["0", "-0.05", "1.2"]
