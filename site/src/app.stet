@@ -1,10 +1,20 @@
 // A planner for a home battery's timer. rules/ has the arithmetic and its proofs, state/ has what
 // the page remembers, and views/ draws it.
 import icons { Icon }
+import widgets/shortcuts
+import widgets/tooltips { Tooltips }
+import ./commands
 import ./views/board { Board }
+import ./views/brushes { Brushes }
+import ./views/undo_buttons { UndoButtons }
 
 view Page() {
-  <div class="page">
+  var listener = shortcuts.Listener()
+
+  <div
+    class="page"
+    on.keydown={if @listener.press(event, commands.all) is some(id) { commands.run(id) }}
+  >
     <header>
       <span class="logo"><Icon name={icons.battery_charging}/></span>
       <hgroup>
@@ -13,11 +23,14 @@ view Page() {
           "Paint your battery’s week, see what it costs, and find a cheaper way to set the timer."
         </p>
       </hgroup>
+      <UndoButtons/>
     </header>
     <main>
       <section class="panel" aria-label="The week">
+        <Brushes/>
         <Board/>
       </section>
     </main>
+    <Tooltips/>
   </div>
 }

@@ -46,3 +46,25 @@ pub fn points(tab: BrowserTab, day: Int, line: Str, half_hours: [Int]) -> List<T
   all = text.words().list()
   half_hours.map(at => Text(all[at]))
 }
+
+pub const surface = "The week’s half hours"
+
+// The middle of a half hour on the board, in pixels from its corner.
+pub fn position(tab: BrowserTab, day: Int, at: Int) -> (F64, F64) {
+  box = tab.bounding_box(surface)
+  ((F64(at) + 0.5) * box.width / 48.0, (F64(day) + 0.5) * box.height / 7.0)
+}
+
+pub fn point_at(tab: BrowserTab, day: Int, at: Int) {
+  (x, y) = position(tab, day, at)
+  tab.point_at(surface, x, y)
+}
+
+pub fn paint_by_times(tab: BrowserTab, mode: Str, days: Str, from: Str, until: Str) {
+  tab.click(mode)
+  tab.click("By times")
+  tab.type("Days", days)
+  tab.type("From", from)
+  tab.type("Until", until)
+  tab.click("Paint {mode}")
+}

@@ -18,7 +18,6 @@
 .days { grid-area: days; }
 .costs { grid-area: costs; justify-items: end; font-size: 0.85rem; }
 .days, .costs { display: grid; grid-auto-rows: var(--day-height); align-items: center; }
-.surface { grid-area: surface; position: relative; }
 
 @media (width < 40rem) {
   .board { --day-height: 3.1rem; }

@@ -3,6 +3,7 @@ import ../rules/ledger
 import ../state/saved
 import ../state/shown
 import ../wording
+import ./surface { Surface }
 import ./track { Track, across }
 
 pub view Board() {
@@ -11,9 +12,9 @@ pub view Board() {
     <div class="days">
       for day in 0..7 { <span>{wording.short_day_name(day)}</span> }
     </div>
-    <div class="surface">
+    <Surface>
       for day in 0..7 { <Track day={day}/> }
-    </div>
+    </Surface>
     <div class="costs">
       for day in 0..7 {
         <span class="day-cost">
