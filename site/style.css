@@ -1,6 +1,6 @@
 @import "stet/look";
 
-@palette { color: #0f8a6a; gray: warm }
+@palette { color: #7a3fd1; gray: warm }
 
 :root {
   --radius: 0.55rem;
@@ -12,6 +12,7 @@
   --hold: light-dark(#9a8f7c, #a39a8a);
   --supply: light-dark(#0fa37f, #2fc79f);
   --sun: light-dark(#f2b01e, #f5c451);
+  --proposal: light-dark(#7a3fd1, #bb96ff);
   --price: light-dark(#c2255c, #ff6b9d);
 
   /* The board and the charts under it leave these margins, so that their hours line up. */
@@ -19,7 +20,7 @@
   --right-gutter: 3.8rem;
 }
 
-body { background: var(--paper); font-variant-numeric: tabular-nums; }
+html, body { background: var(--paper); font-variant-numeric: tabular-nums; }
 
 .charge { --mode: var(--charge); }
 .hold { --mode: var(--hold); }
@@ -38,6 +39,21 @@ body { background: var(--paper); font-variant-numeric: tabular-nums; }
 
 .panel h2 { font-size: 1.05rem; }
 .panel :is(h2, h3, p, ul, ol, dl) { margin: 0; }
+
+.note { color: var(--muted-foreground); font-size: 0.8rem; }
+
+.legend {
+  display: flex;
+  flex-wrap: wrap;
+  gap: 0.2rem 1.1rem;
+  padding: 0;
+  color: var(--muted-foreground);
+  font-size: 0.78rem;
+  list-style: none;
+}
+
+.legend li { display: flex; align-items: center; gap: 0.4rem; margin: 0; }
+:where(.legend i) { width: 1rem; height: 0.6rem; border-radius: 2px; }
 
 @media (width < 40rem) {
   :root { --left-gutter: 2.5rem; --right-gutter: 2.7rem; }

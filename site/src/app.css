@@ -23,3 +23,19 @@ hgroup p { margin: 0; color: var(--muted-foreground); font-size: 0.88rem; }
   color: white;
   font-size: 1.5rem;
 }
+
+main {
+  --level: var(--foreground);
+  --other-level: var(--proposal);
+  display: grid;
+  grid-template-columns: minmax(0, 1fr) 21.5rem;
+  align-items: start;
+  gap: 0.9rem;
+}
+
+main.shows-proposal { --level: var(--proposal); --other-level: var(--foreground); }
+.column { display: grid; grid-template-columns: minmax(0, 1fr); gap: 0.9rem; }
+
+@media (width < 66rem) {
+  main { grid-template-columns: minmax(0, 1fr); }
+}

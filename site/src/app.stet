@@ -2,10 +2,12 @@
 // the page remembers, and views/ draws it.
 import icons { Icon }
 import widgets/shortcuts
+import widgets/toasts { ToastList }
 import widgets/tooltips { Tooltips }
 import ./commands
-import ./views/board { Board }
-import ./views/brushes { Brushes }
+import ./state/shown
+import ./views/costs { Costs }
+import ./views/week_panel { WeekPanel }
 import ./views/undo_buttons { UndoButtons }
 
 view Page() {
@@ -25,12 +27,11 @@ view Page() {
       </hgroup>
       <UndoButtons/>
     </header>
-    <main>
-      <section class="panel" aria-label="The week">
-        <Brushes/>
-        <Board/>
-      </section>
+    <main class.shows-proposal={shown.side == :proposed}>
+      <div class="column wide-column"><WeekPanel/></div>
+      <div class="column"><Costs/></div>
     </main>
+    <ToastList/>
     <Tooltips/>
   </div>
 }

@@ -18,8 +18,18 @@ pub fn plain_plan(strokes: [Stroke]) -> Plan {
 pub fn open_plan(plan: Plan) -> BrowserTab {
   tab = test_tabs.open_tab("/")
   tab.store(:local, "home-battery-hours", json.encode(plan))
+  wait_for_proposal(tab)
   tab
 }
+
+pub fn wait_for_proposal(tab: BrowserTab) {
+  expect test_tabs.becomes_true(30s, () => not tab.has_text(css(".verdict"), "Working out"))
+}
+
+// The week's cost with no battery, with her painting and with the proposal.
+pub fn week_costs(tab: BrowserTab) -> List<Text> { tab.texts(css(".amount")) }
+
+pub fn verdict(tab: BrowserTab) -> List<Text> { tab.texts(css(".verdict > *")) }
 
 pub fn day_costs(tab: BrowserTab) -> List<Text> { tab.texts(css(".day-cost")) }
 

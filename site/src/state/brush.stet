@@ -17,6 +17,13 @@ pub live stroke = @anchor.map(from => Stroke { mode: @mode, period: @reach.perio
 // What a stroke would cover if it ended now, or began and ended here.
 pub live footprint = @reach.period(@anchor else @cursor, @cursor)
 
+// A stroke that's under way is shown and priced as if it were finished.
+pub live painting = if @stroke is some(stroke) {
+  painted(saved.plan.painting, stroke)
+} else {
+  saved.plan.painting
+}
+
 pub fn pick(chosen: Mode) { @mode = chosen }
 pub fn set_reach(chosen: Reach) { @reach = chosen }
 pub fn point_at(cell: Cell) { @cursor = cell }

@@ -11,6 +11,7 @@ live store = storage.slot("home-battery-hours", example(), on.outside_change: @h
 
 pub live plan = @store.value
 pub live home = @plan.home
+pub live timer = @plan.timer
 
 pub live can_undo = @history.can_undo()
 pub live can_redo = @history.can_redo()

@@ -1,14 +1,38 @@
-// The painting that's on the board, and what follows from it.
-import ../rules/ledger { follow }
-import ../rules/painting { painted }
+// Which of the two paintings is on the board, and what follows from each.
+import ../rules/ledger { cost_without_battery, follow, pennies }
+import ../rules/verdict { judge }
 import ./brush
+import ./proposer
 import ./saved
 
-// A stroke that's under way is shown and priced as if it were finished.
-pub live painting = if brush.stroke is some(stroke) {
-  painted(saved.plan.painting, stroke)
-} else {
-  saved.plan.painting
+pub table Side | label: Str {
+  own          | "Your painting"
+  proposed     | "Proposal"
 }
 
-pub live ledger = follow(saved.home, @painting)
+pub var side = Side.own
+
+pub live own_ledger = follow(saved.home, brush.painting)
+pub live proposed_ledger = follow(saved.home, proposer.proposal.painting)
+pub live own_windows = saved.timer.windows_for(brush.painting)
+
+pub live pennies_without_battery = pennies(saved.home.week.sum(cost_without_battery))
+pub live own_pennies = pennies(@own_ledger.cost)
+pub live proposed_pennies = pennies(@proposed_ledger.cost)
+pub live verdict = judge(saved.timer.accepts(@own_windows), @own_pennies, @proposed_pennies)
+
+pub live painting = if @side == :own { brush.painting } else { proposer.proposal.painting }
+pub live windows = if @side == :own { @own_windows } else { proposer.proposal.windows }
+pub live ledger = if @side == :own { @own_ledger } else { @proposed_ledger }
+pub live other_ledger = if @side == :own { @proposed_ledger } else { @own_ledger }
+
+pub fn show(chosen: Side) {
+  brush.cancel()
+  @side = chosen
+}
+
+pub fn take_proposal() {
+  taken = copy proposer.proposal.painting
+  saved.change(plan => plan.painting = taken)
+  show(:own)
+}

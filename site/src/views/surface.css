@@ -8,6 +8,8 @@
   user-select: none;
 }
 
+.surface.locked { --mode: var(--foreground); cursor: default; }
+
 .footprint { position: absolute; inset-block: 0; opacity: 0; pointer-events: none; }
 .surface:is(:focus-visible, .painting) .footprint { opacity: 1; }
 

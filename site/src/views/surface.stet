@@ -1,8 +1,9 @@
 // The part of the board that hears the pointer and the keys, and outlines what they would paint.
-import ../rules/reach { Cell }
+import ../rules/reach { Cell, Reach }
 import ../rules/runs { runs }
 import ../rules/week { HalfHour, day_size }
 import ../state/brush
+import ../state/shown
 import ../wording
 import ./track { across }
 
@@ -15,7 +16,7 @@ pub view Surface(children: view()) {
     @painter = event.id
     brush.cancel()
     brush.point_at(cell_under(event))
-    brush.begin()
+    begin_stroke()
   }
 
   fn move(event: PointerEvent) {
@@ -31,6 +32,7 @@ pub view Surface(children: view()) {
 
   <div
     class="surface {brush.mode.name}"
+    class.locked={shown.side != :own}
     class.painting={brush.stroke is not none}
     role="application"
     tabindex="0"
@@ -49,6 +51,11 @@ pub view Surface(children: view()) {
     children()
     <Footprint/>
   </div>
+}
+
+// The proposal can be pointed at, but not painted on.
+fn begin_stroke() {
+  if shown.side == :own { brush.begin() }
 }
 
 pub fn half_hour_under(event: PointerEvent) -> HalfHour {
@@ -72,7 +79,7 @@ fn press_key(event: KeyEvent) {
     "Home" => step(0, -day_size, event.shift)
     "End" => step(0, day_size, event.shift)
     " " | "Enter" => {
-      brush.begin()
+      begin_stroke()
       brush.finish()
     }
     else => return
@@ -82,12 +89,16 @@ fn press_key(event: KeyEvent) {
 }
 
 fn step(days: Int, half_hours: Int, is_stretching: Bool) {
-  if is_stretching { brush.begin() } else { brush.cancel() }
+  if is_stretching { begin_stroke() } else { brush.cancel() }
   brush.point_at(brush.cursor.moved(days, half_hours))
 }
 
 view Footprint() {
-  live period = brush.footprint
+  live period = if shown.side == :own {
+    brush.footprint
+  } else {
+    Reach.single_days.period(brush.cursor, brush.cursor)
+  }
 
   <div
     class="footprint"

@@ -17,7 +17,8 @@ svg { display: block; width: 100%; height: 100%; }
 .reserve { fill: var(--foreground); opacity: 0.16; }
 
 polyline { fill: none; vector-effect: non-scaling-stroke; stroke-linejoin: round; }
-.level { stroke: var(--foreground); stroke-width: 1.5; }
+.other { stroke: var(--other-level); stroke-width: 1.5; stroke-dasharray: 4 3; }
+.level { stroke: var(--level); stroke-width: 1.75; }
 
 .name {
   position: absolute;

@@ -23,6 +23,7 @@ pub view Track(day: Day) {
           </g>
         }
         <rect class="reserve" y={y_of(saved.home.battery.reserve())} width={day_size} height="100"/>
+        <polyline class="other" points={level_points(shown.other_ledger, day, 0, day_size)}/>
         <polyline class="level" points={level_points(shown.ledger, day, 0, day_size)}/>
       </svg>
       for period in @periods key period.start {

@@ -1,0 +1,26 @@
+// Keeps the proposal up to date with the home, the timer and the owner's painting.
+import worker
+import ../rules/painting { Painting }
+import ../rules/proposal { propose }
+import ../rules/search { cheapest_paintings }
+import ./brush
+import ./saved
+
+// The best paintings of the last search, by their number of windows. While a new search runs they
+// may be out of date, which is safe, since `propose` checks and prices them afresh.
+pub var found: List<Painting> = []
+pub var is_searching = true
+
+pub live proposal = propose(saved.home, saved.timer, brush.painting, @found)
+
+task keep_searching {
+  restart on saved.home, saved.timer
+
+  @is_searching = true
+  (home, timer) = (saved.home, saved.timer)
+
+  // If the worker's script can't be loaded, as when the page has gone offline, the page searches.
+  @found =
+    await worker.run(() => cheapest_paintings(home, timer)) else cheapest_paintings(home, timer)
+  @is_searching = false
+}

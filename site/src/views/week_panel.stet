@@ -1,0 +1,48 @@
+// The board, with the tabs and the tools that go with it.
+import widgets/tabs
+import ../state/proposer
+import ../state/shown { Side }
+import ./board { Board }
+import ./brushes { Brushes }
+
+pub view WeekPanel() {
+  <section class="panel" aria-label="The week">
+    <tabs.Tabs
+      id="sides"
+      aria-label="Painting"
+      items={Side.all}
+      selected={shown.side}
+      on.select={shown.show(value)}
+    >
+      view label(side) { {side.label} }
+    </tabs.Tabs>
+    <tabs.Panel id="sides">
+      <div class="above">
+        if shown.side == :own { <Brushes/> } else { <p class="note">{proposal_note()}</p> }
+      </div>
+      <Board/>
+    </tabs.Panel>
+    <Legend/>
+  </section>
+}
+
+fn proposal_note() -> Str {
+  if proposer.is_searching { return "Working out a proposal…" }
+  if shown.verdict == :already_best {
+    return "This is your own painting, since nothing cheaper was found."
+  }
+
+  "The cheapest painting that was found for your timer. To paint over it, use it first."
+}
+
+view Legend() {
+  <ul class="legend">
+    <li><i class="line"></i>"Stored energy"</li>
+    <li>
+      <i class="line dashed"></i>
+      if shown.side == :own { "With the proposal" } else { "With your painting" }
+    </li>
+    <li><i class="reserve-key"></i>"Reserve"</li>
+    <li><i class="price-key"></i>"Cheap to dear"</li>
+  </ul>
+}
