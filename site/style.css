@@ -8,7 +8,7 @@
 
   --paper: light-dark(#f6f3ec, #121413);
   --panel: light-dark(#ffffff, #1c1f1e);
-  --charge: light-dark(#4a63e7, #7f93ff);
+  --charge: light-dark(#2f7de1, #62a6ff);
   --hold: light-dark(#9a8f7c, #a39a8a);
   --supply: light-dark(#0fa37f, #2fc79f);
   --sun: light-dark(#f2b01e, #f5c451);

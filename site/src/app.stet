@@ -8,6 +8,7 @@ import ./commands
 import ./state/shown
 import ./views/costs { Costs }
 import ./views/week_panel { WeekPanel }
+import ./views/windows { Windows }
 import ./views/undo_buttons { UndoButtons }
 
 view Page() {
@@ -29,7 +30,7 @@ view Page() {
     </header>
     <main class.shows-proposal={shown.side == :proposed}>
       <div class="column wide-column"><WeekPanel/></div>
-      <div class="column"><Costs/></div>
+      <div class="column"><Costs/><Windows/></div>
     </main>
     <ToastList/>
     <Tooltips/>

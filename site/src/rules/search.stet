@@ -57,7 +57,10 @@ fn likely_edges(home: Home) -> List<HalfHour> {
   jumps = times
     .sorted_by(at => -price_jump(home, at))[..price_jumps_tried]
     .filter(at => price_jump(home, at) > 0)
-  times.filter(at => at % edge_spacing == 0 or jumps.has(at))
+
+  // The jumps go first, so that of two windows that cost the same, the one that follows the tariff
+  // is kept.
+  jumps + times.filter(at => at % edge_spacing == 0 and not jumps.has(at))
 }
 
 // How much the price changes at this time of day, over the whole week.

@@ -1,0 +1,89 @@
+// The windows to key into the timer, for whichever painting is on the board.
+import icons { Icon }
+import widgets/toasts
+import ../rules/painting { Stroke }
+import ../rules/proposal { weekly_pennies }
+import ../state/proposer
+import ../state/saved
+import ../state/shown
+import ../wording
+import ./brushes { ModeIcon }
+
+pub view Windows() {
+  live has_too_many = shown.windows.size > saved.timer.window_count
+
+  <section class="panel" aria-labelledby="windows-title">
+    <header>
+      <h2 id="windows-title">
+        if shown.side == :own { "Your windows" } else { "Proposed windows" }
+      </h2>
+      <span class="badge window-count" class.danger={@has_too_many}>
+        "{shown.windows.size} of {saved.timer.window_count}"
+      </span>
+      <button
+        class="ghost icon small"
+        aria-label="Copy the windows"
+        data-tip="Copy"
+        on.click={copy_windows()}
+      >
+        <Icon name={icons.clipboard_copy}/>
+      </button>
+    </header>
+    if not shown.windows.is_empty() {
+      <ol>
+        for index, window in shown.windows key index { <WindowRow window={window}/> }
+      </ol>
+    }
+    <p class="note idle">{idle_note()}</p>
+    if @has_too_many {
+      <p class="misfit">
+        "That’s {shown.windows.size - saved.timer.window_count} more than your timer holds."
+      </p>
+    }
+    if shown.side == :proposed and not proposer.is_searching { <CostByCount/> }
+  </section>
+}
+
+view WindowRow(window: Stroke) {
+  <li class="window {window.mode.name}">
+    <span class="mode"><ModeIcon mode={window.mode}/>{window.mode.label}</span>
+    " "
+    <strong>{wording.times(window.period)}</strong>
+    " "
+    <span class="when">{wording.days(window.period.days)}</span>
+    if not saved.timer.allows(window.period) {
+      " "
+      <span class="misfit">"Your timer can’t pick out these days."</span>
+    }
+  </li>
+}
+
+// This shows why a proposal may leave some of the timer's windows unused.
+view CostByCount() {
+  <h3>"Cheapest week found with"</h3>
+  <ul class="by-count">
+    for index, painting in proposer.found key index {
+      <li>
+        "{(index + 1).with_noun("window", "windows")} "
+        <strong>{saved.money(weekly_pennies(saved.home, painting))}</strong>
+      </li>
+    }
+  </ul>
+}
+
+fn idle_note() -> Text {
+  "{saved.timer.idle_mode.label} at all {if shown.windows.is_empty() { "" } else { "other " }}times."
+}
+
+action copy_windows() {
+  skip if running
+
+  lines = shown.windows.map(
+    window => "{window.mode.label} {wording.times(window.period)}, {wording.days(window.period.days)}"
+  )
+  if await Clipboard.write((lines + [idle_note()]).join("\n")) {
+    toasts.show("The windows are copied.", kind: :success)
+  } else {
+    toasts.show("This browser wouldn’t copy them.", kind: :error)
+  }
+}
