@@ -25,6 +25,9 @@ html, body { background: var(--paper); font-variant-numeric: tabular-nums; }
 .charge { --mode: var(--charge); }
 .hold { --mode: var(--hold); }
 .supply { --mode: var(--supply); }
+.limit-empty { --tone: var(--price); }
+.limit-charged { --tone: var(--charge); }
+.limit-sun_spilled { --tone: var(--sun); }
 
 .panel {
   display: grid;

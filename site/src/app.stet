@@ -7,6 +7,7 @@ import widgets/tooltips { Tooltips }
 import ./commands
 import ./state/shown
 import ./views/costs { Costs }
+import ./views/findings { Findings }
 import ./views/week_panel { WeekPanel }
 import ./views/windows { Windows }
 import ./views/undo_buttons { UndoButtons }
@@ -30,7 +31,7 @@ view Page() {
     </header>
     <main class.shows-proposal={shown.side == :proposed}>
       <div class="column wide-column"><WeekPanel/></div>
-      <div class="column"><Costs/><Windows/></div>
+      <div class="column"><Costs/><Findings/><Windows/></div>
     </main>
     <ToastList/>
     <Tooltips/>

@@ -48,6 +48,9 @@ pub fn kwh(watt_hours: Int) -> Text {
   "{(tenths / 10).with_commas()}.{tenths % 10} kWh"
 }
 
+// Exact, since a half hour's amounts are small.
+pub fn fine_kwh(watt_hours: Int) -> Text { "{decimal(watt_hours)} kWh" }
+
 // Exact, with no zeros at the end.
 pub fn decimal(thousandths: Int) -> Text {
   var (fraction, digits) = (thousandths.abs() % 1000, 3)

@@ -1,5 +1,6 @@
 // Which of the two paintings is on the board, and what follows from each.
 import ../rules/ledger { cost_without_battery, follow, pennies }
+import ../rules/spells { find_spells }
 import ../rules/verdict { judge }
 import ./brush
 import ./proposer
@@ -25,6 +26,7 @@ pub live painting = if @side == :own { brush.painting } else { proposer.proposal
 pub live windows = if @side == :own { @own_windows } else { proposer.proposal.windows }
 pub live ledger = if @side == :own { @own_ledger } else { @proposed_ledger }
 pub live other_ledger = if @side == :own { @proposed_ledger } else { @own_ledger }
+pub live spells = find_spells(saved.home, @painting, @ledger)
 
 pub fn show(chosen: Side) {
   brush.cancel()

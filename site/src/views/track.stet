@@ -1,9 +1,11 @@
 // One day of the board: its prices, its painting, and the energy that's stored through it.
 import ../rules/ledger { Ledger }
 import ../rules/runs { runs }
+import ../rules/spells { Spell }
 import ../rules/week { Day, day_size }
 import ../state/saved
 import ../state/shown
+import ../wording
 
 // A period's name is left out if the period is shorter than this.
 const min_labeled_length = 4
@@ -37,8 +39,35 @@ pub view Track(day: Day) {
           </span>
         }
       }
+      for spell in shown.spells if spell.day == day key spell.start { <SpellMark spell={spell}/> }
     </div>
   </div>
+}
+
+view SpellMark(spell: Spell) {
+  live is_costly = spell.is_costly(saved.home)
+
+  if spell.limit == :empty {
+    <span
+      class="dry"
+      class.costly={@is_costly}
+      style.left="{across(spell.start)}%"
+      style.width="{across(spell.length)}%"
+    ></span>
+  }
+  if not spell.is_continued {
+    <span
+      class="pin limit-{spell.limit.name}"
+      class.costly={@is_costly}
+      style.left="{across(spell.start)}%"
+      style.--across="{across(spell.start)}%"
+    >
+      <span class="word">
+        if spell.limit == :empty { "Empty " } else { "Full " }
+      </span>
+      {wording.clock(spell.start)}
+    </span>
+  }
 }
 
 // The dearer a half hour is, against the rest of the week, the stronger its color.

@@ -1,0 +1,96 @@
+// Finds the spells in which the battery can't do as it's painted, because it's empty or full.
+import ./home { Home }
+import ./ledger { Ledger, cost_of }
+import ./painting { Painting }
+import ./runs { runs }
+import ./week { Day, Days, HalfHour, Slot, week_size }
+
+// It's `empty` while the house wants a supply, `charged` while it's still told to charge, or
+// `sun_spilled` while it's full and would otherwise store the sun.
+pub type Limit = empty | charged | sun_spilled
+
+// A spell is cut at midnight. What follows is `is_continued`, since nothing new happened then.
+pub data Spell { limit: Limit, day: Day, start: HalfHour, length: Int, is_continued: Bool }
+
+pub fn Spell.slots(self) -> List<Slot> {
+  List.filled_by(@length, offset => week.slot_at(@day, @start + offset))
+}
+
+pub fn find_spells(home: Home, painting: Painting, ledger: Ledger) -> List<Spell> {
+  limits = List.filled_by(week_size, slot => limit_at(home, painting, ledger, slot))
+  var found = List<Spell>()
+  for day in 0..7 {
+    for run in runs(week.slots_of(day).map(slot => limits[slot])) {
+      limit = run.value else continue
+      before = (week.slot_at(day, run.start) - 1).floor_mod(week_size)
+      found.push(Spell {
+        limit,
+        day,
+        start: run.start,
+        length: run.length,
+        is_continued: limits[before] == limit,
+      })
+    }
+  }
+
+  found
+}
+
+// Only a half hour that begins at the limit counts, so a spell's time is one by which it's certain.
+fn limit_at(home: Home, painting: Painting, ledger: Ledger, slot: Slot) -> Limit? {
+  (now, level) = (home.week[slot], ledger.level_before(slot))
+  change = home.battery.wanted_change(painting[slot], now.use, now.sun)
+  if change < 0 and level == home.battery.reserve() { return :empty }
+  if change <= 0 or level < home.battery.capacity { return none }
+  if painting[slot] == :charge { :charged } else { :sun_spilled }
+}
+
+// A dear half hour is in the top quarter of its day's range of prices. A flat day has none.
+pub fn is_dear(home: Home, slot: Slot) -> Bool {
+  prices = week.slots_of(slot / week.day_size).map(other => home.week[other].price)
+  (lowest, highest) = (prices.min() else 0, prices.max() else 0)
+  lowest < highest and (home.week[slot].price - lowest) * 4 >= (highest - lowest) * 3
+}
+
+// It's none if the week has no dear half hours.
+pub fn bought_when_dear(home: Home, ledger: Ledger) -> Int? {
+  dear = List.filled_by(week_size, slot => slot).filter(slot => is_dear(home, slot))
+  if dear.is_empty() { none } else { dear.sum(slot => ledger.flows[slot].bought()) }
+}
+
+// Whether the battery is empty in any of the day's dear half hours.
+pub fn Spell.is_costly(self, home: Home) -> Bool {
+  @limit == :empty and @slots().any(slot => is_dear(home, slot))
+}
+
+// The spells of one kind, summed up over the week.
+pub data Finding {
+  limit: Limit,
+  days: Days,
+  earliest: HalfHour?,
+  half_hours: Int,
+  energy: Int,
+  cost: Int,
+}
+
+// The energy and cost are of what's bought while the battery is empty in dear hours, or sold while
+// it's full. Running out when power is cheap isn't worth a finding.
+pub fn findings(home: Home, ledger: Ledger, all: [Spell]) -> List<Finding> {
+  [Limit.empty, :sun_spilled, :charged].filter_map(limit => {
+    chosen =
+      all.filter(spell => spell.limit == limit and (limit != :empty or spell.is_costly(home)))
+    if chosen.is_empty() { return none }
+    slots =
+      chosen.flat_map(spell => spell.slots()).filter(slot => limit != :empty or is_dear(home, slot))
+    var days = [false; 7]
+    for spell in chosen { days[spell.day] = true }
+    Finding {
+      limit,
+      days,
+      earliest: chosen.filter(spell => not spell.is_continued).map(spell => spell.start).min(),
+      half_hours: slots.size,
+      energy: slots.sum(slot => ledger.flows[slot].bought() + ledger.flows[slot].sold),
+      cost: slots.sum(slot => cost_of(ledger.flows[slot], home.week[slot])),
+    }
+  })
+}

@@ -1,0 +1,31 @@
+import ./fixtures { over, plain_home, stroke }
+import ./presets { Preset }
+
+fn monday(home: Home, painting: Painting) -> List<(Limit, Int, Int)> {
+  find_spells(home, painting, ledger.follow(home, painting))
+    .filter(spell => spell.day == 0)
+    .map(spell => (spell.limit, Int(spell.start), spell.length))
+}
+
+test "it's full before the charge ends, and empty four hours into the supply" {
+  painting = over(:supply, [stroke(:charge, 0, 8)])
+  expect monday(plain_home(), painting) == [(:charged, 5, 3), (:empty, 16, 32)]
+}
+
+test "holding an empty or a full battery is no spell, and nor is filling just in time" {
+  painting = over(:hold, [stroke(:charge, 0, 5), stroke(:supply, 32, 40)])
+  expect monday(plain_home(), painting).is_empty()
+}
+
+test "only the top of a day's prices is dear, and a flat day has no dear hours" {
+  var home = plain_home()
+  expect [0, 8, 31, 32, 39, 40].filter(slot => is_dear(home, slot)) == [32, 39]
+  Preset.flat_price.apply(edit home)
+  expect not is_dear(home, 32)
+}
+
+test "a spell that runs through midnight doesn't begin again" {
+  painting = over(:supply, [stroke(:charge, 20, 25)])
+  all = find_spells(plain_home(), painting, ledger.follow(plain_home(), painting))
+  expect all[..2].map(spell => (Int(spell.start), spell.is_continued)) == [(0, true), (33, false)]
+}
