@@ -7,7 +7,9 @@ import widgets/tooltips { Tooltips }
 import ./commands
 import ./state/shown
 import ./views/costs { Costs }
+import ./views/day_panel { DayPanel }
 import ./views/findings { Findings }
+import ./views/totals { Totals }
 import ./views/week_panel { WeekPanel }
 import ./views/windows { Windows }
 import ./views/undo_buttons { UndoButtons }
@@ -30,7 +32,7 @@ view Page() {
       <UndoButtons/>
     </header>
     <main class.shows-proposal={shown.side == :proposed}>
-      <div class="column wide-column"><WeekPanel/></div>
+      <div class="column wide-column"><WeekPanel/><DayPanel/><Totals/></div>
       <div class="column"><Costs/><Findings/><Windows/></div>
     </main>
     <ToastList/>

@@ -3,7 +3,7 @@
 // A timer repeats its week, so Monday starts with whatever Sunday left. The ledger is of the week
 // that the battery settles into, which ends with exactly the charge that it started with. A
 // painting that drains the battery therefore starts empty too, and gains nothing by it.
-import ./battery { Flow }
+import ./battery { Battery, Flow }
 import ./home { Conditions, Home }
 import ./painting { Painting }
 import ./week { Day, Slot, week_size }
@@ -25,11 +25,6 @@ pub fn Ledger.day_cost(self, home: Home, day: Day) -> Int {
 
 pub fn cost_of(flow: Flow, now: Conditions) -> Int {
   flow.bought() * now.price - flow.sold * now.export_price
-}
-
-// What a half hour would cost if the house had no battery.
-pub fn cost_without_battery(now: Conditions) -> Int {
-  (now.use - now.sun) * if now.use > now.sun { now.price } else { now.export_price }
 }
 
 // Rounds to the nearest penny, with a half going up.
@@ -66,6 +61,14 @@ pub fn follow(home: Home, painting: Painting) -> Ledger {
   }
 
   Ledger { start_level, flows, cost }
+}
+
+// A battery that holds all week, and leaves the sun alone, is the same as none.
+pub fn without_battery(home: Home) -> Ledger {
+  claim every flow in result.flows { flow.drawn() == 0 and flow.battery_to_house == 0 }
+
+  battery = Battery { ..home.battery, stores_sun_on_hold: false }
+  follow(Home { ..home, battery }, painting.filled(:hold))
 }
 
 fn run(home: Home, painting: Painting, slot: Slot, level: Int) -> Flow {

@@ -5,7 +5,7 @@ import ./week
 
 test "a battery that holds all week costs the same as none" {
   home = plain_home()
-  expect pennies(home.week.sum(cost_without_battery)) == 7 * 520
+  expect pennies(without_battery(home).cost) == 7 * 520
   expect pennies(follow(home, over(:hold, [])).cost) == 7 * 520
 }
 
@@ -30,9 +30,12 @@ test "a charge on Sunday night is there on Monday" {
 }
 
 test "spare sun is sold at the export price, and a price below zero pays" {
-  expect cost_without_battery(Conditions { use: 200, sun: 1200, price: 9, export_price: 5 })
-    == -5000
-  expect cost_without_battery(Conditions { use: 200, sun: 0, price: -3, export_price: 5 }) == -600
+  var home = plain_home()
+  home.battery.stores_sun_on_hold = true
+  home.week[0] = Conditions { use: 200, sun: 1200, price: 9, export_price: 5 }
+  home.week[1] = Conditions { use: 200, sun: 0, price: -3, export_price: 5 }
+  flows = without_battery(home).flows
+  expect [0, 1].map(slot => cost_of(flows[slot], home.week[slot])) == [-5000, -600]
 }
 
 test "the ledger is of the week that repeating the painting settles into" (

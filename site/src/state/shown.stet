@@ -1,5 +1,5 @@
 // Which of the two paintings is on the board, and what follows from each.
-import ../rules/ledger { cost_without_battery, follow, pennies }
+import ../rules/ledger { follow, pennies, without_battery }
 import ../rules/spells { find_spells }
 import ../rules/verdict { judge }
 import ./brush
@@ -13,11 +13,12 @@ pub table Side | label: Str {
 
 pub var side = Side.own
 
+pub live bare_ledger = without_battery(saved.home)
 pub live own_ledger = follow(saved.home, brush.painting)
 pub live proposed_ledger = follow(saved.home, proposer.proposal.painting)
 pub live own_windows = saved.timer.windows_for(brush.painting)
 
-pub live pennies_without_battery = pennies(saved.home.week.sum(cost_without_battery))
+pub live pennies_without_battery = pennies(@bare_ledger.cost)
 pub live own_pennies = pennies(@own_ledger.cost)
 pub live proposed_pennies = pennies(@proposed_ledger.cost)
 pub live verdict = judge(saved.timer.accepts(@own_windows), @own_pennies, @proposed_pennies)

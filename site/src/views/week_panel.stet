@@ -1,9 +1,11 @@
 // The board, with the tabs and the tools that go with it.
 import widgets/tabs
+import ../state/brush
 import ../state/proposer
 import ../state/shown { Side }
 import ./board { Board }
 import ./brushes { Brushes }
+import ./readout { Readout }
 
 pub view WeekPanel() {
   <section class="panel" aria-label="The week">
@@ -23,6 +25,7 @@ pub view WeekPanel() {
       <Board/>
     </tabs.Panel>
     <Legend/>
+    <Readout cell={brush.cursor} id="readout" aria-live="polite"/>
   </section>
 }
 

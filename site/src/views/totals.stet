@@ -1,0 +1,55 @@
+// The week's energy and money, with no battery and with each painting.
+import fields
+import extra/data_table
+import ../rules/ledger { Ledger, pennies }
+import ../state/proposer
+import ../state/saved
+import ../state/shown
+import ../wording { kwh }
+
+table Measure | label: Str                  | needs_battery: Bool {
+  bought      | "Bought from the grid"      | false
+  sold        | "Sold to the grid"          | false
+  supplied    | "Supplied by the battery"   | true
+  lost        | "Lost in the battery"       | true
+  at_start    | "Stored as the week starts" | true
+  at_end      | "Stored as the week ends"   | true
+  cost        | "Cost of the week"          | false
+}
+
+data Row { label: Text, bare: Text, own: Text, proposed: Text }
+Row is fields.Fields
+
+fn Measure.of(self, ledger: Ledger) -> Text {
+  match self {
+    :bought => kwh(ledger.flows.sum(flow => flow.bought()))
+    :sold => kwh(ledger.flows.sum(flow => flow.sold))
+    :supplied => kwh(ledger.flows.sum(flow => flow.battery_to_house))
+    :lost => kwh(ledger.flows.sum(flow => flow.lost))
+    :at_start => kwh(ledger.start_level)
+    :at_end => kwh(ledger.end_level())
+    :cost => saved.money(pennies(ledger.cost))
+  }
+}
+
+pub view Totals() {
+  live rows = Measure.all.map(measure => Row {
+    label: measure.label,
+    bare: if measure.needs_battery { "–" } else { measure.of(shown.bare_ledger) },
+    own: measure.of(shown.own_ledger),
+    proposed: if proposer.is_searching { "…" } else { measure.of(shown.proposed_ledger) },
+  })
+
+  live columns = [
+    data_table.column("label", "Over the week", sortable: false, cell_class: "wrap"),
+    data_table.column("bare", "No battery", sortable: false, numeric: true),
+    data_table.column("own", "Yours", sortable: false, numeric: true),
+    data_table.column("proposed", "Proposal", sortable: false, numeric: true),
+  ]
+  live table = data_table.table(@rows, row => row.label, @columns)
+
+  <section class="panel totals" aria-labelledby="totals-title">
+    <h2 id="totals-title">"Where the energy goes"</h2>
+    <data_table.Table table={@table} label="The week’s totals" cards={false}/>
+  </section>
+}
