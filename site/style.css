@@ -44,6 +44,7 @@ html, body { background: var(--paper); font-variant-numeric: tabular-nums; }
 .panel :is(h2, h3, p, ul, ol, dl) { margin: 0; }
 
 .note { color: var(--muted-foreground); font-size: 0.8rem; }
+.hint { margin: -0.6rem 0 0; }
 
 .legend {
   display: flex;

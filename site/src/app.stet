@@ -9,6 +9,7 @@ import ./state/shown
 import ./views/costs { Costs }
 import ./views/day_panel { DayPanel }
 import ./views/findings { Findings }
+import ./views/setup { Setup }
 import ./views/totals { Totals }
 import ./views/week_panel { WeekPanel }
 import ./views/windows { Windows }
@@ -31,6 +32,7 @@ view Page() {
       </hgroup>
       <UndoButtons/>
     </header>
+    <Setup/>
     <main class.shows-proposal={shown.side == :proposed}>
       <div class="column wide-column"><WeekPanel/><DayPanel/><Totals/></div>
       <div class="column"><Costs/><Findings/><Windows/></div>

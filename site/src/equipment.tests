@@ -1,0 +1,74 @@
+import test_tabs { css, role }
+import ./helpers { open_plan, plain_plan, points, verdict, wait_for_proposal, week_costs }
+import ./rules/fixtures { stroke }
+
+with test_tabs
+
+const evenings = plain_plan([stroke(:charge, 0, 8), stroke(:hold, 8, 32)])
+
+test "a higher reserve leaves less for the evening, and the line stays above it" {
+  tab = open_plan(evenings)
+  tab.click("Edit Battery")
+  tab.type("Reserve (%)", "60")
+  tab.click("Save")
+  wait_for_proposal(tab)
+
+  // Each day, 2 kWh at 40p are replaced by 2.5 kWh at 10p.
+  expect week_costs(tab) == ["£36.40", "£32.55", "£32.55"]
+  expect points(tab, 0, "level", [36, 40]) == ["36,40.0", "40,40.0"]
+  expect tab.is_visible("60% reserve, 20% loss")
+}
+
+test "each of the battery's fields reaches the ledger" {
+  tab = open_plan(evenings)
+  tab.click("Edit Battery")
+  tab.type("Capacity (kWh)", "10")
+  tab.type("Charges at (kW)", "0.5")
+  tab.type("Supplies up to (kW)", "0.6")
+  tab.type("Round-trip efficiency (%)", "100")
+  tab.click("Save")
+
+  // It stores 2 kWh a night above a reserve of 2, and gives 0.3 in each half hour.
+  expect points(tab, 0, "level", [0, 8, 33]) == ["0,80.0", "8,60.0", "33,63.0"]
+}
+
+test "a battery that's blank or out of range isn't saved, and Cancel forgets it" {
+  tab = open_plan(evenings)
+  tab.click("Edit Battery")
+  tab.type("Reserve (%)", "50")
+  for capacity in ["", "0", "101", "lots"] {
+    tab.type("Capacity (kWh)", capacity)
+    tab.click("Save")
+    expect tab.is_visible(role(:dialog, "Battery"))
+  }
+
+  tab.click("Cancel")
+  expect tab.is_disabled("Undo")
+  tab.click("Edit Battery")
+  expect (tab.value("Capacity (kWh)"), tab.value("Reserve (%)")) == ("5.00", "20")
+}
+
+test "the proposal shrinks with the timer" {
+  tab = open_plan(evenings)
+  tab.click("Edit Timer")
+  tab.type("Windows it holds", "1")
+  tab.type("Outside its windows", "It holds")
+  tab.click("Save")
+  wait_for_proposal(tab)
+
+  // One window can charge or supply, but either is useless without the other.
+  expect verdict(tab)
+    == ["Your painting doesn’t fit your timer.", "The proposal does, for £7.70 more a week."]
+  tab.click("Use the proposal")
+  expect tab.texts(css(".window-count, .idle")) == ["0 of 1", "Hold at all times."]
+}
+
+test "a timer that stops at midnight needs two windows for a night" {
+  tab = open_plan(plain_plan([stroke(:charge, 47, 8)]))
+  tab.click("Edit Timer")
+  tab.click("A window can run past midnight")
+  tab.type("A window can be set for", "Any days")
+  tab.click("Save")
+  expect tab.texts(css(".window strong")) == ["00:00–04:00", "23:30–24:00"]
+    and tab.is_visible("Any days")
+}
