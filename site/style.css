@@ -28,6 +28,10 @@ html, body { background: var(--paper); font-variant-numeric: tabular-nums; }
 .limit-empty { --tone: var(--price); }
 .limit-charged { --tone: var(--charge); }
 .limit-sun_spilled { --tone: var(--sun); }
+.series-price { --tone: var(--price); }
+.series-use { --tone: var(--hold); }
+.series-sun { --tone: var(--sun); }
+.series-export_price { --tone: var(--supply); }
 
 .panel {
   display: grid;

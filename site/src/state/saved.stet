@@ -17,7 +17,7 @@ pub live can_undo = @history.can_undo()
 pub live can_redo = @history.can_redo()
 
 // Makes a change as one step. One that changes nothing isn't a step.
-pub fn change(make_change: fn(edit Plan)) {
+pub fn change<E>(make_change: fn(edit Plan) fails E) fails E {
   var next = copy @plan
   make_change(edit next)
   if next == @plan { return }

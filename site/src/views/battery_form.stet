@@ -49,7 +49,9 @@ pub view BatteryForm(battery: Battery, on.done) {
       "Round-trip efficiency (%)"
       <input required inputmode="numeric" value={edit @efficiency}/>
     </label>
-    <p class="note hint">"How much of what goes in comes back out. Most batteries manage 85 to 92."</p>
+    <p class="note hint">
+      "How much of what goes in comes back out. Most batteries manage 85 to 92."
+    </p>
     <label>
       <input type="checkbox" checked={edit @stores_sun_on_hold}/>
       "Spare sun still charges it on Hold"

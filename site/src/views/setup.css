@@ -15,6 +15,7 @@
 
 .setup-card:hover { border-color: var(--proposal); }
 .setup-card > * { overflow: hidden; text-overflow: ellipsis; white-space: nowrap; }
+.sparkline { width: 100%; height: 100%; fill: var(--tone); opacity: 0.55; }
 
 .title {
   display: flex;

@@ -18,7 +18,9 @@ pub view TimerForm(timer: Timer, on.done) {
         for count in 1..=max_windows { <option value={count}>"{count}"</option> }
       </select>
     </label>
-    <p class="note hint">"A window is one mode, with a start and an end. Count all of them together."</p>
+    <p class="note hint">
+      "A window is one mode, with a start and an end. Count all of them together."
+    </p>
     <label>
       "A window can be set for"
       <select value={edit @draft.day_choice}>

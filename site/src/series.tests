@@ -1,0 +1,77 @@
+import test_tabs { BrowserTab, css }
+import ./helpers { day_costs, open_plan, plain_plan, wait_for_proposal, week_costs }
+import ./rules/fixtures { stroke }
+
+with test_tabs
+
+fn summaries(tab: BrowserTab) -> List<Text> { tab.texts(css(".setup-card strong")) }
+
+fn set_hours(tab: BrowserTab, days: Str, from: Str, until: Str, unit: Str, amount: Str) {
+  tab.type("Days", days)
+  tab.type("From", from)
+  tab.type("Until", until)
+  tab.type(unit, amount)
+  tab.click("Set these hours")
+}
+
+test "the cards sum up what's been entered" {
+  tab = open_plan(plain_plan([]))
+  expect summaries(tab)
+    == ["10p to 40p", "24.0 kWh a day", "0.0 kWh a day", "5p", "5 kWh", "2 windows"]
+}
+
+test "a price that's set for some hours changes those days' costs, and the proposal" {
+  tab = open_plan(plain_plan([]))
+  tab.click("Edit Prices")
+  set_hours(tab, "Sat, Sun", "00:00", "04:00", "p per kWh", "-2.5")
+  tab.click("Done")
+  wait_for_proposal(tab)
+  expect day_costs(tab)[4..] == ["£5.20", "£4.70", "£4.70"] and summaries(tab)[0] == "−2.5p to 40p"
+
+  // On each of the two nights, the house's 4 kWh and the battery's 5 are 12.5p cheaper.
+  expect week_costs(tab) == ["£35.40", "£35.40", "£26.45"]
+}
+
+test "solar spares the house's purchases, and the rest is sold at the export price" {
+  tab = open_plan(plain_plan([stroke(:hold, 0, 0)]))
+  tab.click("Edit Solar")
+  set_hours(tab, "Mon", "12:00", "13:00", "kWh per half hour", "1.5")
+  tab.click("Done")
+  expect day_costs(tab)[..2] == ["£4.90", "£5.20"]
+  tab.click("Edit Export prices")
+  tab.click("High")
+  tab.type("Currency", "Euros and cents")
+  tab.click("Done")
+  expect day_costs(tab)[0] == "€4.70" and summaries(tab)[3] == "15c"
+}
+
+test "an amount that's missing or out of range is refused, with the range" {
+  tab = open_plan(plain_plan([]))
+  tab.click("Edit Household use")
+  for amount in ["", "-1", "25.001"] {
+    set_hours(tab, "Mon", "12:00", "13:00", "kWh per half hour", amount)
+    expect tab.texts(css("form [role=alert]")) == ["Enter from 0 to 25 kWh per half hour."]
+  }
+
+  tab.click("Done")
+  expect tab.is_disabled("Undo")
+}
+
+test "use can be scaled to a bill's total, and the dialog can undo it" {
+  tab = open_plan(plain_plan([]))
+  tab.click("Edit Household use")
+  tab.type("kWh in an average day", "12")
+  tab.click("Scale the week")
+  expect summaries(tab)[1] == "12.0 kWh a day" and week_costs(tab)[0] == "£18.20"
+  tab.click(css("dialog [aria-label=Undo]"))
+  expect week_costs(tab)[0] == "£36.40"
+}
+
+test "a roof with no panels can't be scaled" {
+  tab = open_plan(plain_plan([]))
+  tab.click("Edit Solar")
+  expect tab.texts(css(".presets [aria-pressed=true]")) == ["No panels"]
+  tab.type("kWh in an average day", "8")
+  tab.click("Scale the week")
+  expect tab.has_text(css("form [role=alert]"), "There’s nothing to scale yet.")
+}

@@ -1,0 +1,19 @@
+form {
+  display: grid;
+  grid-template-columns: repeat(3, minmax(0, 1fr)) minmax(0, 1.3fr) 9rem;
+  align-items: end;
+  gap: 0.5rem;
+  max-width: none;
+  margin: 0;
+}
+
+form > button { justify-self: stretch; }
+.note { grid-column: span 3; padding-block-end: 0.5rem; }
+p { grid-column: 1 / -1; margin: 0; color: var(--price); font-size: 0.85rem; }
+
+@media (width < 44rem) {
+  form { grid-template-columns: repeat(6, minmax(0, 1fr)); }
+  form > :global(label) { grid-column: span 2; }
+  form > label:last-of-type, form > button { grid-column: span 3; }
+  .note { grid-column: 1 / -1; padding: 0; }
+}

@@ -1,0 +1,75 @@
+// The forms that change a series by typing.
+import ../rules/series { Series }
+import ../state/saved
+import ../wording
+import ./period_fields { Choice, PeriodFields }
+
+pub type Thousandths = Decimal(3)
+
+pub fn unit(series: Series) -> Text {
+  if series.is_price { "{saved.plan.currency.small_symbol} per kWh" } else { "kWh per half hour" }
+}
+
+pub fn range_problem(series: Series) -> Text {
+  "Enter from {wording.decimal(series.lowest())} to {wording.decimal(series.highest())} {unit(series)}."
+}
+
+pub view PeriodForm(series: Series) {
+  var choice = Choice {}
+  var amount: Thousandths? = none
+  var problem = ""
+
+  fn submit() {
+    if @amount is some(entered) and series.allows(entered.units) {
+      saved.change(plan => series.set_period(edit plan.home, @choice.period(), entered.units))
+      @problem = ""
+    } else {
+      @problem = range_problem(series)
+    }
+  }
+
+  <form on.submit={submit()}>
+    <PeriodFields choice={edit @choice}/>
+    // A phone's decimal keypad has no minus, which a price may need.
+    <label>
+      {unit(series)} <input
+        inputmode={if series.is_price { "text" } else { "decimal" }}
+        value={edit @amount}
+      />
+    </label>
+    <button>"Set these hours"</button>
+    if not @problem.is_empty() { <p role="alert">{@problem}</p> }
+  </form>
+}
+
+pub view ScaleForm(series: Series) {
+  var daily: Thousandths? = none
+  var problem = ""
+
+  fn submit() {
+    watt_hours = @daily?.units else -1
+    if watt_hours < 0 {
+      @problem = "Enter how many kWh there are in an average day."
+      return
+    }
+
+    @problem = ""
+    total = watt_hours.checked_mul(7) else Int.max_value()
+    saved.change(plan => series.scale(edit plan.home, total)) catch refusal {
+      @problem = match refusal {
+        :no_shape => "There’s nothing to scale yet. Start from an example, or set some hours."
+        :too_large =>
+          "That would put more than {wording.fine_kwh(series.highest())} in a half hour."
+      }
+    }
+  }
+
+  <form on.submit={submit()}>
+    <span class="note">
+      "If you only know the total, as from a bill, keep this shape and scale it."
+    </span>
+    <label>"kWh in an average day" <input inputmode="decimal" value={edit @daily}/></label>
+    <button>"Scale the week"</button>
+    if not @problem.is_empty() { <p role="alert">{@problem}</p> }
+  </form>
+}
