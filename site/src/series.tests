@@ -1,4 +1,4 @@
-import test_tabs { BrowserTab, css }
+import test_tabs { BrowserTab, css, role }
 import ./helpers { day_costs, open_plan, plain_plan, wait_for_proposal, week_costs }
 import ./rules/fixtures { stroke }
 
@@ -74,4 +74,29 @@ test "a roof with no panels can't be scaled" {
   tab.type("kWh in an average day", "8")
   tab.click("Scale the week")
   expect tab.has_text(css("form [role=alert]"), "There’s nothing to scale yet.")
+}
+
+test "drawing over the chart changes the half hours that it crosses, on the chosen days" {
+  tab = open_plan(plain_plan([]))
+  tab.click("Edit Prices")
+  tab.click(css("dialog button", text: "Sun"))
+  tab.type("Draw on", "Weekdays or weekend")
+  chart = role(:img, "Drag to draw the day")
+
+  // These points are in the chart's own units, where 10p is at -10,000.
+  tab.point_at(chart, 32.5, -10_000.0)
+  tab.pointer_down()
+  tab.point_at(chart, 35.5, -10_000.0)
+  expect tab.texts(css(".pointed")) == ["17:30: 10 p per kWh"] and day_costs(tab)[6] == "£5.20"
+  tab.pointer_up()
+  expect day_costs(tab)[4..] == ["£5.20", "£4.60", "£4.60"]
+  tab.click(css("dialog button", text: "Fri"))
+  expect tab.attribute(css(".chart rect:nth-of-type(34)"), "height") == "40000"
+
+  // Closing the dialog in the middle of a line drops the line.
+  tab.point_at(chart, 24.0, -45_000.0)
+  tab.pointer_down()
+  tab.press("escape")
+  tab.pointer_up()
+  expect week_costs(tab)[0] == "£35.20"
 }

@@ -29,8 +29,3 @@ line { stroke: var(--foreground); }
 .sold { --part: color-mix(in srgb, var(--sun) 45%, var(--panel)); }
 rect { fill: var(--part); }
 i { background: var(--part); }
-
-@media (width < 40rem) {
-  .segmented { width: 100%; }
-  .segmented button { flex: 1; min-width: 0; padding-inline: 0; }
-}

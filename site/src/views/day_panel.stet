@@ -7,6 +7,7 @@ import ../state/saved
 import ../state/shown
 import ../wording
 import ./board { Hours }
+import ./day_picker { DayPicker }
 import ./readout { Readout }
 import ./surface { half_hour_under }
 import ./track { across }
@@ -45,13 +46,7 @@ pub view DayPanel() {
           if shown.side == :own { "with your painting" } else { "with the proposal" }
         </small>
       </h2>
-      <div class="segmented" role="group" aria-label="Day to look at">
-        for day in 0..7 {
-          <button class="small" aria-pressed={day == @cell.day} on.click={@cell.day = day}>
-            {wording.short_day_name(day)}
-          </button>
-        }
-      </div>
+      <DayPicker day={edit @cell.day}/>
     </header>
     <div
       class="charts"

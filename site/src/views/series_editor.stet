@@ -3,6 +3,7 @@ import ../rules/plan { Currency }
 import ../rules/presets { Preset }
 import ../rules/series { Series }
 import ../state/saved
+import ./series_chart { SeriesChart }
 import ./series_forms { PeriodForm, ScaleForm }
 import ./undo_buttons { UndoButtons }
 
@@ -19,6 +20,7 @@ pub view SeriesEditor(series: Series, on.done) {
       </button>
     }
   </div>
+  <div><SeriesChart series={series}/></div>
   <PeriodForm series={series}/>
   if not series.is_price { <ScaleForm series={series}/> }
   <footer>
