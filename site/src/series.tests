@@ -23,7 +23,7 @@ test "the cards sum up what's been entered" {
 test "a price that's set for some hours changes those days' costs, and the proposal" {
   tab = open_plan(plain_plan([]))
   tab.click("Edit Prices")
-  set_hours(tab, "Sat, Sun", "00:00", "04:00", "p per kWh", "-2.5")
+  set_hours(tab, "Sat, Sun", "00:00", "04:00", "pence per kWh", "-2.5")
   tab.click("Done")
   wait_for_proposal(tab)
   expect day_costs(tab)[4..] == ["£5.20", "£4.70", "£4.70"] and summaries(tab)[0] == "−2.5p to 40p"
@@ -87,7 +87,7 @@ test "drawing over the chart changes the half hours that it crosses, on the chos
   tab.point_at(chart, 32.5, -10_000.0)
   tab.pointer_down()
   tab.point_at(chart, 35.5, -10_000.0)
-  expect tab.texts(css(".pointed")) == ["17:30: 10 p per kWh"] and day_costs(tab)[6] == "£5.20"
+  expect tab.texts(css(".pointed")) == ["17:30: 10 pence per kWh"] and day_costs(tab)[6] == "£5.20"
   tab.pointer_up()
   expect day_costs(tab)[4..] == ["£5.20", "£4.60", "£4.60"]
   tab.click(css("dialog button", text: "Fri"))
@@ -99,4 +99,43 @@ test "drawing over the chart changes the half hours that it crosses, on the chos
   tab.press("escape")
   tab.pointer_up()
   expect week_costs(tab)[0] == "£35.20"
+}
+
+// Opens the prices as a grid, with its cursor on Tuesday at 00:30.
+fn open_grid() -> BrowserTab {
+  tab = open_plan(plain_plan([]))
+  tab.click("Edit Prices")
+  tab.click("Type or paste")
+  tab.focus(css("[role=grid]"))
+  for key in ["down", "right", "right"] { tab.press(key) }
+  tab
+}
+
+test "a block from a spreadsheet is pasted as one step" {
+  tab = open_grid()
+  tab.paste(css("[role=grid]"), "30\t12.125\n50\t-2\n")
+  expect day_costs(tab)[..4] == ["£5.20", "£5.50", "£5.15", "£5.20"]
+  tab.click(css("dialog [aria-label=Undo]"))
+  expect week_costs(tab)[0] == "£36.40"
+}
+
+test "a cell can be typed over" {
+  tab = open_grid()
+  tab.press("enter")
+  tab.type(css("[role=grid] input"), "110")
+  tab.press("enter")
+  expect day_costs(tab)[..3] == ["£5.20", "£5.70", "£5.20"]
+
+  // Escape leaves the cell as it was, and the dialog open.
+  tab.press("enter")
+  tab.type(css("[role=grid] input"), "500")
+  tab.press("escape")
+  expect day_costs(tab)[1] == "£5.70" and tab.is_visible("Done")
+}
+
+test "a paste that has a price out of range changes nothing" {
+  tab = open_grid()
+  tab.paste(css("[role=grid]"), "30\n1000\n")
+  expect tab.is_visible("Nothing was changed. Enter from -999 to 999 pence per kWh.")
+  expect week_costs(tab)[0] == "£36.40"
 }

@@ -7,10 +7,10 @@ import ./presets { Preset }
 import ./timer { Timer }
 import ./week { week_size }
 
-pub table Currency | symbol: Str | small_symbol: Str | label: Str {
-  pound            | "£"         | "p"               | "Pounds and pence"
-  euro             | "€"         | "c"               | "Euros and cents"
-  dollar           | "$"         | "¢"               | "Dollars and cents"
+pub table Currency | symbol: Str | small_symbol: Str | small_name: Str | label: Str {
+  pound            | "£"         | "p"               | "pence"         | "Pounds and pence"
+  euro             | "€"         | "c"               | "cents"         | "Euros and cents"
+  dollar           | "$"         | "¢"               | "cents"         | "Dollars and cents"
 }
 
 pub data Plan is Json { home: Home, timer: Timer, painting: Painting, currency: Currency }

@@ -7,7 +7,7 @@ form {
   margin: 0;
 }
 
-form > button { justify-self: stretch; }
+form > button { place-self: end stretch; }
 .note { grid-column: span 3; padding-block-end: 0.5rem; }
 p { grid-column: 1 / -1; margin: 0; color: var(--price); font-size: 0.85rem; }
 

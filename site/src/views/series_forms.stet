@@ -7,7 +7,7 @@ import ./period_fields { Choice, PeriodFields }
 pub type Thousandths = Decimal(3)
 
 pub fn unit(series: Series) -> Text {
-  if series.is_price { "{saved.plan.currency.small_symbol} per kWh" } else { "kWh per half hour" }
+  if series.is_price { "{saved.plan.currency.small_name} per kWh" } else { "kWh per half hour" }
 }
 
 pub fn range_problem(series: Series) -> Text {
