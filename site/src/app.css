@@ -8,6 +8,7 @@
 }
 
 header { display: flex; align-items: center; gap: 0.75rem; }
+.buttons { display: flex; }
 hgroup { flex: 1; }
 h1 { margin: 0; font-size: 1.35rem; letter-spacing: -0.02em; }
 hgroup p { margin: 0; color: var(--muted-foreground); font-size: 0.88rem; }

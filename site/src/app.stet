@@ -9,6 +9,8 @@ import ./state/shown
 import ./views/costs { Costs }
 import ./views/day_panel { DayPanel }
 import ./views/findings { Findings }
+import ./views/help { Help }
+import ./views/plan_menu { PlanMenu }
 import ./views/setup { Setup }
 import ./views/totals { Totals }
 import ./views/week_panel { WeekPanel }
@@ -30,7 +32,7 @@ view Page() {
           "Paint your battery’s week, see what it costs, and find a cheaper way to set the timer."
         </p>
       </hgroup>
-      <UndoButtons/>
+      <div class="buttons"><UndoButtons/><Help/><PlanMenu/></div>
     </header>
     <Setup/>
     <main class.shows-proposal={shown.side == :proposed}>

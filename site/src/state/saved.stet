@@ -4,15 +4,19 @@ import extra/undo { History }
 import ../rules/plan { Plan, example }
 import ../wording
 
+const example_plan = example()
+
 var history = History<Plan>.new(max_steps: 100)
 
 // Undoing past another tab's change would erase that change.
-live store = storage.slot("home-battery-hours", example(), on.outside_change: @history.clear())
+live store = storage.slot("home-battery-hours", example_plan, on.outside_change: @history.clear())
 
 pub live plan = @store.value
 pub live home = @plan.home
 pub live timer = @plan.timer
 
+pub live is_example = @home == example_plan.home
+pub live is_unreadable = @store.is_unreadable
 pub live can_undo = @history.can_undo()
 pub live can_redo = @history.can_redo()
 

@@ -1,5 +1,7 @@
 .cards { display: grid; grid-template-columns: repeat(6, minmax(0, 1fr)); gap: 0.6rem; }
 
+.example-note { grid-column: 1 / -1; margin: 0; color: var(--proposal); font-size: 0.85rem; }
+
 .setup-card {
   display: grid;
   grid-template: auto auto 1.3rem / minmax(0, 1fr);

@@ -16,6 +16,12 @@ pub view Setup() {
   live battery = saved.home.battery
 
   <section class="cards" aria-label="Your home">
+    if saved.is_example {
+      <p class="example-note">
+        if saved.is_unreadable { "What this browser had saved couldn’t be read. " }
+        "This is an example home. Choose a card to enter your own, and drag across the week to paint it."
+      </p>
+    }
     for series in Series.all {
       <Card title={series.label} summary={summarize(series)} on.open={@open = :series(series)}>
         <Sparkline series={series}/>

@@ -1,0 +1,71 @@
+import json
+import test_tabs { BrowserTab, css, open_tab, role }
+import ./helpers { open_plan, plain_plan, wait_for_proposal, week_costs }
+import ./rules/fixtures { stroke }
+
+with test_tabs
+
+fn choose_from_menu(tab: BrowserTab, item: Str) {
+  tab.click("More")
+  tab.click(item)
+}
+
+fn open_file(tab: BrowserTab, text: Str) {
+  tab.add_file("plan.json", "application/json", text.bytes)
+  tab.type("A file that this page saved", "plan.json")
+}
+
+test "a plan that's saved to a file comes back after starting again" {
+  tab = open_plan(plain_plan([stroke(:charge, 0, 8)]))
+  choose_from_menu(tab, "Save to a file")
+  choose_from_menu(tab, "Start again from the example")
+  expect tab.is_visible("6.5 kWh")
+  choose_from_menu(tab, "Open a file…")
+  open_file(tab, tab.downloads()[0].text())
+  wait_for_proposal(tab)
+  expect week_costs(tab) == ["£36.40", "£34.30", "£28.70"] and not tab.is_visible(role(:dialog))
+  tab.click("Undo")
+  expect tab.is_visible("6.5 kWh")
+}
+
+test "a file that isn't a plan, or breaks a limit, changes nothing" {
+  tab = open_plan(plain_plan([]))
+  good = json.encode(plain_plan([]))
+  choose_from_menu(tab, "Open a file…")
+  for text in [
+    Text("hello"),
+    good.replace(`"efficiency_percent":80`, `"efficiency_percent":120`),
+    good.replace(`"idle_mode":"supply"`, `"idle_mode":"charge"`),
+    good.replace(`["supply",`, "["),
+  ] {
+    open_file(tab, text)
+    expect tab.is_visible("That isn’t a plan from this page, so nothing was changed.")
+  }
+
+  tab.click("Close")
+  expect tab.is_disabled("Undo")
+}
+
+test "the first visit says that it's an example, until the home is changed" {
+  tab = open_tab("/")
+  expect tab.is_visible(css(".example-note"))
+  tab.click("Edit Prices")
+  tab.click("Flat")
+  tab.click("Done")
+  expect not tab.is_visible(css(".example-note"))
+}
+
+test "a damaged save gives the example, and says why" {
+  tab = open_tab("/")
+  tab.store(:local, "home-battery-hours", "[1, 2")
+  tab.reload()
+  expect tab.has_text(css(".example-note"), "couldn’t be read")
+}
+
+test "the help opens and closes" {
+  tab = open_tab("/")
+  tab.click("How it works")
+  expect tab.is_visible("Hold brush")
+  tab.press("escape")
+  expect not tab.is_visible("Hold brush")
+}

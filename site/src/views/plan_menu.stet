@@ -1,0 +1,78 @@
+// Keeps the plan in a file, opens one, or goes back to the example.
+import browser
+import icons { Icon }
+import json
+import widgets/menus
+import widgets/toasts
+import ../rules/plan { Plan, example }
+import ../state/saved
+import ./setup_dialog { SetupDialog }
+
+// A plan takes about 25 KB, so anything much larger is some other file.
+const max_file_size = 1_000_000
+
+pub view PlanMenu() {
+  var is_opening = false
+
+  <menus.Menu aria-label="More" class="ghost icon">
+    view label() { <Icon name={icons.ellipsis}/> }
+    <menus.MenuItem
+      on.click={Files.download(File([json.encode(saved.plan)], "battery-hours.json"))}
+    >
+      "Save to a file"
+    </menus.MenuItem>
+    <menus.MenuItem on.click={@is_opening = true}>"Open a file…"</menus.MenuItem>
+    <menus.MenuItem on.click={replace_plan(example(), "This is the example again.")}>
+      "Start again from the example"
+    </menus.MenuItem>
+  </menus.Menu>
+  if @is_opening {
+    <SetupDialog title="Open a file" on.close={@is_opening = false}>
+      <OpenFile on.done={@is_opening = false}/>
+    </SetupDialog>
+  }
+}
+
+view OpenFile(on.done) {
+  var refusals = 0
+
+  action open(file: File) {
+    restart if running
+
+    if await read_plan(file) is some(plan) {
+      replace_plan(plan, "The file is open.")
+      await on.done()
+    } else {
+      @refusals += 1
+      Window.focus("plan-file")
+    }
+  }
+
+  // A new key replaces the field, so that the same file can be chosen again.
+  <label>
+    "A file that this page saved"
+    <input
+      type="file"
+      id="plan-file"
+      accept=".json"
+      key={@refusals}
+      on.change={for file in event.files { open(file) }}
+    />
+  </label>
+  if @refusals > 0 {
+    <p class="alert danger" role="alert">
+      "That isn’t a plan from this page, so nothing was changed."
+    </p>
+  }
+}
+
+fn read_plan(file: File) -> Plan? {
+  if Files.size(file) > max_file_size { return none }
+  json.try_decode<Plan>(try await Files.read_text(file))
+}
+
+fn replace_plan(next: Plan, news: Str) {
+  if next == saved.plan { return toasts.show(news) }
+  saved.change(plan => plan = next)
+  toasts.show("{news} Undo brings back what you had.")
+}
