@@ -19,14 +19,24 @@ const price_jumps_tried = 6
 // A candidate's score is its cost, with `window_worth` added for each window.
 data Candidate { painting: Painting, windows: List<Stroke>, score: Int }
 
-data Search { pricer: Pricer, timer: Timer, edges: List<HalfHour>, day_sets: List<Days> }
+data Search {
+  pricer: Pricer,
+  timer: Timer,
+  jumps: List<HalfHour>,
+  edges: List<HalfHour>,
+  day_sets: List<Days>,
+}
 
 // The best painting found for one window, for two, and so on up to the number that the timer holds.
 pub fn cheapest_paintings(home: Home, timer: Timer) -> List<Painting> {
+  jumps = largest_jumps(home)
   var search = Search {
     pricer: Pricer(home),
     timer,
-    edges: likely_edges(home),
+    jumps,
+    edges: List
+      .filled_by(day_size, at => HalfHour(at))
+      .filter(at => at % edge_spacing == 0 or jumps.has(at)),
     day_sets: likely_days(home).filter(days => timer.allows_days(days)),
   }
 
@@ -36,6 +46,7 @@ pub fn cheapest_paintings(home: Home, timer: Timer) -> List<Painting> {
   for window_count in 1..=timer.window_count {
     search.timer.window_count = window_count
     search.improve(edit best)
+    search.tidy(edit best)
     found.push(best.painting)
   }
 
@@ -52,15 +63,9 @@ fn likely_days(home: Home) -> List<Days> {
   [week.every_day, week.weekdays, week.weekend, week.only(cheapest / day_size)]
 }
 
-fn likely_edges(home: Home) -> List<HalfHour> {
-  times = List.filled_by(day_size, at => HalfHour(at))
-  jumps = times
-    .sorted_by(at => -price_jump(home, at))[..price_jumps_tried]
-    .filter(at => price_jump(home, at) > 0)
-
-  // The jumps go first, so that of two windows that cost the same, the one that follows the tariff
-  // is kept.
-  jumps + times.filter(at => at % edge_spacing == 0 and not jumps.has(at))
+fn largest_jumps(home: Home) -> List<HalfHour> {
+  times = List.filled_by(day_size, at => HalfHour(at)).sorted_by(at => -price_jump(home, at))
+  times[..price_jumps_tried].filter(at => price_jump(home, at) > 0)
 }
 
 // How much the price changes at this time of day, over the whole week.
@@ -120,6 +125,26 @@ fn Search.adjust(self, edit candidate: Candidate) {
       (turn, turns_in_vain) = (turn + 1, turns_in_vain + 1)
     }
   }
+}
+
+// Many timings often cost the same. Of those, a window that starts and ends as the price changes is
+// the easiest to make sense of.
+fn Search.tidy(self, edit best: Candidate) {
+  before = copy best.windows
+  for window in before {
+    if not best.windows.has(window) { continue }
+    (days, start, end) = (window.period.days, window.period.start, window.period.end() % day_size)
+    (near_start, near_end) = (@nearest_jump(start), @nearest_jump(end))
+    strokes = [(near_start, near_end), (near_start, end), (start, near_end)].map(
+      ((from, until)) => Stroke { ..window, period: week.between(days, from, until) }
+    )
+    tidied = @best_stroke(@erased(best.painting, window), strokes, best.score) else continue
+    if tidied.score <= best.score { best = tidied }
+  }
+}
+
+fn Search.nearest_jump(self, at: HalfHour) -> HalfHour {
+  @jumps.min_by(jump => (jump - at).abs()) else at
 }
 
 // The periods that differ a little from this one, in their times or their days.

@@ -67,3 +67,9 @@ test "each painting fits its number of windows, and another window never costs m
 
   expect pennies(home, found[3]) < pennies(home, found[1])
 }
+
+test "of the timings that cost the same, it takes the tariff's own" {
+  example = plan.example()
+  best = cheapest_paintings(example.home, example.timer)[2]
+  expect example.timer.windows_for(best)[0] == stroke(:charge, 1, 11)
+}
