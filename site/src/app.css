@@ -38,5 +38,15 @@ main.shows-proposal { --level: var(--proposal); --other-level: var(--foreground)
 .column { display: grid; grid-template-columns: minmax(0, 1fr); gap: 0.9rem; }
 
 @media (width < 66rem) {
+  main { grid-template-columns: repeat(2, minmax(0, 1fr)); align-items: stretch; }
+  .column { display: contents; }
+  .column:first-child > :global(*) { grid-column: 1 / -1; }
+  .detail { order: 1; }
+}
+
+@media (width < 44rem) {
   main { grid-template-columns: minmax(0, 1fr); }
+  header { gap: 0.5rem; }
+  h1 { font-size: 1.05rem; }
+  hgroup p, .logo { display: none; }
 }

@@ -36,8 +36,16 @@ view Page() {
     </header>
     <Setup/>
     <main class.shows-proposal={shown.side == :proposed}>
-      <div class="column wide-column"><WeekPanel/><DayPanel/><Totals/></div>
-      <div class="column"><Costs/><Findings/><Windows/></div>
+      <div class="column">
+        <WeekPanel/>
+        <div class="detail"><DayPanel/></div>
+      </div>
+      <div class="column">
+        <Costs/>
+        <Findings/>
+        <Windows/>
+        <Totals/>
+      </div>
     </main>
     <ToastList/>
     <Tooltips/>

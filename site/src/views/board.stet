@@ -7,7 +7,7 @@ import ./surface { Surface }
 import ./track { Track, across }
 
 pub view Board() {
-  <div class="board">
+  <div class="board" id="board">
     <Hours/>
     <div class="days">
       for day in 0..7 { <span>{wording.short_day_name(day)}</span> }

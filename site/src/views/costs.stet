@@ -79,16 +79,20 @@ view Actions() {
   live has_nothing_new = proposer.is_searching or shown.verdict == :already_best
 
   <div class="actions">
-    if shown.side == :own {
-      <button disabled={@has_nothing_new} on.click={shown.show(:proposed)}>"Show me"</button>
-    } else {
-      <button on.click={shown.show(:own)}>"Back to mine"</button>
-    }
+    <button disabled={@has_nothing_new and shown.side == :own} on.click={show_other_side()}>
+      if shown.side == :own { "Show me" } else { "Back to mine" }
+    </button>
     <button class="primary" disabled={@has_nothing_new} on.click={take_proposal()}>
       <Icon name={icons.check}/>
       "Use the proposal"
     </button>
   </div>
+}
+
+// On a phone the board is above this panel, and may be out of sight.
+fn show_other_side() {
+  shown.show(if shown.side == :own { :proposed } else { :own })
+  Window.scroll_into_view("board")
 }
 
 fn take_proposal() {

@@ -12,8 +12,8 @@ form > button { place-self: end stretch; }
 p { grid-column: 1 / -1; margin: 0; color: var(--price); font-size: 0.85rem; }
 
 @media (width < 44rem) {
-  form { grid-template-columns: repeat(6, minmax(0, 1fr)); }
-  form > :global(label) { grid-column: span 2; }
-  form > label:last-of-type, form > button { grid-column: span 3; }
+  form { grid-template-columns: minmax(0, 1.3fr) repeat(2, minmax(0, 1fr)); }
+  form > label:last-of-type { white-space: nowrap; }
+  form > button { grid-column: span 2; }
   .note { grid-column: 1 / -1; padding: 0; }
 }

@@ -4,8 +4,8 @@
 
 .setup-card {
   display: grid;
-  grid-template: auto auto 1.3rem / minmax(0, 1fr);
-  justify-items: stretch;
+  grid-template: auto auto 1.6rem / minmax(0, 1fr);
+  place-items: center stretch;
   gap: 0.05rem;
   height: auto;
   padding: 0.5rem 0.75rem;
@@ -34,4 +34,5 @@
 @media (width < 40rem) {
   .setup-card { padding-inline: 0.5rem; font-size: 0.8rem; }
   .setup-card .note, .title { font-size: 0.68rem; }
+  .setup-card .note { line-height: 1.15; white-space: normal; }
 }

@@ -7,14 +7,14 @@ import ../state/saved
 import ../state/shown
 import ../wording { kwh }
 
-table Measure | label: Str                  | needs_battery: Bool {
-  bought      | "Bought from the grid"      | false
-  sold        | "Sold to the grid"          | false
-  supplied    | "Supplied by the battery"   | true
-  lost        | "Lost in the battery"       | true
-  at_start    | "Stored as the week starts" | true
-  at_end      | "Stored as the week ends"   | true
-  cost        | "Cost of the week"          | false
+table Measure | label: Str    | needs_battery: Bool {
+  bought      | "Bought"      | false
+  sold        | "Sold"        | false
+  supplied    | "Supplied"    | true
+  lost        | "Losses"      | true
+  at_start    | "Starts with" | true
+  at_end      | "Ends with"   | true
+  cost        | "Cost"        | false
 }
 
 data Row { label: Text, bare: Text, own: Text, proposed: Text }
@@ -41,7 +41,7 @@ pub view Totals() {
   })
 
   live columns = [
-    data_table.column("label", "Over the week", sortable: false, cell_class: "wrap"),
+    data_table.column("label", "Week", sortable: false),
     data_table.column("bare", "No battery", sortable: false, numeric: true),
     data_table.column("own", "Yours", sortable: false, numeric: true),
     data_table.column("proposed", "Proposal", sortable: false, numeric: true),

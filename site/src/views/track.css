@@ -12,8 +12,8 @@ svg { display: block; width: 100%; height: 100%; }
 .prices { fill: var(--price); shape-rendering: crispEdges; }
 
 .period { fill: var(--mode); }
-.period rect { opacity: 0.13; }
-.period polygon { opacity: 0.55; }
+.period rect { opacity: 0.2; }
+.period polygon { opacity: 0.5; }
 .reserve { fill: var(--foreground); opacity: 0.16; }
 
 polyline { fill: none; vector-effect: non-scaling-stroke; stroke-linejoin: round; }
@@ -40,24 +40,23 @@ polyline { fill: none; vector-effect: non-scaling-stroke; stroke-linejoin: round
 
 .dry.costly { --hatch: var(--price); opacity: 0.45; }
 
-/* A pin slides from starting at its time to ending at it, so that it stays inside the day. */
 .pin {
   position: absolute;
   top: 4px;
   padding: 0 0.35rem;
-  border-radius: 1rem;
+  border-radius: 0 1rem 1rem 0;
   background: color-mix(in srgb, var(--panel) 88%, transparent);
   font-size: 0.68rem;
   line-height: 1.5;
   white-space: nowrap;
-  translate: calc(-1 * var(--across));
 }
 
+.pin.late { border-radius: 1rem 0 0 1rem; translate: -100%; }
 .pin.limit-sun_spilled { background: var(--sun); color: #3a2a00; }
 .pin.costly { z-index: 1; background: var(--price); color: var(--panel); font-weight: 600; }
 
 @media (width < 40rem) {
   .name { display: none; }
-  .pin { font-size: 0.6rem; }
-  .pin:not(.costly) .word { display: none; }
+  .pin, .pin.late { padding: 1px 2px; border-radius: 3px; font-size: 0.56rem; line-height: 1.15; }
+  .word { display: block; }
 }

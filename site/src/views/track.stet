@@ -10,6 +10,9 @@ import ../wording
 // A period's name is left out if the period is shorter than this.
 const min_labeled_length = 4
 
+// A pin starts at its time. After this there's no room for that, so it ends at its time.
+const latest_pin = 43
+
 pub view Track(day: Day) {
   live first = week.slot_at(day, 0)
   live periods = runs(shown.painting[@first..@first + day_size])
@@ -58,9 +61,9 @@ view SpellMark(spell: Spell) {
   if not spell.is_continued {
     <span
       class="pin limit-{spell.limit.name}"
+      class.late={spell.start > latest_pin}
       class.costly={@is_costly}
       style.left="{across(spell.start)}%"
-      style.--across="{across(spell.start)}%"
     >
       <span class="word">
         if spell.limit == :empty { "Empty " } else { "Full " }
