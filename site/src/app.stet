@@ -13,9 +13,9 @@ import ./views/help { Help }
 import ./views/plan_menu { PlanMenu }
 import ./views/setup { Setup }
 import ./views/totals { Totals }
+import ./views/undo_buttons { UndoButtons }
 import ./views/week_panel { WeekPanel }
 import ./views/windows { Windows }
-import ./views/undo_buttons { UndoButtons }
 
 view Page() {
   var listener = shortcuts.Listener()

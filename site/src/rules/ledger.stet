@@ -34,7 +34,13 @@ pub fn follow(home: Home, painting: Painting) -> Ledger {
   // The week ends with the charge that it started with.
   claim result.end_level() == result.start_level
 
-  // Each half hour starts where the last one ended, and stays between the reserve and the capacity.
+  // The stored energy stays between the chosen share of the capacity and all of it.
+  claim every flow in result.flows {
+    home.battery.capacity * home.battery.reserve_percent <= flow.level * 100
+      and flow.level <= home.battery.capacity
+  }
+
+  // Each half hour starts where the last one ended, and is run as it's painted.
   claim every slot in 0..week_size {
     home.battery.can_hold(result.level_before(slot))
       and result.flows[slot] == run(home, painting, slot, result.level_before(slot))

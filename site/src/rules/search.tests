@@ -1,4 +1,6 @@
+import ./battery { Battery }
 import ./fixtures { over, plain_home, plain_timer, stroke }
+import ./home { Conditions }
 import ./plan
 import ./presets { Preset }
 
@@ -72,4 +74,19 @@ test "of the timings that cost the same, it takes the tariff's own" {
   example = plan.example()
   best = cheapest_paintings(example.home, example.timer)[2]
   expect example.timer.windows_for(best)[0] == stroke(:charge, 1, 11)
+}
+
+test "for any battery and prices, what's found fits and is no dearer than setting nothing" (
+  battery: Battery,
+  pattern: [Conditions; 4],
+  idle_mode: timer.IdleMode,
+  can_cross_midnight: Bool,
+) {
+  set_time_limit(120s)
+  var home = Home { battery, week: [pattern[0]; week_size] }
+  for slot in 0..week_size { home.week[slot] = pattern[slot / 12 % 4] }
+  timer = Timer { ..plain_timer, idle_mode, can_cross_midnight }
+  best = cheapest_paintings(home, timer)[1]
+  expect timer.accepts(timer.windows_for(best))
+  expect pennies(home, best) <= pennies(home, over(idle_mode, []))
 }

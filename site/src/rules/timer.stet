@@ -50,6 +50,14 @@ pub fn Timer.accepts(self, windows: [Stroke]) -> Bool {
     }
   }
 
+  claim if result and @day_choice == :week_and_weekend {
+    every window in windows {
+      every day in 0..7 {
+        window.period.days[day] == window.period.days[if day < 5 { 0 } else { 5 }]
+      }
+    }
+  }
+
   windows.size <= @window_count and windows.all(window => @allows(window.period))
 }
 
