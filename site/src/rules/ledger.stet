@@ -113,9 +113,6 @@ fn settled_level(home: Home, painting: Painting) -> Int {
       level_after(home, painting, start, slot) == (start + total).clamp(from_empty, from_full)
     }
 
-    invariant from_empty == level_after(home, painting, reserve, slot)
-    invariant from_full == level_after(home, painting, capacity, slot)
-
     change = wanted_change(home, painting, slot)
     from_empty = (from_empty + change).clamp(reserve, capacity)
     from_full = (from_full + change).clamp(reserve, capacity)

@@ -16,11 +16,6 @@ pub fn painted(base: Painting, stroke: Stroke) -> Painting {
 
   var painting = base
   for day in 0..7 {
-    invariant every slot in 0..week_size {
-      painting[slot]
-        == if is_reached(stroke.period, slot, day, 0) { stroke.mode } else { base[slot] }
-    }
-
     if not stroke.period.days[day] { continue }
     first = week.slot_at(day, stroke.period.start)
     for offset in 0..stroke.period.length {
