@@ -40,6 +40,8 @@ test "a day's bars show what the house runs on, and where the rest goes" {
   expect bar(tab, "stored", 24) == ["0", "1000"] and bar(tab, "sold", 24) == ["1000", "500"]
   expect bar(tab, "from_battery", 26) == ["-300", "300"]
     and bar(tab, "from_grid", 26) == ["-500", "200"]
+  expect tab.attribute(css(".price-chart polyline"), "points")
+    == "0,-10000 8,-10000 8,-20000 32,-20000 32,-40000 40,-40000 40,-20000 48,-20000"
   expect tab.texts(css(".rate")) == ["10p", "20p", "40p", "20p"]
   expect tab.texts(css(".axis")) == ["40p", "0p", "1.0 kW", "0", "3.0 kW"]
 }

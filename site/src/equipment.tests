@@ -1,6 +1,7 @@
 import test_tabs { css, role }
 import ./helpers { open_plan, plain_plan, points, verdict, wait_for_proposal, week_costs }
 import ./rules/fixtures { stroke }
+import ./rules/timer { Timer }
 
 with test_tabs
 
@@ -71,4 +72,27 @@ test "a timer that stops at midnight needs two windows for a night" {
   tab.click("Save")
   expect tab.texts(css(".window strong")) == ["00:00–04:00", "23:30–24:00"]
     and tab.is_visible("Any days")
+}
+
+test "a timer with another window gets a new search" {
+  var plan = plain_plan([stroke(:hold, 0, 0)])
+  plan.timer = Timer { ..plan.timer, window_count: 1, idle_mode: :hold }
+  tab = open_plan(plan)
+  expect week_costs(tab)[2] == "£36.40"
+  tab.click("Edit Timer")
+  tab.type("Windows it holds", "2")
+  tab.click("Save")
+  wait_for_proposal(tab)
+  expect week_costs(tab)[2] == "£28.70"
+}
+
+test "spare sun fills a battery on Hold only once that's ticked" {
+  var plan = plain_plan([stroke(:hold, 0, 32)])
+  plan.home.week[24].sun = 1500
+  tab = open_plan(plan)
+  expect points(tab, 0, "level", [25]) == ["25,80.0"]
+  tab.click("Edit Battery")
+  tab.click("Spare sun still charges it on Hold")
+  tab.click("Save")
+  expect points(tab, 0, "level", [25]) == ["25,64.0"]
 }

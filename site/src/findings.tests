@@ -22,6 +22,8 @@ test "running out in the evening is marked, and priced for the dear hours alone"
   expect tab.texts(css("[data-day='5'] .pin")) == ["Full 02:30", "Empty 18:00"]
   expect tab.texts(css("[data-day='0'] .pin")) == ["Full 02:30", "Empty 20:00"]
   expect tab.count(css(".pin.costly")) == 2
+  hatching = tab.attribute(css("[data-day='5'] .dry"), "style") else ""
+  expect hatching.contains("left: 75%") and hatching.contains("width: 25%")
 
   tab.click("Show me")
   expect tab.texts(css(".finding strong"))[0] == "Nothing is bought in the dearest hours"

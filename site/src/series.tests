@@ -18,6 +18,10 @@ test "the cards sum up what's been entered" {
   tab = open_plan(plain_plan([]))
   expect summaries(tab)
     == ["10p to 40p", "24.0 kWh a day", "0.0 kWh a day", "5p", "5 kWh", "2 windows"]
+
+  // The little chart adds up the seven days, and its peak starts at 16:00.
+  outline = tab.attribute(css(".sparkline.series-price polygon"), "points") else ""
+  expect outline.contains(" 32,-140000 32,-280000 ")
 }
 
 test "a price that's set for some hours changes those days' costs, and the proposal" {
@@ -115,6 +119,9 @@ test "a block from a spreadsheet is pasted as one step" {
   tab = open_grid()
   tab.paste(css("[role=grid]"), "30\t12.125\n50\t-2\n")
   expect day_costs(tab)[..4] == ["£5.20", "£5.50", "£5.15", "£5.20"]
+  expect tab.texts(css("[role=grid] tbody td"))[..20]
+    .join(" ")
+    .contains("00:30 10 30 12.125 10 10 10 10")
   tab.click(css("dialog [aria-label=Undo]"))
   expect week_costs(tab)[0] == "£36.40"
 }
