@@ -12,7 +12,7 @@ fn choose_from_menu(tab: BrowserTab, item: Str) {
 
 fn open_file(tab: BrowserTab, text: Str) {
   tab.add_file("plan.json", "application/json", text.bytes)
-  tab.type("A file that this page saved", "plan.json")
+  tab.type(css("input[type=file]"), "plan.json")
 }
 
 test "a plan that's saved to a file comes back after starting again" {

@@ -2,6 +2,7 @@
 import browser
 import icons { Icon }
 import json
+import uploads
 import widgets/menus
 import widgets/toasts
 import ../rules/plan { Plan, example }
@@ -34,7 +35,7 @@ pub view PlanMenu() {
 }
 
 view OpenFile(on.done) {
-  var refusals = 0
+  var is_refused = false
 
   action open(file: File) {
     restart if running
@@ -43,23 +44,17 @@ view OpenFile(on.done) {
       replace_plan(plan, "The file is open.")
       await on.done()
     } else {
-      @refusals += 1
-      Window.focus("plan-file")
+      @is_refused = true
     }
   }
 
-  // A new key replaces the field, so that the same file can be chosen again.
-  <label>
-    "A file that this page saved"
-    <input
-      type="file"
-      id="plan-file"
-      accept=".json"
-      key={@refusals}
-      on.change={for file in event.files { open(file) }}
-    />
-  </label>
-  if @refusals > 0 {
+  <uploads.DropZone class="empty" on.files={for file in value { open(file) }}>
+    <p>"Drop a file that this page saved here, or choose one."</p>
+    <uploads.FileButton accept=".json" on.files={for file in value { open(file) }}>
+      "Choose a file"
+    </uploads.FileButton>
+  </uploads.DropZone>
+  if @is_refused {
     <p class="alert danger" role="alert">
       "That isn’t a plan from this page, so nothing was changed."
     </p>
