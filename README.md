@@ -15,7 +15,7 @@ It's written in Stet, whose pages are experimental. It has only been tried in Ch
 2. Pick a brush and drag across the week. The keyboard works too, and **By times** suits a phone or a period that crosses midnight.
 3. Compare your painting with the proposal, and copy the windows of the one that you like into your timer.
 
-Every change can be undone, until you reload or another tab changes the plan. The **⋯** menu saves the plan to a file.
+The last 100 changes can be undone, until you reload or another tab changes the plan. The **⋯** menu saves the plan to a file.
 
 ## Open questions
 

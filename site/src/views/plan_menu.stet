@@ -49,7 +49,7 @@ view OpenFile(on.done) {
   }
 
   <uploads.DropZone class="empty" on.files={for file in value { open(file) }}>
-    <p>"Drop a file that this page saved here, or choose one."</p>
+    <p>"Drop a saved plan here, or choose its file."</p>
     <uploads.FileButton accept=".json" on.files={for file in value { open(file) }}>
       "Choose a file"
     </uploads.FileButton>
