@@ -54,6 +54,11 @@ pub fn Battery.can_hold(self, level: Int) -> Bool { @reserve() <= level <= @capa
 
 // How far the level would move if the battery could never be full or empty.
 pub fn Battery.wanted_change(self, mode: Mode, use: Energy, sun: Energy) -> Int {
+  // `run`'s claims fix the amount. These fix the direction, which also counts at a limit.
+  claim (result < 0) == (mode == :supply and use > sun)
+  claim if mode == :charge { result > 0 }
+  claim if mode != :charge and result > 0 { sun > use and @stores_sun_on(mode) }
+
   most_drawn = @charge_watts / 2
   if mode == :charge { return most_drawn * @efficiency_percent / 100 }
   if use > sun {
@@ -62,6 +67,15 @@ pub fn Battery.wanted_change(self, mode: Mode, use: Energy, sun: Energy) -> Int 
 
   if mode == :hold and not @stores_sun_on_hold { return 0 }
   min(sun - use, most_drawn) * @efficiency_percent / 100
+}
+
+spec fn Battery.stores_sun_on(self, mode: Mode) -> Bool { mode != :hold or @stores_sun_on_hold }
+
+// Whether a half hour stored all that it could of `offered`. Either it filled the battery, or one
+// more watt-hour would have taken more than was offered, or more than the battery can draw.
+spec fn Battery.stored_all_of(self, offered: Int, flow: Flow) -> Bool {
+  flow.level == @capacity
+    or (flow.drawn() - flow.lost + 1) * 100 > min(offered, @charge_watts / 2) * @efficiency_percent
 }
 
 // What the battery has to draw in order to store `gain`. Rounding counts as a loss.
@@ -99,6 +113,18 @@ pub fn Battery.run(self, level: Int, mode: Mode, use: Energy, sun: Energy) -> Fl
   claim if mode == :supply and result.grid_to_house > 0 {
     result.level == @reserve() or result.battery_to_house == @supply_watts / 2
   }
+
+  // Charge runs at full power until the battery is full. Spare sun is stored in the same way,
+  // unless the battery is set to leave it alone on Hold.
+  claim if mode == :charge { @stored_all_of(@charge_watts / 2, result) }
+  claim if @stores_sun_on(mode) { @stored_all_of(sun - use, result) }
+  claim if not @stores_sun_on(mode) { result.drawn() == 0 and result.level == level }
+
+  // The sun serves the house first, and is never sold while anything is bought. Nor does the
+  // battery lose energy by charging and supplying at once.
+  claim result.sun_to_house == min(use, sun)
+  claim result.sold == 0 or result.grid_to_house + result.grid_to_battery == 0
+  claim result.drawn() == 0 or result.battery_to_house == 0
 
   next = (level + @wanted_change(mode, use, sun)).clamp(@reserve(), @capacity)
   gain = max(next - level, 0)
