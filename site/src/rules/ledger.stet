@@ -16,19 +16,38 @@ pub data Ledger { start_level: Int, flows: List<Flow>, cost: Int } where flows.s
 pub fn Ledger.end_level(self) -> Int { @flows[week_size - 1].level }
 
 pub fn Ledger.level_before(self, slot: Slot) -> Int {
+  claim if slot > 0 { result == @flows[slot - 1].level } else { result == @start_level }
+
   if slot == 0 { @start_level } else { @flows[slot - 1].level }
 }
 
 pub fn Ledger.day_cost(self, home: Home, day: Day) -> Int {
+  claim result
+    == range_list(day * 48, day * 48 + 48).sum(slot => cost_of(@flows[slot], home.week[slot]))
+
   week.slots_of(day).sum(slot => cost_of(@flows[slot], home.week[slot]))
 }
 
 pub fn cost_of(flow: Flow, now: Conditions) -> Int {
+  // She pays for what the house and the battery take from the grid, and is paid for what's sold.
+  claim result
+    == (flow.grid_to_house + flow.grid_to_battery) * now.price - flow.sold * now.export_price
+
   flow.bought() * now.price - flow.sold * now.export_price
 }
 
+// What a meter would charge for a half hour in which `net` came in from the grid. It's written from
+// the meter's side, and knows nothing of a Flow.
+spec fn metered(net: Int, now: Conditions) -> Int {
+  net * if net > 0 { now.price } else { now.export_price }
+}
+
 // Rounds to the nearest penny, with a half going up.
-pub fn pennies(cost: Int) -> Int { (cost + penny / 2).floor_div(penny) }
+pub fn pennies(cost: Int) -> Int {
+  claim -500_000 <= cost - result * 1_000_000 < 500_000
+
+  (cost + penny / 2).floor_div(penny)
+}
 
 pub fn follow(home: Home, painting: Painting) -> Ledger {
   // The week ends with the charge that it started with.
@@ -56,6 +75,13 @@ pub fn follow(home: Home, painting: Painting) -> Ledger {
   var flows = List<Flow>(), level = start_level, cost = 0
   for slot in 0..week_size {
     invariant level == level_after(home, painting, start_level, slot)
+    invariant flows.size == slot
+      and level == if slot == 0 { start_level } else { flows[slot - 1].level }
+    invariant every past in 0..slot {
+      before = if past == 0 { start_level } else { flows[past - 1].level }
+      home.battery.can_hold(before) and flows[past] == run(home, painting, past, before)
+    }
+
     invariant (level - start_level + flows.sum(flow => flow.battery_to_house)) * 100
       <= flows.sum(flow => flow.drawn()) * home.battery.efficiency_percent
     invariant cost == range_list(0, slot).sum(past => cost_of(flows[past], home.week[past]))
@@ -72,6 +98,8 @@ pub fn follow(home: Home, painting: Painting) -> Ledger {
 // A battery that holds all week, and leaves the sun alone, is the same as none.
 pub fn without_battery(home: Home) -> Ledger {
   claim every flow in result.flows { flow.drawn() == 0 and flow.battery_to_house == 0 }
+  claim result.cost == range_list(0, week_size)
+    .sum(slot => metered(home.week[slot].use - home.week[slot].sun, home.week[slot]))
 
   battery = Battery { ..home.battery, stores_sun_on_hold: false }
   follow(Home { ..home, battery }, painting.filled(:hold))
@@ -79,6 +107,12 @@ pub fn without_battery(home: Home) -> Ledger {
 
 fn run(home: Home, painting: Painting, slot: Slot, level: Int) -> Flow {
   require home.battery.can_hold(level)
+  spec now = home.week[slot]
+  claim result == home.battery.run(level, painting[slot], now.use, now.sun)
+
+  // No energy is free. A half hour is charged for all that the house used, and all that was lost or
+  // added to the battery, less what the roof made.
+  claim cost_of(result, now) == metered(now.use - now.sun + result.lost + result.level - level, now)
 
   home.battery.run(level, painting[slot], home.week[slot].use, home.week[slot].sun)
 }
