@@ -33,6 +33,11 @@ pub fn choose(home: Home, timer: Timer, choices: [Painting]) -> Proposal {
     not fits(timer, choice) or weekly_pennies(home, result.painting) <= weekly_pennies(home, choice)
   }
 
+  claim if choices.size > 0 and fits(timer, choices[0]) {
+    result.painting == choices[0]
+      or weekly_pennies(home, result.painting) < weekly_pennies(home, choices[0])
+  }
+
   best = choices
       .filter(choice => fits(timer, choice))
       .min_by(choice => weekly_pennies(home, choice))
@@ -47,6 +52,16 @@ pub fn propose(home: Home, timer: Timer, own: Painting, found: [Painting]) -> Pr
   // If her painting fits her timer, taking the proposal never costs her more.
   claim if fits(timer, own) {
     weekly_pennies(home, result.painting) <= weekly_pennies(home, own)
+  }
+
+  // Nor is she asked to change it for nothing.
+  claim if fits(timer, own) and result.painting != own {
+    weekly_pennies(home, result.painting) < weekly_pennies(home, own)
+  }
+
+  // Nothing that the search found is passed over for a dearer painting, unless it doesn't fit.
+  claim every other in found {
+    not fits(timer, other) or weekly_pennies(home, result.painting) <= weekly_pennies(home, other)
   }
 
   choose(home, timer, [own] + found)

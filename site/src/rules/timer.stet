@@ -58,6 +58,17 @@ pub fn Timer.accepts(self, windows: [Stroke]) -> Bool {
     }
   }
 
+  // Those are the only reasons for which it refuses.
+  claim result or windows.size > @window_count or any window in windows {
+    days = window.period.days
+    (not @can_cross_midnight and window.period.start + window.period.length > day_size)
+      or (@day_choice == :every_day and days.has(false))
+      or (@day_choice == :week_and_weekend
+        and not (days.has(true) and every day in 0..7 {
+          days[day] == days[if day < 5 { 0 } else { 5 }]
+        }))
+  }
+
   windows.size <= @window_count and windows.all(window => @allows(window.period))
 }
 

@@ -21,7 +21,7 @@ pub live own_windows = saved.timer.windows_for(brush.painting)
 pub live pennies_without_battery = pennies(@bare_ledger.cost)
 pub live own_pennies = pennies(@own_ledger.cost)
 pub live proposed_pennies = pennies(@proposed_ledger.cost)
-pub live verdict = judge(saved.timer.accepts(@own_windows), @own_pennies, @proposed_pennies)
+pub live verdict = judge(saved.home, brush.painting, proposer.proposal)
 
 pub live painting = if @side == :own { brush.painting } else { proposer.proposal.painting }
 pub live windows = if @side == :own { @own_windows } else { proposer.proposal.windows }
