@@ -27,3 +27,14 @@ test "the proposal's windows follow the prices, and can be copied" {
   tab.click("Copy the windows")
   expect tab.copied() == "Charge 00:00–16:00, Every day\nSupply at all other times."
 }
+
+test "a night that the weekend carries on from fits a timer of two windows" {
+  var plan = plain_plan([])
+  plan.timer.day_choice = :week_and_weekend
+  tab = open_plan(plan)
+  paint_by_times(tab, "Charge", "Every day", "23:30", "05:30")
+  paint_by_times(tab, "Charge", "Sat, Sun", "05:30", "08:00")
+  expect tab.texts(css(".window"))
+    == ["Charge 05:30–08:00 Sat, Sun", "Charge 23:30–05:30 Every day"]
+  expect tab.texts(css(".window-count")) == ["2 of 2"] and tab.count(css(".misfit")) == 0
+}

@@ -3,6 +3,7 @@
 import ./home { Home }
 import ./ledger
 import ./painting { Painting, Stroke }
+import ./setting { windows_for }
 import ./timer { Timer }
 
 pub type Proposal {
@@ -16,7 +17,7 @@ pub type Proposal {
   claim @timer.reproduces(@windows, @painting)
 
 pub fn fits(timer: Timer, painting: Painting) -> Bool {
-  windows = timer.windows_for(painting)
+  windows = windows_for(timer, painting)
   timer.accepts(windows) and timer.reproduces(windows, painting)
 }
 
@@ -42,7 +43,7 @@ pub fn choose(home: Home, timer: Timer, choices: [Painting]) -> Proposal {
       .filter(choice => fits(timer, choice))
       .min_by(choice => weekly_pennies(home, choice))
     else return Proposal { timer, windows: [], painting: painting.filled(timer.idle_mode) }
-  Proposal { timer, windows: timer.windows_for(best), painting: best }
+  Proposal { timer, windows: windows_for(timer, best), painting: best }
 }
 
 // The owner's painting goes first, so that she's only asked to change it for a real saving.

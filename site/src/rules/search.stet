@@ -184,7 +184,7 @@ fn Search.best_stroke(self, base: Painting, strokes: [Stroke], cost_limit: Int) 
   priced = strokes.map(stroke => (@pricer.cost(painted(base, stroke)), stroke))
   for (cost, stroke) in priced.filter(it => it.0 < cost_limit).sorted_by(it => it.0) {
     painting = painted(base, stroke)
-    windows = @timer.windows_for(painting)
+    windows = @timer.stretches(painting)
     if @timer.accepts(windows) {
       return Candidate { painting, windows, score: cost + windows.size * window_worth }
     }

@@ -61,7 +61,7 @@ test "each painting fits its number of windows, and another window never costs m
 
   found = cheapest_paintings(home, timer)
   for index, painting in found {
-    expect Timer { ..timer, window_count: index + 1 }.accepts(timer.windows_for(painting))
+    expect Timer { ..timer, window_count: index + 1 }.accepts(timer.stretches(painting))
     if index > 0 {
       expect pennies(home, painting) <= pennies(home, found[index - 1])
     }
@@ -73,7 +73,7 @@ test "each painting fits its number of windows, and another window never costs m
 test "of the timings that cost the same, it takes the tariff's own" {
   example = plan.example()
   best = cheapest_paintings(example.home, example.timer)[2]
-  expect example.timer.windows_for(best)[0] == stroke(:charge, 1, 11)
+  expect example.timer.stretches(best)[0] == stroke(:charge, 1, 11)
 }
 
 test "for any battery and prices, what's found fits and is no dearer than setting nothing" (
@@ -87,6 +87,6 @@ test "for any battery and prices, what's found fits and is no dearer than settin
   for slot in 0..week_size { home.week[slot] = pattern[slot / 12 % 4] }
   timer = Timer { ..plain_timer, idle_mode, can_cross_midnight }
   best = cheapest_paintings(home, timer)[1]
-  expect timer.accepts(timer.windows_for(best))
+  expect timer.accepts(timer.stretches(best))
   expect pennies(home, best) <= pennies(home, over(idle_mode, []))
 }

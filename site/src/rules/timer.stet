@@ -34,8 +34,20 @@ pub fn Timer.allows_days(self, days: Days) -> Bool {
   }
 }
 
+// As many of these days as one window can be set for.
+pub fn Timer.most_of(self, days: Days) -> Days {
+  if @allows_days(days) { return days }
+  if @day_choice == :every_day { return [false; 7] }
+  if not days[..5].has(false) { return week.weekdays }
+  if not days[5..].has(false) { week.weekend } else { [false; 7] }
+}
+
 pub fn Timer.allows(self, period: Period) -> Bool {
   @allows_days(period.days) and (@can_cross_midnight or not period.crosses_midnight())
+}
+
+pub fn Timer.allows_all(self, windows: [Stroke]) -> Bool {
+  windows.all(window => @allows(window.period))
 }
 
 pub fn Timer.accepts(self, windows: [Stroke]) -> Bool {
@@ -69,7 +81,7 @@ pub fn Timer.accepts(self, windows: [Stroke]) -> Bool {
         }))
   }
 
-  windows.size <= @window_count and windows.all(window => @allows(window.period))
+  windows.size <= @window_count and @allows_all(windows)
 }
 
 // Whether the timer, once it's set to `windows`, does just what's painted.
@@ -89,9 +101,9 @@ pub fn Timer.reproduces(self, windows: [Stroke], painting: Painting) -> Bool {
   true
 }
 
-// The windows that make up a painting, whether or not the timer has room for them. Stretches that
-// have the same mode and times share a window.
-pub fn Timer.windows_for(self, painting: Painting) -> List<Stroke> {
+// The plain way to read a painting as windows, whether or not the timer can take them. Stretches
+// that have the same mode and times share a window. setting.stet has the cleverer ways.
+pub fn Timer.stretches(self, painting: Painting) -> List<Stroke> {
   by_day = List.filled_by(7, day => runs(painting[day * day_size..(day + 1) * day_size]))
   cut = @gather(by_day)
   if not @can_cross_midnight { return cut }

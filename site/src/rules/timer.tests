@@ -1,24 +1,24 @@
 import ./fixtures { over, plain_timer, stroke }
 
-fn fits(timer: Timer, painting: Painting) -> Bool { timer.accepts(timer.windows_for(painting)) }
+fn fits(timer: Timer, painting: Painting) -> Bool { timer.accepts(timer.stretches(painting)) }
 
 test "only what differs from the idle mode takes a window" {
   painting = over(:supply, [stroke(:charge, 4, 10)])
-  expect plain_timer.windows_for(over(:supply, [])).is_empty()
-  expect plain_timer.windows_for(painting) == [stroke(:charge, 4, 10)]
-  expect Timer { ..plain_timer, idle_mode: :hold }.windows_for(painting)
+  expect plain_timer.stretches(over(:supply, [])).is_empty()
+  expect plain_timer.stretches(painting) == [stroke(:charge, 4, 10)]
+  expect Timer { ..plain_timer, idle_mode: :hold }.stretches(painting)
     == [stroke(:charge, 4, 10), stroke(:supply, 10, 4)]
 }
 
 test "a night is one window, or two if the timer stops at midnight" {
   painting = over(:supply, [stroke(:charge, 47, 11)])
-  expect plain_timer.windows_for(painting) == [stroke(:charge, 47, 11)]
-  expect Timer { ..plain_timer, can_cross_midnight: false }.windows_for(painting)
+  expect plain_timer.stretches(painting) == [stroke(:charge, 47, 11)]
+  expect Timer { ..plain_timer, can_cross_midnight: false }.stretches(painting)
     == [stroke(:charge, 0, 11), stroke(:charge, 47, 0)]
 }
 
 test "a mode that lasts all week is one window of a whole day" {
-  expect plain_timer.windows_for(over(:hold, [])) == [stroke(:hold, 0, 0)]
+  expect plain_timer.stretches(over(:hold, [])) == [stroke(:hold, 0, 0)]
 }
 
 test "one window too many doesn't fit" {
@@ -38,7 +38,7 @@ test "days that differ fit only a timer that can tell them apart" {
 test "stretches aren't joined at midnight if the timer has no such days" {
   strokes = [stroke(:charge, 0, 10, days: week.weekdays), stroke(:charge, 46, 0)]
   timer = Timer { ..plain_timer, day_choice: :week_and_weekend }
-  expect timer.windows_for(over(:supply, strokes)) == strokes
+  expect timer.stretches(over(:supply, strokes)) == strokes
 }
 
 test "windows that leave out or contradict a half hour don't reproduce the painting" {
@@ -49,7 +49,7 @@ test "windows that leave out or contradict a half hour don't reproduce the paint
 
 test "a painting's windows give it back, and never overlap" (timer: Timer, strokes: List<Stroke>) {
   painting = over(:hold, strokes)
-  windows = timer.windows_for(painting)
+  windows = timer.stretches(painting)
   expect over(timer.idle_mode, windows) == painting
   expect timer.reproduces(windows, painting)
   for slot in 0..week_size {

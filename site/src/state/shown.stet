@@ -1,5 +1,6 @@
 // Which of the two paintings is on the board, and what follows from each.
 import ../rules/ledger { follow, pennies, without_battery }
+import ../rules/setting { windows_for }
 import ../rules/spells { find_spells }
 import ../rules/verdict { judge }
 import ./brush
@@ -16,7 +17,7 @@ pub var side = Side.own
 pub live bare_ledger = without_battery(saved.home)
 pub live own_ledger = follow(saved.home, brush.painting)
 pub live proposed_ledger = follow(saved.home, proposer.proposal.painting)
-pub live own_windows = saved.timer.windows_for(brush.painting)
+pub live own_windows = windows_for(saved.timer, brush.painting)
 
 pub live pennies_without_battery = pennies(@bare_ledger.cost)
 pub live own_pennies = pennies(@own_ledger.cost)
