@@ -17,6 +17,11 @@ pub type Proposal {
   claim @timer.reproduces(@windows, @painting)
 
 pub fn fits(timer: Timer, painting: Painting) -> Bool {
+  // A painting fits exactly when there's some way to set the timer to it.
+  claim result == any setting: List<Stroke> {
+    timer.accepts(setting) and timer.reproduces(setting, painting)
+  }
+
   windows = windows_for(timer, painting)
   timer.accepts(windows) and timer.reproduces(windows, painting)
 }

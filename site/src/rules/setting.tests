@@ -1,3 +1,4 @@
+import ./battery { Mode }
 import ./fixtures { over, plain_timer, stroke }
 import ./proposal { fits }
 

@@ -36,6 +36,14 @@ pub fn Timer.allows_days(self, days: Days) -> Bool {
 
 // As many of these days as one window can be set for.
 pub fn Timer.most_of(self, days: Days) -> Days {
+  claim every day in 0..7 { days[day] or not result[day] }
+  claim if result.has(true) { @allows_days(result) }
+  claim every other: Days {
+    if @allows_days(other) and (every day in 0..7 { days[day] or not other[day] }) {
+      every day in 0..7 { result[day] or not other[day] }
+    }
+  }
+
   if @allows_days(days) { return days }
   if @day_choice == :every_day { return [false; 7] }
   if not days[..5].has(false) { return week.weekdays }
