@@ -50,6 +50,9 @@ html, body { background: var(--paper); font-variant-numeric: tabular-nums; }
 .note { color: var(--muted-foreground); font-size: 0.8rem; }
 .hint { margin: -0.6rem 0 0; }
 
+/* Stet adds a refused entry's message itself, so a view's own styles don't reach it. */
+.one-line > .field-error { grid-column: 1 / -1; order: 1; margin: 0; }
+
 .legend {
   display: flex;
   flex-wrap: wrap;

@@ -49,6 +49,64 @@ test "a battery that's blank or out of range isn't saved, and Cancel forgets it"
   expect (tab.value("Capacity (kWh)"), tab.value("Reserve (%)")) == ("5.00", "20")
 }
 
+test "each of the battery's fields takes its limits, and gives its range just past them" {
+  set_time_limit(120s)
+  tab = open_plan(evenings)
+  for (field, allowed, refused, message) in [
+    ("Capacity (kWh)", ["0.50", "100.00"], ["0.2", "0.49", "100.01"], "Enter from 0.5 to 100 kWh."),
+    ("Reserve (%)", ["0", "100"], ["-5", "-1", "101"], "Enter a whole number from 0 to 100."),
+    ("Charges at (kW)", ["0.10", "30.00"], ["0", "0.09", "30.01"], "Enter from 0.1 to 30 kW."),
+    ("Supplies up to (kW)", ["0.10", "30.00"], ["0", "0.09", "30.01"], "Enter from 0.1 to 30 kW."),
+    (
+      "Round-trip efficiency (%)",
+      ["50", "100"],
+      ["0", "49", "101"],
+      "Enter a whole number from 50 to 100.",
+    ),
+  ] {
+    tab.click("Edit Battery")
+    for entry in refused {
+      tab.type(field, entry)
+      tab.click("Save")
+      expect tab.texts(css(".field-error")) == [message]
+    }
+
+    for entry in allowed {
+      tab.type(field, entry)
+      tab.click("Save")
+      tab.click("Edit Battery")
+      expect tab.value(field) == entry
+    }
+
+    tab.click("Cancel")
+  }
+}
+
+test "a capacity that's blank or isn't a number is told so" {
+  tab = open_plan(evenings)
+  tab.click("Edit Battery")
+  for (entry, message) in [
+    ("", "This is required."),
+    ("lots", "Enter a plain number such as 1.50, with at most 2 decimal places."),
+  ] {
+    tab.type("Capacity (kWh)", entry)
+    tab.click("Save")
+    expect tab.texts(css(".field-error")) == [message]
+  }
+}
+
+test "saving the battery keeps what another tab has changed in its other fields" {
+  tab = open_plan(evenings)
+  tab.click("Edit Battery")
+  tab.type("Reserve (%)", "60")
+  other = test_tabs.open_tab("/")
+  other.click("Edit Battery")
+  other.type("Capacity (kWh)", "10")
+  other.click("Save")
+  tab.click("Save")
+  expect tab.is_visible("10 kWh") and tab.is_visible("60% reserve, 20% loss")
+}
+
 test "the proposal shrinks with the timer" {
   tab = open_plan(evenings)
   tab.click("Edit Timer")

@@ -6,6 +6,12 @@ with test_tabs
 
 fn summaries(tab: BrowserTab) -> List<Text> { tab.texts(css(".setup-card strong")) }
 
+// All that the page is saying about an entry, in the dialog or in a toast.
+fn messages(tab: BrowserTab) -> List<Text> {
+  tab.texts(css("dialog :is([role=status], [role=alert], .field-error), .toast"))
+    .filter(text => not text.is_empty())
+}
+
 fn set_hours(tab: BrowserTab, days: Str, from: Str, until: Str, unit: Str, amount: Str) {
   tab.type("Days", days)
   tab.type("From", from)
@@ -61,6 +67,32 @@ test "an amount that's missing or out of range is refused, with the range" {
   expect tab.is_disabled("Undo")
 }
 
+test "an amount that isn't a number is told so, in place of the last refusal" {
+  tab = open_plan(plain_plan([]))
+  tab.click("Edit Prices")
+  set_hours(tab, "Mon", "12:00", "13:00", "pence per kWh", "1000")
+  expect messages(tab) == ["Enter from -999 to 999 pence per kWh."]
+  set_hours(tab, "Mon", "12:00", "13:00", "pence per kWh", "lots")
+  expect messages(tab) == ["Enter a plain number such as 0.500, with at most 3 decimal places."]
+  set_hours(tab, "Mon", "12:00", "13:00", "pence per kWh", "999")
+  expect messages(tab).is_empty() and summaries(tab)[0] == "10p to 999p"
+}
+
+test "a total that can't be scaled to is told why" {
+  tab = open_plan(plain_plan([]))
+  tab.click("Edit Household use")
+  for (total, message) in [
+    ("", "Enter how many kWh there are in an average day."),
+    ("1201", "That would put more than 25 kWh in a half hour."),
+    ("-1", "Enter how many kWh there are in an average day."),
+    ("lots", "Enter a plain number such as 0.500, with at most 3 decimal places."),
+  ] {
+    tab.type("kWh in an average day", total)
+    tab.click("Scale the week")
+    expect messages(tab) == [message] and summaries(tab)[1] == "24.0 kWh a day"
+  }
+}
+
 test "use can be scaled to a bill's total, and the dialog can undo it" {
   tab = open_plan(plain_plan([]))
   tab.click("Edit Household use")
@@ -105,10 +137,10 @@ test "drawing over the chart changes the half hours that it crosses, on the chos
   expect week_costs(tab)[0] == "£35.20"
 }
 
-// Opens the prices as a grid, with its cursor on Tuesday at 00:30.
-fn open_grid() -> BrowserTab {
+// Opens a series as a grid, with its cursor on Tuesday at 00:30.
+fn open_grid(card: Str = "Prices") -> BrowserTab {
   tab = open_plan(plain_plan([]))
-  tab.click("Edit Prices")
+  tab.click("Edit {card}")
   tab.click("Type or paste")
   tab.focus(css("[role=grid]"))
   for key in ["down", "right", "right"] { tab.press(key) }
@@ -118,6 +150,7 @@ fn open_grid() -> BrowserTab {
 test "a block from a spreadsheet is pasted as one step" {
   tab = open_grid()
   tab.paste(css("[role=grid]"), "30\t12.125\n50\t-2\n")
+  expect messages(tab) == ["Changed 4 cells"]
   expect day_costs(tab)[..4] == ["£5.20", "£5.50", "£5.15", "£5.20"]
   expect tab.texts(css("[role=grid] tbody td"))[..20]
     .join(" ")
@@ -140,9 +173,30 @@ test "a cell can be typed over" {
   expect day_costs(tab)[1] == "£5.70" and tab.is_visible("Done")
 }
 
-test "a paste that has a price out of range changes nothing" {
+test "a paste that has a price out of range changes nothing, and says only that" {
   tab = open_grid()
-  tab.paste(css("[role=grid]"), "30\n1000\n")
-  expect tab.is_visible("Nothing was changed. Enter from -999 to 999 pence per kWh.")
-  expect week_costs(tab)[0] == "£36.40"
+  for (pasted, row) in [("30\n1000\n", "01:00"), ("1000\t2", "00:30"), ("2\t-999.001", "00:30")] {
+    tab.paste(css("[role=grid]"), pasted)
+    expect messages(tab) == ["Nothing was changed. In {row}, Enter a price from -999 to 999."]
+    expect week_costs(tab)[0] == "£36.40"
+  }
+
+  tab.paste(css("[role=grid]"), "999\t-999")
+  expect messages(tab) == ["Changed 2 cells"] and summaries(tab)[0] == "−999p to 999p"
+}
+
+test "a cell that's typed out of range stays open, with its own series' range" {
+  tab = open_grid(card: "Household use")
+  tab.press("enter")
+  for amount in ["25.001", "-0.001"] {
+    tab.type(css("[role=grid] input"), amount)
+    tab.press("enter")
+    expect messages(tab) == ["Enter from 0 to 25 kWh per half hour."]
+    expect week_costs(tab)[0] == "£36.40"
+  }
+
+  // That's 24.5 kWh more, at 10p.
+  tab.type(css("[role=grid] input"), "25")
+  tab.press("enter")
+  expect week_costs(tab)[0] == "£38.85"
 }

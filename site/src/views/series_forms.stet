@@ -10,17 +10,16 @@ pub fn unit(series: Series) -> Text {
   if series.is_price { "{saved.plan.currency.small_name} per kWh" } else { "kWh per half hour" }
 }
 
-pub fn range_problem(series: Series) -> Text {
+fn range_problem(series: Series) -> Text {
   "Enter from {wording.decimal(series.lowest())} to {wording.decimal(series.highest())} {unit(series)}."
 }
 
 pub view PeriodForm(series: Series) {
   var choice = Choice {}
-  var amount: Thousandths? = none
   var problem = ""
 
-  fn submit() {
-    if @amount is some(entered) and series.allows(entered.units) {
+  fn submit(amount: Thousandths?) {
+    if amount is some(entered) and series.allows(entered.units) {
       saved.change(plan => series.set_period(edit plan.home, @choice.period(), entered.units))
       @problem = ""
     } else {
@@ -28,13 +27,13 @@ pub view PeriodForm(series: Series) {
     }
   }
 
-  <form on.submit={submit()}>
+  <form class="one-line" on.submit={submit(form)} on.input={@problem = ""}>
     <PeriodFields choice={edit @choice}/>
     // A phone's decimal keypad has no minus, which a price may need.
     <label>
       {unit(series)} <input
         inputmode={if series.is_price { "text" } else { "decimal" }}
-        value={edit @amount}
+        name="amount"
       />
     </label>
     <button>"Set these hours"</button>
@@ -43,11 +42,10 @@ pub view PeriodForm(series: Series) {
 }
 
 pub view ScaleForm(series: Series) {
-  var daily: Thousandths? = none
   var problem = ""
 
-  fn submit() {
-    watt_hours = @daily?.units else -1
+  fn submit(daily: Thousandths?) {
+    watt_hours = daily?.units else -1
     if watt_hours < 0 {
       @problem = "Enter how many kWh there are in an average day."
       return
@@ -64,11 +62,11 @@ pub view ScaleForm(series: Series) {
     }
   }
 
-  <form on.submit={submit()}>
+  <form class="one-line" on.submit={submit(form)} on.input={@problem = ""}>
     <span class="note">
       "If you only know the total, as from a bill, keep this shape and scale it."
     </span>
-    <label>"kWh in an average day" <input inputmode="decimal" value={edit @daily}/></label>
+    <label>"kWh in an average day" <input inputmode="decimal" name="daily"/></label>
     <button>"Scale the week"</button>
     if not @problem.is_empty() { <p role="alert">{@problem}</p> }
   </form>

@@ -2,15 +2,16 @@
 import fields
 import extra/data_table
 import extra/data_table/grid
-import widgets/toasts
 import ../rules/series { Series }
 import ../rules/week { HalfHour, day_size }
 import ../state/saved
 import ../wording
-import ./series_forms { Thousandths, range_problem, unit }
+import ./series_forms { Thousandths, unit }
 
-// The grid finds a column by its field's name, so the days can't be a list.
+// The grid finds a column by its field's name, so the days can't be a list. The limits are on the
+// row, so that the grid itself refuses the whole of an edit, and doesn't report it as made.
 data Row {
+  series: Series,
   at: HalfHour,
   from: Text,
   mon: Thousandths,
@@ -21,14 +22,23 @@ data Row {
   sat: Thousandths,
   sun: Thousandths,
 }
+  where not series.is_price or are_allowed(series, [mon, tue, wed, thu, fri, sat, sun]),
+    "Enter a price from -999 to 999.",
+    series.is_price or are_allowed(series, [mon, tue, wed, thu, fri, sat, sun]),
+    "Enter from 0 to 25 kWh per half hour."
+
+fn are_allowed(series: Series, amounts: [Thousandths]) -> Bool {
+  amounts.all(amount => series.allows(amount.units))
+}
 
 Row is fields.Fields
 
 const day_fields: List<Text> = ["mon", "tue", "wed", "thu", "fri", "sat", "sun"]
 
-fn Row.new(amounts: [Int], at: HalfHour) -> Row {
+fn Row.new(series: Series, amounts: [Int], at: HalfHour) -> Row {
   on = List.filled_by(7, day => Thousandths.units(amounts[week.slot_at(day, at)]))
   Row {
+    series,
     at,
     from: wording.clock(at),
     mon: on[0],
@@ -60,7 +70,7 @@ fn columns() -> List<data_table.Column> {
 
 pub view SeriesGrid(series: Series) {
   live amounts = series.amounts(saved.home)
-  live rows = List.filled_by(day_size, at => Row(@amounts, at))
+  live rows = List.filled_by(day_size, at => Row(series, @amounts, at))
   live table = data_table.table(@rows, row => "{row.at}", columns(), is_paged: false)
   live cursor = grid.cursor(
     @table,
@@ -81,12 +91,7 @@ pub view SeriesGrid(series: Series) {
   </grid.Grid>
 }
 
-// One amount that's out of range stops the whole edit, so that a paste isn't left half done.
 fn save(series: Series, rows: [Row]) {
-  if not rows.all(row => row.amounts().all(amount => series.allows(amount))) {
-    return toasts.show("Nothing was changed. {range_problem(series)}", kind: :error)
-  }
-
   saved.change(plan => {
     for row in rows {
       for day, amount in row.amounts() {
