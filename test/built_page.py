@@ -1,0 +1,115 @@
+#!/usr/bin/env python3
+"""Drives the built site in Chromium, for what the page tests can't show: that the build keeps the
+refusals' messages, and that the search runs in a real worker."""
+import functools, http.server, json, os, shutil, signal, subprocess, sys, tempfile, threading, time
+
+# These run in the page.
+HELPERS = """
+const all = css => [...document.querySelectorAll(css)];
+const texts = css => all(css).map(it => it.textContent.trim()).filter(Boolean);
+const click = name =>
+  all("button").findLast(it => (it.ariaLabel ?? it.textContent.trim()) === name).click();
+const enter = (label, text) => {
+  const field = all("label").find(it => it.textContent.startsWith(label)).control;
+  field.value = text;
+  for (const event of ["input", "change"]) field.dispatchEvent(new Event(event, { bubbles: true }));
+};
+const paste = text => {
+  const grid = all("[role=grid]")[0], clipboardData = new DataTransfer();
+  clipboardData.setData("text/plain", text);
+  grid.focus();
+  grid.dispatchEvent(new KeyboardEvent("keydown", { key: "ArrowRight", bubbles: true }));
+  grid.dispatchEvent(new ClipboardEvent("paste", { clipboardData, bubbles: true, cancelable: true }));
+};
+const messages = () => texts("dialog :is([role=status], [role=alert], .field-error), .toast");
+"""
+
+
+class Files(http.server.SimpleHTTPRequestHandler):
+    def log_message(self, *_):
+        pass
+
+
+class Page:
+    """Talks to Chromium's debugger through a pipe, which it expects as descriptors 3 and 4."""
+
+    def __init__(self, chromium, profile):
+        flags = ["--headless", "--remote-debugging-pipe", f"--user-data-dir={profile}"]
+        if os.geteuid() == 0:
+            flags.append("--no-sandbox")  # Chromium won't start as root without it.
+        self.process = subprocess.Popen(
+            ["sh", "-c", 'exec "$@" 3<&0 4>&1 >/dev/null 2>&1', "sh", chromium, *flags],
+            stdin=subprocess.PIPE, stdout=subprocess.PIPE, start_new_session=True,
+        )
+        self.calls, self.unread, self.session = 0, b"", {}
+
+    def call(self, method, **params):
+        self.calls += 1
+        request = {"id": self.calls, "method": method, "params": params, **self.session}
+        self.process.stdin.write(json.dumps(request).encode() + b"\0")
+        self.process.stdin.flush()
+        while True:
+            while b"\0" not in self.unread:
+                self.unread += self.process.stdout.read1() or sys.exit("Chromium has stopped.")
+            text, self.unread = self.unread.split(b"\0", 1)
+            reply = json.loads(text)
+            if reply.get("id") == self.calls:
+                return reply.get("result", {})
+
+    def open(self, address):
+        target = self.call("Target.createTarget", url=address)
+        self.session = self.call("Target.attachToTarget", flatten=True, **target)
+
+    def run(self, code):
+        return self.call("Runtime.evaluate", expression=f"{{{HELPERS}{code}}}", returnByValue=True)
+
+    def expect(self, code, wanted):
+        deadline = time.monotonic() + 60
+        while (reply := self.run(code)).get("result", {}).get("value") != wanted:
+            if time.monotonic() > deadline:
+                sys.exit(f"{code} gave {reply}, and not {wanted}.")
+            time.sleep(0.02)
+
+    def do(self, *steps):
+        """Each step is tried until what it names has been drawn."""
+        for step in steps:
+            self.expect(f"{step}; true", True)
+
+    def close(self):
+        os.killpg(self.process.pid, signal.SIGKILL)
+        self.process.wait()
+
+
+def check(page):
+    page.expect("texts('.verdict strong')[0].startsWith('The proposal saves')", True)
+
+    page.do("click('Edit Battery')", "enter('Capacity', '0.2')", "click('Save')")
+    page.expect("messages()", ["Enter from 0.5 to 100 kWh."])
+
+    page.do("click('Cancel')", "click('Edit Prices')", "click('Type or paste')", r"paste('1000\t2')")
+    page.expect("messages()", ["Nothing was changed. In 00:00, Enter a price from -999 to 999."])
+
+
+def main():
+    chromium = os.environ.get("CHROME_PATH") or shutil.which("chromium")
+    if not chromium:
+        with open(os.environ["SKIP_FILE"], "w") as reason:
+            reason.write("Chromium wasn't found.")
+        return
+
+    files = functools.partial(Files, directory=os.environ["SITE"])
+    server = http.server.ThreadingHTTPServer(("127.0.0.1", 0), files)
+    threading.Thread(target=server.serve_forever, daemon=True).start()
+    signal.signal(signal.SIGALRM, lambda *_: sys.exit("The page has hung."))
+    signal.alarm(180)
+    with tempfile.TemporaryDirectory(ignore_cleanup_errors=True) as profile:
+        page = Page(chromium, profile)
+        try:
+            page.open(f"http://127.0.0.1:{server.server_port}/")
+            check(page)
+        finally:
+            page.close()
+
+
+if __name__ == "__main__":
+    main()
