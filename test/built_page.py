@@ -89,6 +89,13 @@ def check(page):
     page.do("click('Cancel')", "click('Edit Prices')", "click('Type or paste')", r"paste('1000\t2')")
     page.expect("messages()", ["Nothing was changed. In 00:00, Enter a price from -999 to 999."])
 
+    # The rules' tests run the search as native code. This is their summer case, as JavaScript.
+    page.do("click('Half-hourly market')", "click('Done')")
+    page.do("click('Edit Solar')", "click('Summer')", "click('Done')", "click('Edit Timer')")
+    page.do("enter('Windows it holds', '2')", "enter('A window can be set', 'every_day')")
+    page.do("click('Save')")
+    page.expect("texts('.proposed[aria-busy=false] .amount')", ["£1.41"])
+
 
 def main():
     chromium = os.environ.get("CHROME_PATH") or shutil.which("chromium")

@@ -33,29 +33,34 @@ pub fn Pricer.new(home: Home) -> Pricer {
 }
 
 pub fn Pricer.cost(self, painting: Painting) -> Int {
-  var level = @settled_level(painting), total = 0.0
-  for slot in 0..week_size {
+  var (slot, level) = @foothold(painting)
+  var total = 0.0
+  for _ in 0..week_size {
     next = @within_limits(level + @changes[Int(painting[slot]) * week_size + slot])
     gain = next - level
     drawn = if gain > 0.0 { (gain * 100.0 / @efficiency_percent).ceil() } else { gain }
     bought = @shortfalls[slot] + drawn
     total += bought * if bought > 0.0 { @prices[slot] } else { @export_prices[slot] }
     level = next
+    slot = if slot == week_size - 1 { 0 } else { slot + 1 }
   }
 
   total.to_int() else panic("a week's cost is a whole number")
 }
 
-fn Pricer.settled_level(self, painting: Painting) -> F64 {
+// Some half hour of the settled week, and the level at which it starts. Once an empty start and a
+// full one have come to the same level, so has any other, and that's often on the first day.
+fn Pricer.foothold(self, painting: Painting) -> (Int, F64) {
   var from_empty = @reserve, from_full = @capacity, total = 0.0
   for slot in 0..week_size {
+    if from_empty == from_full { return (slot, from_empty) }
     change = @changes[Int(painting[slot]) * week_size + slot]
     from_empty = @within_limits(from_empty + change)
     from_full = @within_limits(from_full + change)
     total += change
   }
 
-  if total > 0.0 { from_full } else { from_empty }
+  (0, if total > 0.0 { from_full } else { from_empty })
 }
 
 fn Pricer.within_limits(self, level: F64) -> F64 {

@@ -16,6 +16,9 @@ const window_worth = penny
 const edge_spacing = 6
 const price_jumps_tried = 6
 
+// With up to this many windows, where each one goes matters most, so the search tries harder.
+const few_windows = 4
+
 // A candidate's score is its cost, with `window_worth` added for each window.
 data Candidate { painting: Painting, windows: List<Stroke>, score: Int }
 
@@ -25,6 +28,9 @@ data Search {
   jumps: List<HalfHour>,
   edges: List<HalfHour>,
   day_sets: List<Days>,
+  // What's been tried with this number of windows. Many starts lead to the same place.
+  bases: Set<Painting> = Set(),
+  adjusted: Set<List<Stroke>> = Set(),
 }
 
 // The best painting found for one window, for two, and so on up to the number that the timer holds.
@@ -45,6 +51,7 @@ pub fn cheapest_paintings(home: Home, timer: Timer) -> List<Painting> {
   var found = List<Painting>()
   for window_count in 1..=timer.window_count {
     search.timer.window_count = window_count
+    (search.bases, search.adjusted) = (Set(), Set())
     search.improve(edit best)
     search.tidy(edit best)
     found.push(best.painting)
@@ -79,30 +86,89 @@ fn price_jump(home: Home, at: HalfHour) -> Int {
   total
 }
 
-fn Search.improve(self, edit best: Candidate) {
-  @add_stroke(copy best.painting, edit best)
+fn Search.improve(edit self, edit best: Candidate) {
+  start = copy best
+  @add_stroke(start.painting, edit best)
 
   // Neither charging nor supplying saves anything without the other, so a timer that idles on Hold
   // would never take a first step. Filling its gaps with Supply takes both steps at once.
   @add_stroke(@with_gaps_filled(best.painting), edit best)
 
+  // With too few windows, one may have done two jobs, such as charging and then keeping the charge.
+  for window in start.windows {
+    if not @has_few_windows() { break }
+    first_part = @until_first_jump(window) else continue
+    @add_stroke(painted(@erased(start.painting, window), first_part), edit best)
+  }
+
   loop {
     before = copy best
     for window in before.windows { @add_stroke(@erased(before.painting, window), edit best) }
+    if @has_few_windows() { @move_gaps(edit best) }
     if best.score > before.score - window_worth { return }
   }
 }
 
+fn Search.has_few_windows(self) -> Bool { @timer.window_count <= few_windows }
+
 // Tries the most promising stroke of each kind on `base`, and keeps the result if it beats `best`.
-fn Search.add_stroke(self, base: Painting, edit best: Candidate) {
+fn Search.add_stroke(edit self, base: Painting, edit best: Candidate) {
+  if @bases.has(base) { return }
+  @bases.add(base)
   base_cost = @pricer.cost(base)
-  for days in @day_sets {
+  for days in copy @day_sets {
     for mode in Mode.all {
-      var candidate = @best_stroke(base, @strokes(mode, days), base_cost) else continue
-      @adjust(edit candidate)
-      if candidate.score < best.score { best = candidate }
+      @try_best_of(base, @strokes(mode, days), base_cost, edit best)
+
+      // An hour of Charge can pay where three would leave no room for the sun.
+      if @has_few_windows() {
+        @try_best_of(base, short_strokes(mode, days), base_cost, edit best)
+      }
     }
   }
+}
+
+fn Search.try_best_of(
+  edit self,
+  base: Painting,
+  strokes: [Stroke],
+  cost_limit: Int,
+  edit best: Candidate,
+) {
+  var candidate = @best_stroke(base, strokes, cost_limit) else return
+  @adjust(edit candidate)
+  if candidate.score < best.score { best = candidate }
+}
+
+// Slides the gap after each window, or closes it. Moving just one of its ends may not help.
+fn Search.move_gaps(edit self, edit best: Candidate) {
+  before = copy best
+  for index, earlier in before.windows {
+    later = before.windows[(index + 1) % before.windows.size]
+    if later == earlier { continue }
+    base = @erased(@erased(before.painting, earlier), later)
+    (from, until) = (earlier.period.end(), later.period.start)
+    for (new_from, new_until) in [(from - 1, until - 1), (from + 1, until + 1), (from, from)] {
+      first = retimed(earlier, earlier.period.start, new_from)
+      second = retimed(later, new_until, later.period.end())
+      @try_best_of(painted(base, first), [second], Int.max_value(), edit best)
+    }
+  }
+}
+
+fn retimed(window: Stroke, start: Int, end: Int) -> Stroke {
+  period = week.between(window.period.days, start.floor_mod(day_size), end.floor_mod(day_size))
+  Stroke { ..window, period }
+}
+
+// It's none if the price doesn't jump while the window is open.
+fn Search.until_first_jump(self, window: Stroke) -> Stroke? {
+  start = window.period.start
+  length = try @jumps
+    .map(jump => (jump - start).floor_mod(day_size))
+    .filter(it => 0 < it < window.period.length)
+    .min()
+  retimed(window, start, start + length)
 }
 
 fn Search.strokes(self, mode: Mode, days: Days) -> List<Stroke> {
@@ -112,10 +178,19 @@ fn Search.strokes(self, mode: Mode, days: Days) -> List<Stroke> {
   }))
 }
 
+fn short_strokes(mode: Mode, days: Days) -> List<Stroke> {
+  List.filled_by(day_size, start => Stroke { mode, period: Period { days, start, length: 1 } })
+}
+
 // Makes small changes to the windows for as long as one of them helps.
-fn Search.adjust(self, edit candidate: Candidate) {
+fn Search.adjust(edit self, edit candidate: Candidate) {
   var turn = 0, turns_in_vain = 0
   while turns_in_vain < candidate.windows.size {
+    if turns_in_vain == 0 {
+      if @adjusted.has(candidate.windows) { return }
+      @adjusted.add(candidate.windows)
+    }
+
     window = copy candidate.windows[turn % candidate.windows.size]
     strokes = @nudges(window.period).map(period => Stroke { ..window, period })
     next = @best_stroke(@erased(candidate.painting, window), strokes, candidate.score)
@@ -133,10 +208,10 @@ fn Search.tidy(self, edit best: Candidate) {
   before = copy best.windows
   for window in before {
     if not best.windows.has(window) { continue }
-    (days, start, end) = (window.period.days, window.period.start, window.period.end() % day_size)
+    (start, end) = (window.period.start, window.period.end() % day_size)
     (near_start, near_end) = (@nearest_jump(start), @nearest_jump(end))
     strokes = [(near_start, near_end), (near_start, end), (start, near_end)].map(
-      ((from, until)) => Stroke { ..window, period: week.between(days, from, until) }
+      ((from, until)) => retimed(window, from, until)
     )
     tidied = @best_stroke(@erased(best.painting, window), strokes, best.score) else continue
     if tidied.score <= best.score { best = tidied }

@@ -49,6 +49,46 @@ test "no single daily window beats the one that it finds" {
   }
 }
 
+test "with a market's prices in summer, it charges briefly at night and again after noon" {
+  var home = plan.example().home
+  for preset in [Preset.half_hourly, :summer] { preset.apply(edit home) }
+  best = cheapest_paintings(home, plain_timer)[1]
+  expect plain_timer.stretches(best) == [stroke(:charge, 6, 8), stroke(:charge, 26, 29)]
+  expect pennies(home, best) == 141
+}
+
+// slow/full_search.stet writes this, and says what's in it.
+const cheapest_weeks: Str = embed "cheapest_weeks.txt"
+
+test "for every mix of the examples, two daily windows do as well as a full search" {
+  set_time_limit(5m)
+  var misses = List<(Text, Bool, Int)>()
+  for line in cheapest_weeks.lines() {
+    words = line.words().list()
+    var home = plan.example().home
+    for name in words[..4] {
+      (Preset.from_name(name) else panic("no such example")).apply(edit home)
+    }
+
+    idle_mode = Mode.from_name(words[4]) else panic("no such mode")
+    for (can_cross_midnight, word) in [(true, words[5]), (false, words[6])] {
+      timer = Timer { ..plain_timer, idle_mode, can_cross_midnight }
+      excess = costs_found(home, timer)[1] - (word.to_int() else panic("not a number"))
+
+      // Beating a full search would mean that the file is out of date.
+      expect excess >= 0
+
+      // Each window has to save a penny, which the full search doesn't ask.
+      if excess > 2 {
+        misses.push((words[..5].join(" "), can_cross_midnight, excess))
+      }
+    }
+  }
+
+  expect cheapest_weeks.lines().size == 4 * 3 * 4 * 3 * 2
+  expect misses == [("three_rates out_by_day summer unpaid hold", true, 3)]
+}
+
 test "each painting fits its number of windows, and another window never costs more" {
   var home = plan.example().home
   Preset.half_hourly.apply(edit home)
