@@ -34,6 +34,12 @@ pub fn Series.amounts(self, home: Home) -> List<Int> { home.week.map(now => @at(
 
 pub fn Series.set(self, edit home: Home, slot: Slot, amount: Int) {
   require @allows(amount)
+  claim @at(home.week[slot]) == amount and home.battery == old home.battery
+  claim every other: Series {
+    every at in 0..week_size {
+      (other == self and at == slot) or other.at(home.week[at]) == other.at((old home).week[at])
+    }
+  }
 
   match self {
     :price => home.week[slot].price = amount
@@ -56,6 +62,7 @@ pub type ScaleRefusal = no_shape | too_large
 // Stretches the week's shape until it adds up to exactly `total`. A refusal changes nothing.
 pub fn Series.scale(self, edit home: Home, total: Int) {
   require not @is_price and total >= 0
+  claim if fails { identical(home, old home) } else { @amounts(home).sum() == total }
 
   amounts = @amounts(home)
   old_total = amounts.sum()
@@ -65,12 +72,21 @@ pub fn Series.scale(self, edit home: Home, total: Int) {
 
   // What rounding leaves over from one half hour is carried into the next.
   var scaled = List<Int>(), carry = 0
-  for amount in amounts {
+  for at, amount in amounts {
+    invariant 0 <= carry < old_total
+      and scaled.sum() * old_total + carry == total * amounts[..at].sum()
+
     due = amount * total + carry
     scaled.push(due / old_total)
     carry = due % old_total
   }
 
   if not scaled.all(amount => @allows(amount)) { fail ScaleRefusal.too_large }
-  for slot, amount in scaled { @set(edit home, slot, amount) }
+  for slot, amount in scaled {
+    invariant every past in 0..slot { @at(home.week[past]) == scaled[past] }
+
+    @set(edit home, slot, amount)
+  }
+
+  prove @amounts(home) == scaled
 }

@@ -38,6 +38,18 @@ pub fn find_spells(home: Home, painting: Painting, ledger: Ledger) -> List<Spell
 
 // Only a half hour that begins at the limit counts, so a spell's time is one by which it's certain.
 fn limit_at(home: Home, painting: Painting, ledger: Ledger, slot: Slot) -> Limit? {
+  spec mode = painting[slot]
+  spec before = ledger.level_before(slot)
+  spec spare = home.week[slot].sun - home.week[slot].use
+  claim (result == :empty) == (mode == :supply and spare < 0 and before == home.battery.reserve())
+  claim (result == :charged) == (mode == :charge and before >= home.battery.capacity)
+
+  // A single spare watt-hour may be too little to store, once the loss is taken.
+  spec is_spilling = before >= home.battery.capacity
+    and (mode == :supply or (mode == :hold and home.battery.stores_sun_on_hold))
+  claim if result == :sun_spilled { is_spilling and spare > 0 }
+  claim if is_spilling and spare > 1 { result == :sun_spilled }
+
   (now, level) = (home.week[slot], ledger.level_before(slot))
   change = home.battery.wanted_change(painting[slot], now.use, now.sun)
   if change < 0 and level == home.battery.reserve() { return :empty }

@@ -1,4 +1,7 @@
+import ./battery
 import ./fixtures { over, plain_home, stroke }
+import ./painting { Stroke }
+import ./plan
 import ./presets { Preset }
 
 fn monday(home: Home, painting: Painting) -> List<(Limit, Int, Int)> {
@@ -28,4 +31,33 @@ test "a spell that runs through midnight doesn't begin again" {
   painting = over(:supply, [stroke(:charge, 20, 25)])
   all = find_spells(plain_home(), painting, ledger.follow(plain_home(), painting))
   expect all[..2].map(spell => (Int(spell.start), spell.is_continued)) == [(0, true), (33, false)]
+}
+
+test "the spells are just the half hours in which the battery stood still at a limit" (
+  presets: List<Preset>,
+  background: battery.Mode,
+  strokes: List<Stroke>,
+) {
+  var home = plan.example().home
+  for preset in presets { preset.apply(edit home) }
+  painting = over(background, strokes)
+  followed = ledger.follow(home, painting)
+  var marks: List<Limit?> = List.filled(week_size, none)
+  for spell in find_spells(home, painting, followed) {
+    for slot in spell.slots() {
+      expect marks[slot] is none
+      marks[slot] = spell.limit
+    }
+  }
+
+  // This goes by where the energy went, where the code goes by what the battery wanted.
+  for slot, flow in followed.flows {
+    is_still = flow.drawn() == 0 and flow.battery_to_house == 0
+    mode = painting[slot]
+    expect (marks[slot] == :empty) == (is_still and mode == :supply and flow.grid_to_house > 0)
+    expect (marks[slot] == :charged) == (is_still and mode == :charge)
+    if flow.sold != 1 {
+      expect (marks[slot] == :sun_spilled) == (is_still and mode != :charge and flow.sold > 0)
+    }
+  }
 }
