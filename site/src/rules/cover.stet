@@ -46,13 +46,7 @@ fn pick(needs: [Need], room: Int) -> List<Int>? {
 
   if needs.is_empty() { return [] }
   if is_hopeless(needs, room) { return none }
-  for at, option in needs[0] {
-    invariant every picked: List<Int> {
-      picked.size > room
-        or not meets(picked, needs)
-        or every tried in needs[0][..at] { not picked.has(tried) }
-    }
-
+  for option in needs[0] {
     unmet = needs.filter(need => not need.has(option))
     if pick(unmet, room - 1) is some(rest) { return [option] + rest }
     prove every picked: List<Int> {

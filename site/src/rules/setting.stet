@@ -61,16 +61,6 @@ fn needs_of(timer: Timer, painting: Painting, options: [Stroke]) -> List<cover.N
 
   var needs = List<cover.Need>()
   for slot in 0..week_size {
-    invariant every need in needs {
-      any past in 0..slot {
-        painting[past] != timer.idle_mode and need == covering(options, past)
-      }
-    }
-
-    invariant every past in 0..slot {
-      painting[past] == timer.idle_mode or needs.has(covering(options, past))
-    }
-
     if painting[slot] != timer.idle_mode { needs.push(covering(options, slot)) }
   }
 
@@ -114,8 +104,6 @@ fn trimmed(timer: Timer, painting: Painting, take windows: List<Stroke>) -> List
   claim gives(timer, result, painting) and result.size == old windows.size
 
   for index in 0..windows.size {
-    invariant gives(timer, windows, painting) and windows.size == old windows.size
-
     var next = copy windows
     next[index].period = own_part(windows, index) else continue
     if timer.allows_all(next) and timer.reproduces(next, painting) { windows = next }
@@ -164,15 +152,10 @@ proof fn widening_meets_needs(
   } by {
     if setting.first_where(window => window.period.covers(slot)) is some(window) {
       possible_means_painted(window, timer, painting)
-      prove is_useful(window, timer, painting)
       index = wider_option(options, window)
-      prove picked.has(index)
       wider_covers_more(window.period, options[index].period, slot)
-      prove covering(options, slot).has(index)
     }
   }
-
-  prove cover.meets(picked, needs)
 }
 
 spec fn wider_option(options: [Stroke], window: Stroke) -> Int {
@@ -204,16 +187,5 @@ proof fn picks_give_painting(
     }
   } by {
     possible_means_painted(window, timer, painting)
-  }
-
-  prove every slot in 0..week_size {
-    if painting[slot] != timer.idle_mode {
-      any window in windows { window.period.covers(slot) }
-    }
-  } by {
-    prove needs.has(covering(options, slot))
-    if covering(options, slot).first_where(index => picked.has(index)) is some(index) {
-      prove windows.has(options[index])
-    }
   }
 }

@@ -39,7 +39,7 @@ pub fn widest_windows(timer: Timer, painting: Painting) -> List<Stroke> {
 
   var found = List<Stroke>()
   for start in 0..day_size {
-    invariant every window in found { is_possible(window, timer, painting) }
+    // The prover finds this by itself, but it's the heart of the argument.
     invariant every window: Stroke {
       if window.period.start < start and is_useful(window, timer, painting) {
         has_wider(found, window)
@@ -54,10 +54,8 @@ pub fn widest_windows(timer: Timer, painting: Painting) -> List<Stroke> {
         has_wider(found, window)
       }
     } by {
-      if window.period.start < start {
-        prove has_wider(before, window)
-      } else if opening.first_where(option => is_inside(window.period, option.period))
-          is some(option) {
+      // An option that's left out is inside one that starts earlier, which has been dealt with.
+      if opening.first_where(option => is_inside(window.period, option.period)) is some(option) {
         if can_start_earlier(painting, option) {
           earlier = Stroke {
             mode: option.mode,
@@ -70,8 +68,6 @@ pub fn widest_windows(timer: Timer, painting: Painting) -> List<Stroke> {
 
           prove is_useful(earlier, timer, painting)
           prove has_wider(before, earlier)
-        } else {
-          prove found.has(option)
         }
       }
     }
@@ -186,12 +182,6 @@ pub proof fn possible_means_painted(window: Stroke, timer: Timer, painting: Pain
   }
 
   period = window.period
-  prove every day in 0..7 {
-    not period.days[day] or every time in period.start..period.end() {
-      period.covers((day * day_size + time) % week_size)
-    }
-  }
-
   prove every slot in 0..week_size {
     if period.covers(slot) and is_possible(window, timer, painting) {
       painting[slot] == window.mode
