@@ -23,31 +23,40 @@ The brief leaves these open. This is what the page does for now.
 
 - **How does the ending charge count?** A timer repeats, so the page prices the week that the battery settles into, which starts with the charge that it ends with. There's no starting charge to enter, and no price has to be guessed for what's left over. The first weeks after a change of settings may differ.
 - **What's a window?** One mode with a start, an end and some days. The limit, from 1 to 8, is on all windows together. You say which days the timer can pick out, whether a window can pass midnight, and whether it supplies or holds between windows.
+- **May two windows overlap?** Yes, if they have the same mode, as when Friday night's Charge runs on into Saturday morning's. The page only lists windows that overlap when your painting doesn't fit stretch by stretch, and the search never suggests any. A timer that refuses overlaps may need more windows than the page counts.
 - **Does Supply sell to the grid?** No. It only covers the house, and only spare sun is sold.
 
 ## The rules that it keeps
 
-These are proved for every battery, week and painting, in site/src/rules.
+These are proved for every battery, week, timer and painting, in site/src/rules. A proof is about the answer that a function gives. That it gives one at all, and quickly, is only tested.
 
 - **Stored energy stays between the reserve and the capacity** (`follow`).
-- **Losses are counted.** Each half hour's energy adds up exactly, and the battery loses its stated share of what it draws, to within a watt-hour and never less. It keeps to its power, draws from the grid only on Charge, and supplies only on Supply (`Battery.run`).
+- **Losses are counted.** Each half hour's energy adds up exactly, and the battery loses its stated share of what it draws, to within a watt-hour and never less (`Battery.run`).
+- **Each mode does what it says.** Charge runs at full power until the battery is full, and only Charge draws from the grid. Only Supply feeds the house, which then buys only at the reserve or beyond the battery's power. Spare sun is stored as far as there's room and power, except on a Hold that's set to leave it. Sun is never sold while anything is bought (`Battery.run`).
+- **All the energy is paid for.** A half hour costs what a meter would charge for the house's use, the losses and the change in the battery, less the sun. A day and a week cost the sum of their half hours, and are rounded to the nearest penny. "No battery" is the meter's charge for the use less the sun (ledger.stet).
 - **Draining the battery can't pass as a saving.** Every week that's priced ends with the charge that it started with, and the house gets no more from the battery than went in, less the losses (`follow`).
 - **A proposal never uses more windows than the timer holds,** nor days or a midnight that it can't be set to, and those windows give exactly the proposed painting (`Proposal`). The search isn't proved. Each painting that it suggests is checked on every call, and it's proved that only one which passes can be proposed.
-- **If your painting passes that same check, the proposal never costs more,** to the penny (`propose`).
+- **Your painting is read as fitting exactly when the timer can be set to it,** by any choice of windows (`fits`, `Timer.accepts`). If it needs more than the timer holds, but no more than 8, the count is the fewest that would do (`windows_for`).
+- **If your painting fits, the proposal is either that painting or cheaper,** to the penny. It's never dearer than a fitting painting that the search found (`propose`).
+- **The verdict is true.** A saving is announced whenever there is one, with the right amount. Otherwise you're told rightly whether your painting fits, and if not, what the proposal costs beyond it (`judge`).
+- **A half hour only counts as empty or full if it begins so,** and the painting asks for what the battery then can't do (`limit_at`).
+- **Scaling a week reaches its total exactly,** or changes nothing (`Series.scale`).
 
 These are only tested.
 
-- **That the proposal is a good one.** The search may miss the cheapest painting. It's tested on cases that were worked out by hand, and against every single daily window for the examples. It's weakest with half-hourly prices on a timer that holds between windows.
-- **Reading a painting as windows.** The count is one way to set the timer, and a cleverer one may take fewer.
-- **The price of a half hour,** which is what's bought less what's sold. It's only proved that the week's cost is the sum of those.
-- **That the battery charges as fast as it may,** and where it's said to fill early or run out.
-- **All that the page shows and does.** Page tests read back its figures and drawings, and try interrupted drags, bad entries, damaged files and a second tab.
+- **That the proposal is a good one.** The search may miss the cheapest painting. For two daily windows, it's set beside a full search on all 144 mixes of the examples, with the example's battery, on timers that supply or hold between windows and do or don't pass midnight. It's within 2p a week in 575 of those 576 cases, and 3p out in the other. It's also set beside every single daily window, for some of the examples on a timer that supplies. With more windows, other days or other batteries, it's only tested on a few cases that were worked out by hand, and never to lose to setting nothing. Its quick pricing is compared with the ledger on generated weeks.
+- **The windows that are listed for a painting that no 8 windows could give.** They give it back, but may not be the fewest.
+- **That a repeated painting settles into the week that's priced,** starting from empty.
+- **Joining empty and full half hours into marks and findings,** and which hours are the dearest.
+- **All that the page shows and does,** including that it hands the rules the right values. Page tests read back its figures, its drawings and what a refused entry is told, and try interrupted drags, damaged files and a second tab. test/built_page.py tries two refusals and the search in the built site.
+
+The full search is slow/full_search.stet, which the gate doesn't run. Its answers are kept in site/src/rules/cheapest_weeks.txt, so run it again if the examples or the battery's rules change.
 
 ## Smaller rules
 
 - The sun serves the house first. Charge and Supply both store what's spare, and Hold does if the battery is set to.
 - The whole round trip's loss is taken while charging. Standing charges, wear, export limits and clock changes are left out.
-- Stretches with the same mode and times share a window. A window that passes midnight belongs to the day on which it starts.
+- Stretches with the same mode and times share a window. If the timer can't take those, they're split or overlapped where that helps. A window that passes midnight belongs to the day on which it starts.
 - Your own painting may need more windows than the timer holds. The page says so, and then the proposal may cost more than it.
 - A window is only proposed if it saves a penny a week, and your painting wins a tie.
 - The dearest hours are those in the top quarter of a day's range of prices. "Empty" means down to the reserve, and a mark gives the first half hour that begins empty or full.
@@ -56,6 +65,6 @@ These are only tested.
 
 ## The code
 
-site/src/rules has the arithmetic, with no vars or views. site/src/state has what the page remembers, and site/src/views draws it. The page tests are in site/src.
+site/src/rules has the arithmetic, with no vars or views. site/src/state has what the page remembers, and site/src/views draws it. The page tests are in site/src. The script in test/ needs Python 3.10 and Chromium.
 
 It uses Stet's look, icons, data table and grid, undo, uploads, dialog, tabs, menus, toasts, tooltips and shortcuts. The charts are its own SVG, since Stet has no part for them here. It leaves out widgets/range_slider, whose two thumbs can't describe a period that passes midnight, and extra/gestures, which pans and zooms where the board needs the half hour under the pointer.
