@@ -2,7 +2,11 @@
 import json
 import test_tabs { BrowserTab, css }
 import ./helpers { day_costs, open_plan, plain_plan }
+import ./rules/battery { Battery }
+import ./rules/fixtures { stroke }
 import ./rules/plan { Plan }
+import ./rules/presets { Preset }
+import ./rules/timer { Timer }
 
 with test_tabs
 
@@ -39,4 +43,88 @@ test "typing over Monday's price keeps the Tuesday price that another tab has se
   save_elsewhere(tab, plan)
   tab.press("enter")
   expect day_costs(tab)[..2] == ["£5.70", "£5.40"]
+}
+
+// It differs from the plain plan in each field of the battery and the timer, and in every series.
+fn other_plan() -> Plan {
+  var plan = plain_plan([stroke(:charge, 0, 8)])
+  for preset in [Preset.flat_price, :home_by_day, :winter, :unpaid] { preset.apply(edit plan.home) }
+  plan.home.battery = Battery {
+    capacity: 8000,
+    reserve_percent: 5,
+    charge_watts: 3000,
+    supply_watts: 4000,
+    efficiency_percent: 95,
+    stores_sun_on_hold: true,
+  }
+
+  plan.timer = Timer {
+    window_count: 1,
+    day_choice: :any_days,
+    can_cross_midnight: false,
+    idle_mode: :hold,
+  }
+
+  plan.currency = :euro
+  plan
+}
+
+table Entry  | card: Str | label: Str                  | text: Str {
+  capacity   | "Battery" | "Capacity (kWh)"            | "7"
+  reserve    | "Battery" | "Reserve (%)"               | "7"
+  charge     | "Battery" | "Charges at (kW)"           | "7"
+  supply     | "Battery" | "Supplies up to (kW)"       | "7"
+  efficiency | "Battery" | "Round-trip efficiency (%)" | "70"
+  windows    | "Timer"   | "Windows it holds"          | "3"
+  days       | "Timer"   | "A window can be set for"   | "Weekdays or weekend"
+  idle_mode  | "Timer"   | "Outside its windows"       | "It holds"
+  some_hours | "Prices"  | "pence per kWh"             | "7"
+  cell       | "Prices"  | ""                          | "7"
+}
+
+fn Entry.begin(self, tab: BrowserTab) {
+  if self == :cell { return begin_cell(tab, @text) }
+  tab.click("Edit {@card}")
+  tab.type(@label, @text)
+}
+
+fn Entry.finish(self, tab: BrowserTab) {
+  match self {
+    :cell => tab.press("enter")
+    :some_hours => tab.click("Set these hours")
+    else => tab.click("Save")
+  }
+}
+
+fn Entry.apply(self, edit plan: Plan) {
+  match self {
+    :capacity => plan.home.battery.capacity = 7000
+    :reserve => plan.home.battery.reserve_percent = 7
+    :charge => plan.home.battery.charge_watts = 7000
+    :supply => plan.home.battery.supply_watts = 7000
+    :efficiency => plan.home.battery.efficiency_percent = 70
+    :windows => plan.timer.window_count = 3
+    :days => plan.timer.day_choice = :week_and_weekend
+    :idle_mode => plan.timer.idle_mode = :hold
+    :some_hours => {
+      for slot, edit now in plan.home.week {
+        if 32 <= slot % 48 < 40 { now.price = 7000 }
+      }
+    }
+    :cell => plan.home.week[0].price = 7000
+  }
+}
+
+test "an entry changes only what she entered, whatever another tab has saved since she began" {
+  set_time_limit(120s)
+  entry = Entry.all[each(0..Entry.all.size)]
+  tab = open_plan(plain_plan([]))
+  entry.begin(tab)
+  var plan = other_plan()
+  save_elsewhere(tab, plan)
+  entry.finish(tab)
+  entry.apply(edit plan)
+  saved = json.decode<Plan>(tab.stored(:local, "home-battery-hours") else "")
+  expect (saved.timer, saved.home.battery) == (plan.timer, plan.home.battery)
+  expect saved == plan
 }
