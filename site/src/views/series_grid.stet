@@ -75,7 +75,7 @@ pub view SeriesGrid(series: Series) {
   live cursor = grid.cursor(
     @table,
     can_edit: (_, field) => day_fields.has(field),
-    on.edit: save(series, value.map(change => change.after)),
+    on.edit: save(series, value),
   )
 
   <p class="note">
@@ -91,11 +91,14 @@ pub view SeriesGrid(series: Series) {
   </grid.Grid>
 }
 
-fn save(series: Series, rows: [Row]) {
+// The rest of an edited row may be out of date, if another tab has changed it meanwhile.
+fn save(series: Series, changes: [grid.Edit<Row>]) {
   saved.change(plan => {
-    for row in rows {
-      for day, amount in row.amounts() {
-        series.set(edit plan.home, week.slot_at(day, row.at), amount)
+    for change in changes {
+      for day, amount in change.after.amounts() {
+        if change.fields.has(day_fields[day]) {
+          series.set(edit plan.home, week.slot_at(day, change.after.at), amount)
+        }
       }
     }
   })

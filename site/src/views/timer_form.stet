@@ -1,20 +1,19 @@
 import ../rules/battery { Mode }
-import ../rules/timer { DayChoice, Timer, max_windows }
+import ../rules/timer { DayChoice, IdleMode, Timer, WindowCount, max_windows }
 import ../state/saved
 import ./setup_dialog { SaveOrCancel }
 
 pub view TimerForm(timer: Timer, on.done) {
-  var draft = timer
-
-  fn save() {
-    saved.change(plan => plan.timer = @draft)
+  fn save(window_count: WindowCount, day_choice: DayChoice, idle_mode: IdleMode, can_cross_midnight: Bool) {
+    saved.change(plan => plan.timer = Timer { window_count, day_choice, can_cross_midnight, idle_mode })
     on.done()
   }
 
-  <form on.submit={save()}>
+  // allow(unchecked-edit): there's one timer, and a field follows it until she changes that field.
+  <form on.submit={save(form)}>
     <label>
       "Windows it holds"
-      <select autofocus value={edit @draft.window_count}>
+      <select name="window_count" autofocus value={timer.window_count}>
         for count in 1..=max_windows { <option value={count}>"{count}"</option> }
       </select>
     </label>
@@ -23,19 +22,19 @@ pub view TimerForm(timer: Timer, on.done) {
     </p>
     <label>
       "A window can be set for"
-      <select value={edit @draft.day_choice}>
+      <select name="day_choice" value={timer.day_choice}>
         for choice in DayChoice.all { <option value={choice.name}>{choice.label}</option> }
       </select>
     </label>
     <label>
       "Outside its windows"
-      <select value={edit @draft.idle_mode}>
+      <select name="idle_mode" value={timer.idle_mode}>
         <option value={Mode.supply.name}>"It supplies the house"</option>
         <option value={Mode.hold.name}>"It holds"</option>
       </select>
     </label>
     <label>
-      <input type="checkbox" checked={edit @draft.can_cross_midnight}/>
+      <input name="can_cross_midnight" type="checkbox" checked={timer.can_cross_midnight}/>
       "A window can run past midnight"
     </label>
     <SaveOrCancel on.cancel={on.done()}/>
