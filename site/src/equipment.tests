@@ -1,5 +1,7 @@
 import test_tabs { css, role }
-import ./helpers { open_plan, plain_plan, points, verdict, wait_for_proposal, week_costs }
+import ./helpers {
+  click_beside_dialog, open_plan, plain_plan, points, verdict, wait_for_proposal, week_costs,
+}
 import ./rules/fixtures { stroke }
 import ./rules/timer { Timer }
 
@@ -153,4 +155,14 @@ test "spare sun fills a battery on Hold only once that's ticked" {
   tab.click("Spare sun still charges it on Hold")
   tab.click("Save")
   expect points(tab, 0, "level", [25]) == ["25,64.0"]
+}
+
+test "a stray click beside the dialog keeps the battery that she's typing in" {
+  tab = open_plan(evenings)
+  tab.click("Edit Battery")
+  tab.type("Capacity (kWh)", "13.5")
+  click_beside_dialog(tab)
+  expect tab.is_visible(role(:dialog, "Battery"))
+  tab.click("Save")
+  expect tab.is_visible("13.5 kWh")
 }

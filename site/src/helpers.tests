@@ -78,3 +78,9 @@ pub fn paint_by_times(tab: BrowserTab, mode: Str, days: Str, from: Str, until: S
   tab.type("Until", until)
   tab.click("Paint {mode}")
 }
+
+pub fn click_beside_dialog(tab: BrowserTab) {
+  tab.point_at(css("dialog"), -8.0, 10.0)
+  tab.pointer_down()
+  tab.pointer_up()
+}
