@@ -1,7 +1,7 @@
-// What's saved in another tab while an entry is under way in this one.
+// What can happen while an entry is under way: a save in another tab, or a stray click.
 import json
 import test_tabs { BrowserTab, css }
-import ./helpers { day_costs, open_plan, plain_plan }
+import ./helpers { click_beside_dialog, day_costs, open_plan, plain_plan }
 import ./rules/battery { Battery }
 import ./rules/fixtures { stroke }
 import ./rules/plan { Plan }
@@ -12,6 +12,10 @@ with test_tabs
 
 fn save_elsewhere(tab: BrowserTab, plan: Plan) {
   tab.store(:local, "home-battery-hours", json.encode(plan))
+}
+
+fn saved_plan(tab: BrowserTab) -> Plan {
+  json.decode<Plan>(tab.stored(:local, "home-battery-hours") else "")
 }
 
 // Types a price over Monday's at 00:00, and leaves the cell open.
@@ -124,7 +128,22 @@ test "an entry changes only what she entered, whatever another tab has saved sin
   save_elsewhere(tab, plan)
   entry.finish(tab)
   entry.apply(edit plan)
-  saved = json.decode<Plan>(tab.stored(:local, "home-battery-hours") else "")
+  saved = saved_plan(tab)
   expect (saved.timer, saved.home.battery) == (plan.timer, plan.home.battery)
   expect saved == plan
+}
+
+test "no entry is lost to a stray click beside its dialog" {
+  set_time_limit(120s)
+  entry = Entry.all[each(0..Entry.all.size)]
+  var plan = plain_plan([])
+  tab = open_plan(plan)
+  entry.begin(tab)
+  click_beside_dialog(tab)
+  expect tab.is_visible(css("dialog"))
+
+  // A cell is kept as soon as she leaves it.
+  if entry != :cell { entry.finish(tab) }
+  entry.apply(edit plan)
+  expect saved_plan(tab) == plan
 }
