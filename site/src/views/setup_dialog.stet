@@ -2,8 +2,11 @@
 import icons { Icon }
 import widgets/dialog
 
+// A click outside an AlertDialog doesn't close it, which would lose what she's typing. It isn't an
+// alert, so it keeps a plain dialog's role.
 pub view SetupDialog(title: Str, on.close, children: view(), is_wide: Bool = false) {
-  <dialog.Dialog
+  <dialog.AlertDialog
+    role="dialog"
     aria-label={title}
     class={if is_wide { "wide-dialog" } else { "narrow-dialog" }}
     on.close={on.close()}
@@ -17,7 +20,7 @@ pub view SetupDialog(title: Str, on.close, children: view(), is_wide: Bool = fal
       </header>
       children()
     </div>
-  </dialog.Dialog>
+  </dialog.AlertDialog>
 }
 
 // The end of a form whose changes count only once they're saved.
