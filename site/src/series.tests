@@ -200,3 +200,14 @@ test "a cell that's typed out of range stays open, with its own series' range" {
   tab.press("enter")
   expect week_costs(tab)[0] == "£38.85"
 }
+
+test "a week that's pasted where the cursor starts, over the times, isn't put a day early" {
+  tab = open_plan(plain_plan([]))
+  tab.click("Edit Prices")
+  tab.click("Type or paste")
+  tab.paste(css("[role=grid]"), "11\t22\t33\t44\t55\t66\t77\n")
+  expect tab.texts(css("[role=grid] tbody td"))[..8].join(" ") == "00:00 10 10 10 10 10 10 10"
+  expect messages(tab) == [
+    "Nothing was changed. In 00:00, From can only be the row’s own time. Paste amounts under the days.",
+  ]
+}
