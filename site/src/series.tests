@@ -211,3 +211,34 @@ test "a week that's pasted where the cursor starts, over the times, isn't put a 
     "Nothing was changed. In 00:00, From can only be the row’s own time. Paste amounts under the days.",
   ]
 }
+
+// What a spreadsheet has before the amounts in each row that's copied.
+type Lead = nothing | own_time | own_time_in_full | other_time
+
+test "a paste puts each amount where she meant it, or changes nothing" {
+  set_time_limit(120s)
+  lead = Lead.all[each(0..Lead.all.size)]
+  tab = open_grid()
+  for is_over_times in [false, true] {
+    for day_count in [7, 2, 1] {
+      tab.press_in(css("[role=grid]"), "home")
+      if not is_over_times { tab.press("right") }
+      before = tab.texts(css("[role=grid] tbody td"))[8..16]
+      amounts = List.filled_by(day_count, day => "{day_count}{day}")
+      first: List<Text> = match lead {
+        :nothing => []
+        :own_time => ["00:30"]
+        :own_time_in_full => ["0:30:00"]
+        :other_time => ["10:30"]
+      }
+
+      tab.paste(css("[role=grid]"), (first + amounts).join("\t"))
+      after = tab.texts(css("[role=grid] tbody td"))[8..16]
+      if lead != :other_time and is_over_times == (lead != :nothing) {
+        expect after == before[..1] + amounts + before[day_count + 1..]
+      } else {
+        expect after == before and messages(tab)[0].starts_with("Nothing was")
+      }
+    }
+  }
+}
