@@ -22,10 +22,18 @@ data Row {
   sat: Thousandths,
   sun: Thousandths,
 }
-  where not series.is_price or are_allowed(series, [mon, tue, wed, thu, fri, sat, sun]),
+  where starts_with_time(from, at),
+    "From can only be the row’s own time. Paste amounts under the days.",
+    not series.is_price or are_allowed(series, [mon, tue, wed, thu, fri, sat, sun]),
     "Enter a price from -999 to 999.",
     series.is_price or are_allowed(series, [mon, tue, wed, thu, fri, sat, sun]),
     "Enter from 0 to 25 kWh per half hour."
+
+// A spreadsheet may write 00:30 as 0:30, 00:30:00 or 00:30–01:00.
+fn starts_with_time(text: Str, at: HalfHour) -> Bool {
+  time = wording.clock(at)
+  text.starts_with(time) or "0{text}".starts_with(time)
+}
 
 fn are_allowed(series: Series, amounts: [Thousandths]) -> Bool {
   amounts.all(amount => series.allows(amount.units))
@@ -72,11 +80,10 @@ pub view SeriesGrid(series: Series) {
   live amounts = series.amounts(saved.home)
   live rows = List.filled_by(day_size, at => Row(series, @amounts, at))
   live table = data_table.table(@rows, row => "{row.at}", columns(), is_paged: false)
-  live cursor = grid.cursor(
-    @table,
-    can_edit: (_, field) => day_fields.has(field),
-    on.edit: save(series, value),
-  )
+
+  // The grid skips a cell that can't be edited, so a week that was pasted over the times would lose
+  // Monday and land a day early. This way the row's own check refuses it.
+  live cursor = grid.cursor(@table, can_edit: (_, _) => true, on.edit: save(series, value))
 
   <p class="note">
     "In {unit(series)}. Type over a cell, or paste a column or a block from a spreadsheet."
