@@ -48,3 +48,15 @@ test "a battery that's never charged says so" {
   expect tab.texts(css(".finding strong"))[0] == "The battery never supplies the house"
   expect tab.count(css(".pin")) == 0 and tab.count(css(".dry")) == 7
 }
+
+test "days that are empty all evening aren't said to last as long as the one that was charged" {
+  // Monday's charge lasts until 19:00. On the other days there's none when power gets dear.
+  monday = week.only(0)
+  tab = open_plan(plain_plan([
+    stroke(:charge, 0, 8, days: monday),
+    stroke(:hold, 8, 30, days: monday),
+  ]))
+  expect tab.texts(css(".limit-empty p")) == [
+    "Every day, as early as 16:00. Over the week, the house then buys 25.0 kWh in the dearest hours, for £10.00.",
+  ]
+}
