@@ -61,3 +61,31 @@ test "the spells are just the half hours in which the battery stood still at a l
     }
   }
 }
+
+test "she never starts to buy dear power for an empty battery before the time that she's told" (
+  presets: List<Preset>,
+  strokes: [Stroke; 3],
+) {
+  var home = plain_home()
+  for preset in presets { preset.apply(edit home) }
+  painting = over(:supply, strokes)
+  followed = ledger.follow(home, painting)
+  told = findings(home, followed, find_spells(home, painting, followed))
+    .first_where(finding => finding.limit == :empty)
+  is_caught_out = List.filled_by(week_size, slot => {
+    flow = followed.flows[slot]
+    painting[slot] == :supply
+      and flow.battery_to_house == 0
+      and flow.grid_to_house > 0
+      and is_dear(home, slot)
+  })
+
+  expect (told is not none) == is_caught_out.has(true)
+  finding = told else return
+  for slot in 0..week_size {
+    if is_caught_out[slot] and not is_caught_out[(slot - 1).floor_mod(week_size)] {
+      expect finding.days[slot / 48]
+      if finding.earliest is some(at) { expect at <= slot % 48 }
+    }
+  }
+}
