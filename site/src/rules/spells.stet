@@ -75,6 +75,16 @@ pub fn Spell.is_costly(self, home: Home) -> Bool {
   @limit == :empty and @slots().any(slot => is_dear(home, slot))
 }
 
+// The time to give for a spell. One that began before midnight has none of its own, unless the
+// battery is still empty when power next gets dear.
+fn Spell.onset(self, home: Home) -> HalfHour? {
+  if not @is_continued { return @start }
+  if @limit != :empty { return none }
+  first_dear = try @slots()
+    .first_where(slot => is_dear(home, slot) and not is_dear(home, (slot - 1).floor_mod(week_size)))
+  first_dear % week.day_size
+}
+
 // The spells of one kind, summed up over the week.
 pub data Finding {
   limit: Limit,
@@ -99,7 +109,7 @@ pub fn findings(home: Home, ledger: Ledger, all: [Spell]) -> List<Finding> {
     Finding {
       limit,
       days,
-      earliest: chosen.filter(spell => not spell.is_continued).map(spell => spell.start).min(),
+      earliest: chosen.filter_map(spell => spell.onset(home)).min(),
       half_hours: slots.size,
       energy: slots.sum(slot => ledger.flows[slot].bought() + ledger.flows[slot].sold),
       cost: slots.sum(slot => cost_of(ledger.flows[slot], home.week[slot])),

@@ -3,6 +3,7 @@ import ./fixtures { over, plain_home, stroke }
 import ./painting { Stroke }
 import ./plan
 import ./presets { Preset }
+import ./series { Series }
 
 fn monday(home: Home, painting: Painting) -> List<(Limit, Int, Int)> {
   find_spells(home, painting, ledger.follow(home, painting))
@@ -84,8 +85,15 @@ test "she never starts to buy dear power for an empty battery before the time th
   finding = told else return
   for slot in 0..week_size {
     if is_caught_out[slot] and not is_caught_out[(slot - 1).floor_mod(week_size)] {
-      expect finding.days[slot / 48]
-      if finding.earliest is some(at) { expect at <= slot % 48 }
+      expect finding.days[slot / 48] and finding.earliest is some(at) and at <= slot % 48
     }
   }
+}
+
+test "dear hours that run on past midnight don't make an evening's spell begin at 00:00" {
+  var home = plain_home()
+  Series.price.set_period(edit home, week.between(week.every_day, 32, 1), 40_000)
+  painting = over(:supply, [stroke(:charge, 1, 32)])
+  followed = ledger.follow(home, painting)
+  expect findings(home, followed, find_spells(home, painting, followed))[0].earliest == 40
 }
