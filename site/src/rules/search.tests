@@ -3,6 +3,7 @@ import ./fixtures { over, plain_home, plain_timer, stroke }
 import ./home { Conditions }
 import ./plan
 import ./presets { Preset }
+import ./series { Series }
 
 fn pennies(home: Home, painting: Painting) -> Int {
   ledger.pennies(ledger.follow(home, painting).cost)
@@ -129,4 +130,17 @@ test "for any battery and prices, what's found fits and is no dearer than settin
   best = cheapest_paintings(home, timer)[1]
   expect timer.accepts(timer.stretches(best))
   expect pennies(home, best) <= pennies(home, over(idle_mode, []))
+}
+
+test "on a heat pump's tariff, a timer that holds gets both of the night's cheap spells" {
+  var home = plan.example().home
+  for preset in [Preset.heat_pump, :no_panels] { preset.apply(edit home) }
+  (home.battery.capacity, home.battery.charge_watts) = (27_000, 5000)
+  for (from, until, price) in [(0, 0, 27), (8, 14, 13), (26, 32, 13), (32, 38, 40), (44, 0, 13)] {
+    Series.price.set_period(edit home, week.between(week.every_day, from, until), price * 1000)
+  }
+
+  timer = Timer { ..plain_timer, window_count: 3, idle_mode: :hold }
+  by_hand = over(:hold, [stroke(:charge, 8, 14), stroke(:supply, 14, 44), stroke(:charge, 44, 0)])
+  expect costs_found(home, timer)[2] <= pennies(home, by_hand)
 }
