@@ -1,8 +1,10 @@
+import random
 import ./battery { Battery }
 import ./fixtures { over, plain_home, plain_timer, stroke }
 import ./home { Conditions }
 import ./plan
 import ./presets { Preset }
+import ./proposal
 import ./series { Series }
 
 fn pennies(home: Home, painting: Painting) -> Int {
@@ -143,4 +145,52 @@ test "on a heat pump's tariff, a timer that holds gets both of the night's cheap
   timer = Timer { ..plain_timer, window_count: 3, idle_mode: :hold }
   by_hand = over(:hold, [stroke(:charge, 8, 14), stroke(:supply, 14, 44), stroke(:charge, 44, 0)])
   expect costs_found(home, timer)[2] <= pennies(home, by_hand)
+}
+
+type Several = Int where 3 <= it <= 5
+
+// A day of six spells that are cheap and dear by turns, and a battery of an ordinary size.
+fn home_with_six_rates(seed: u32) -> Home {
+  var rng = random.new(seed), home = plan.example().home
+  Preset.heat_pump.apply(edit home)
+  home.battery.capacity = 2000 + rng.below(25_000)
+  home.battery.charge_watts = 1000 + rng.below(4000)
+  starts = List.filled_by(6, index => HalfHour(index * 8 + rng.below(8)))
+  for index, start in starts {
+    period = week.between(week.every_day, start, starts[(index + 1) % 6])
+    price = if index % 2 == 0 { 5000 + rng.below(10_000) } else { 20_000 + rng.below(25_000) }
+    Series.price.set_period(edit home, period, price)
+  }
+
+  home
+}
+
+// Every daily painting that changes its mode only when the price changes.
+fn paintings_by_rate(home: Home) -> List<Painting> {
+  changes = List
+    .filled_by(day_size, at => HalfHour(at))
+    .filter(at => home.week[at].price != home.week[(at + 47) % 48].price)
+  var all: List<Painting> = [over(:hold, [])]
+  for index, start in changes {
+    end = changes[(index + 1) % changes.size]
+    all = all.flat_map(base => Mode.all.map(mode => painted(base, stroke(mode, start, end))))
+  }
+
+  all
+}
+
+test "no daily setting that follows a tariff's six changes of price beats what it finds" (
+  seed: u32,
+  window_count: Several,
+  idle_mode: timer.IdleMode,
+  can_cross_midnight: Bool,
+) {
+  set_time_limit(120s)
+  home = home_with_six_rates(seed)
+  timer = Timer { window_count, day_choice: :every_day, can_cross_midnight, idle_mode }
+  found = costs_found(home, timer)[window_count - 1]
+  for painting in paintings_by_rate(home) {
+    // Each window has to save a penny.
+    if pennies(home, painting) < found - window_count { expect not proposal.fits(timer, painting) }
+  }
 }
