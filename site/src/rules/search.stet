@@ -1,6 +1,7 @@
-// Looks for the cheapest painting that a timer accepts. It adds one window at a time, and then
-// tries each of them somewhere else. It may miss the very best, and nothing here is trusted:
-// proposal.stet checks whatever it finds.
+// Looks for the cheapest painting that a timer accepts. It adds one window at a time, tries each of
+// them somewhere else, and also starts afresh from the best that bands.stet finds. It may miss the
+// very best, and nothing here is trusted: proposal.stet checks whatever it finds.
+import ./bands { cheapest_in_bands }
 import ./battery { Mode }
 import ./home { Home }
 import ./ledger { penny }
@@ -36,15 +37,20 @@ data Search {
 // The best painting found for one window, for two, and so on up to the number that the timer holds.
 pub fn cheapest_paintings(home: Home, timer: Timer) -> List<Painting> {
   jumps = largest_jumps(home)
+  times = List.filled_by(day_size, at => HalfHour(at))
   var search = Search {
     pricer: Pricer(home),
     timer,
     jumps,
-    edges: List
-      .filled_by(day_size, at => HalfHour(at))
-      .filter(at => at % edge_spacing == 0 or jumps.has(at)),
+    edges: times.filter(at => at % edge_spacing == 0 or jumps.has(at)),
     day_sets: likely_days(home).filter(days => timer.allows_days(days)),
   }
+
+  // Bands that begin at the jumps suit a tariff with a few rates, and even ones suit a market.
+  banded = [
+    times.filter(at => at == 0 or jumps.has(at)),
+    times.filter(at => at % edge_spacing == 0),
+  ].map(starts => cheapest_in_bands(search.pricer, timer, starts))
 
   idle = painting.filled(timer.idle_mode)
   var best = Candidate { painting: idle, windows: [], score: search.pricer.cost(idle) }
@@ -53,6 +59,7 @@ pub fn cheapest_paintings(home: Home, timer: Timer) -> List<Painting> {
     search.timer.window_count = window_count
     (search.bases, search.adjusted) = (Set(), Set())
     search.improve(edit best)
+    for paintings in banded { search.start_from(paintings[window_count - 1], edit best) }
     search.tidy(edit best)
     found.push(best.painting)
   }
@@ -107,6 +114,16 @@ fn Search.improve(edit self, edit best: Candidate) {
     if @has_few_windows() { @move_gaps(edit best) }
     if best.score > before.score - window_worth { return }
   }
+}
+
+// Carries on from `painting` in place of `best`, if it's the better once it has been adjusted.
+fn Search.start_from(edit self, painting: Painting, edit best: Candidate) {
+  var candidate = @as_candidate(painting, @pricer.cost(painting))
+    else panic("the bands only give paintings that fit")
+  @adjust(edit candidate)
+  if candidate.score >= best.score { return }
+  best = candidate
+  @improve(edit best)
 }
 
 fn Search.has_few_windows(self) -> Bool { @timer.window_count <= few_windows }
@@ -258,12 +275,15 @@ fn Search.erased(self, base: Painting, window: Stroke) -> Painting {
 fn Search.best_stroke(self, base: Painting, strokes: [Stroke], cost_limit: Int) -> Candidate? {
   priced = strokes.map(stroke => (@pricer.cost(painted(base, stroke)), stroke))
   for (cost, stroke) in priced.filter(it => it.0 < cost_limit).sorted_by(it => it.0) {
-    painting = painted(base, stroke)
-    windows = @timer.stretches(painting)
-    if @timer.accepts(windows) {
-      return Candidate { painting, windows, score: cost + windows.size * window_worth }
-    }
+    if @as_candidate(painted(base, stroke), cost) is some(candidate) { return candidate }
   }
 
   none
+}
+
+// It's none if the timer doesn't accept the painting's stretches.
+fn Search.as_candidate(self, painting: Painting, cost: Int) -> Candidate? {
+  windows = @timer.stretches(painting)
+  if not @timer.accepts(windows) { return none }
+  Candidate { painting, windows, score: cost + windows.size * window_worth }
 }
