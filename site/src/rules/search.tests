@@ -194,3 +194,20 @@ test "no daily setting that follows a tariff's six changes of price beats what i
     if pennies(home, painting) < found - window_count { expect not proposal.fits(timer, painting) }
   }
 }
+
+// The windows that she could leave out for less than a penny a week.
+fn pointless_windows(home: Home, timer: Timer, painting: Painting) -> List<Stroke> {
+  cost = ledger.follow(home, painting).cost
+  timer.stretches(painting).filter(window => {
+    without = painted(painting, Stroke { ..window, mode: timer.idle_mode })
+    ledger.follow(home, without).cost - cost < penny
+  })
+}
+
+test "in a summer of unpaid exports, she isn't asked to set a window for half a penny" {
+  var example = plan.example()
+  for preset in [Preset.summer, :unpaid] { preset.apply(edit example.home) }
+  found = cheapest_paintings(example.home, example.timer)
+  proposed = proposal.propose(example.home, example.timer, example.painting, found)
+  expect pointless_windows(example.home, example.timer, proposed.painting) == []
+}
