@@ -211,3 +211,16 @@ test "in a summer of unpaid exports, she isn't asked to set a window for half a 
   proposed = proposal.propose(example.home, example.timer, example.painting, found)
   expect pointless_windows(example.home, example.timer, proposed.painting) == []
 }
+
+// Sun brings small savings, and those are the ones that another window may take over.
+test "in any summer of the examples, every window that it finds saves a penny a week" (
+  presets: List<Preset>,
+  timer: Timer,
+) {
+  set_time_limit(120s)
+  var home = plan.example().home
+  for preset in presets + [Preset.summer] { preset.apply(edit home) }
+  for painting in cheapest_paintings(home, timer) {
+    expect pointless_windows(home, timer, painting) == []
+  }
+}
