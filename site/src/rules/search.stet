@@ -61,6 +61,7 @@ pub fn cheapest_paintings(home: Home, timer: Timer) -> List<Painting> {
     search.improve(edit best)
     for paintings in banded { search.start_from(paintings[window_count - 1], edit best) }
     search.tidy(edit best)
+    search.drop_needless(edit best)
     found.push(best.painting)
   }
 
@@ -232,6 +233,16 @@ fn Search.tidy(self, edit best: Candidate) {
     )
     tidied = @best_stroke(@erased(best.painting, window), strokes, best.score) else continue
     if tidied.score <= best.score { best = tidied }
+  }
+}
+
+// A window may no longer be worth setting, once others have taken over its job.
+fn Search.drop_needless(self, edit best: Candidate) {
+  loop {
+    erasures = best.windows.map(window => Stroke { ..window, mode: @timer.idle_mode })
+    simpler = @best_stroke(best.painting, erasures, Int.max_value()) else return
+    if simpler.score >= best.score { return }
+    best = simpler
   }
 }
 
