@@ -1,6 +1,7 @@
-import test_tabs { css }
-import ./helpers { open_plan, paint_by_times, plain_plan }
+import test_tabs { css, role }
+import ./helpers { open_plan, paint_by_times, plain_plan, week_costs }
 import ./rules/fixtures { stroke }
+import ./rules/series { Series }
 import ./rules/week
 
 with test_tabs
@@ -37,4 +38,22 @@ test "a night that the weekend carries on from fits a timer of two windows" {
   expect tab.texts(css(".window"))
     == ["Charge 05:30–08:00 Sat, Sun", "Charge 23:30–05:30 Every day"]
   expect tab.texts(css(".window-count")) == ["2 of 2"] and tab.count(css(".misfit")) == 0
+}
+
+test "the cheapest week found with two windows is hers, when it beats the search" {
+  // Power is 40p, or 10p while she charges. The battery is too slow to waste any of those hours.
+  cheap = [stroke(:charge, 47, 11), stroke(:charge, 11, 16, days: week.weekend)]
+  var plan = plain_plan(cheap)
+  (plan.timer.day_choice, plan.home.battery.capacity) = (:week_and_weekend, 20_000)
+  Series.price.set_period(edit plan.home, week.between(week.every_day, 0, 0), 40_000)
+  for window in cheap {
+    Series.price.set_period(edit plan.home, window.period, 10_000)
+  }
+
+  tab = open_plan(plan)
+  tab.click(role(:tab, "Proposal"))
+
+  // In 47 cheap hours the house buys 47 kWh and the battery 94, which spares 75.2 of the other 121.
+  expect week_costs(tab)[1..] == ["£32.42", "£32.42"]
+  expect tab.texts(css(".window-count, .by-count li:last-child")) == ["2 of 2", "2 windows £32.42"]
 }
