@@ -4,8 +4,19 @@ import ../state/saved
 import ./setup_dialog { SaveOrCancel }
 
 pub view TimerForm(timer: Timer, on.done) {
-  fn save(window_count: WindowCount, day_choice: DayChoice, idle_mode: IdleMode, can_cross_midnight: Bool) {
-    saved.change(plan => plan.timer = Timer { window_count, day_choice, can_cross_midnight, idle_mode })
+  fn save(
+    window_count: WindowCount,
+    day_choice: DayChoice,
+    idle_mode: IdleMode,
+    can_cross_midnight: Bool,
+  ) {
+    saved.change(plan => plan.timer = Timer {
+      window_count,
+      day_choice,
+      can_cross_midnight,
+      idle_mode,
+    })
+
     on.done()
   }
 
