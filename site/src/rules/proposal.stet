@@ -72,3 +72,23 @@ pub fn propose(home: Home, timer: Timer, own: Painting, found: [Painting]) -> Pr
 
   choose(home, timer, [own] + found)
 }
+
+// What would be proposed if the timer held one window, or two, and so on up to those that it does.
+pub fn by_count(home: Home, timer: Timer, own: Painting, found: [Painting]) -> List<Proposal> {
+  claim result.size == timer.window_count
+  claim every index, proposed in result {
+    proposed.timer == Timer { ..timer, window_count: index + 1 }
+  }
+
+  // No painting that the page knows of does better with so few windows.
+  claim every proposed in result {
+    every known in [own] + found {
+      not fits(proposed.timer, known)
+        or weekly_pennies(home, proposed.painting) <= weekly_pennies(home, known)
+    }
+  }
+
+  List.filled_by(timer.window_count, index => {
+    choose(home, Timer { ..timer, window_count: index + 1 }, found)
+  })
+}

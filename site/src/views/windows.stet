@@ -2,7 +2,7 @@
 import icons { Icon }
 import widgets/toasts
 import ../rules/painting { Stroke }
-import ../rules/proposal { weekly_pennies }
+import ../rules/proposal { by_count, weekly_pennies }
 import ../state/proposer
 import ../state/saved
 import ../state/shown
@@ -60,12 +60,14 @@ view WindowRow(window: Stroke) {
 
 // This shows why a proposal may leave some of the timer's windows unused.
 view CostByCount() {
+  live proposals = by_count(saved.home, saved.timer, saved.plan.painting, proposer.found)
+
   <h3>"Cheapest week found with"</h3>
   <ul class="by-count">
-    for index, painting in proposer.found key index {
+    for proposed in @proposals key proposed.timer.window_count {
       <li>
-        "{(index + 1).with_noun("window", "windows")} "
-        <strong>{saved.money(weekly_pennies(saved.home, painting))}</strong>
+        "{proposed.timer.window_count.with_noun("window", "windows")} "
+        <strong>{saved.money(weekly_pennies(saved.home, proposed.painting))}</strong>
       </li>
     }
   </ul>
