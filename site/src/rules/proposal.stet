@@ -89,6 +89,6 @@ pub fn by_count(home: Home, timer: Timer, own: Painting, found: [Painting]) -> L
   }
 
   List.filled_by(timer.window_count, index => {
-    choose(home, Timer { ..timer, window_count: index + 1 }, found)
+    propose(home, Timer { ..timer, window_count: index + 1 }, own, found)
   })
 }
