@@ -28,6 +28,9 @@ pub fn fits(timer: Timer, painting: Painting) -> Bool {
 
 // What the page shows as a painting's cost for the week.
 pub fn weekly_pennies(home: Home, painting: Painting) -> Int {
+  // The claims below compare paintings by this, so it has to be the ledger's cost and no other.
+  claim -500_000 <= ledger.follow(home, painting).cost - result * 1_000_000 < 500_000
+
   ledger.pennies(ledger.follow(home, painting).cost)
 }
 

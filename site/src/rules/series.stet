@@ -62,7 +62,22 @@ pub type ScaleRefusal = no_shape | too_large
 // Stretches the week's shape until it adds up to exactly `total`. A refusal changes nothing.
 pub fn Series.scale(self, edit home: Home, total: Int) {
   require not @is_price and total >= 0
+  spec before = @amounts(old home)
   claim if fails { identical(home, old home) } else { @amounts(home).sum() == total }
+
+  // Each half hour gets its share of the total, to within a watt-hour.
+  claim if succeeds and total > 0 {
+    every slot in 0..week_size {
+      (@at(home.week[slot]) * before.sum() - before[slot] * total).abs() < before.sum()
+    }
+  }
+
+  // It's only refused if there's no shape, or a half hour couldn't hold its share.
+  claim if fails {
+    (before.sum() == 0 and total > 0)
+      or total > week_size * @highest()
+      or any amount in before { amount * total > @highest() * before.sum() }
+  }
 
   amounts = @amounts(home)
   old_total = amounts.sum()
@@ -75,6 +90,9 @@ pub fn Series.scale(self, edit home: Home, total: Int) {
   for at, amount in amounts {
     invariant 0 <= carry < old_total
       and scaled.sum() * old_total + carry == total * amounts[..at].sum()
+    invariant scaled.size == at and every past in 0..at {
+      scaled[past] >= 0 and (scaled[past] * old_total - amounts[past] * total).abs() < old_total
+    }
 
     due = amount * total + carry
     scaled.push(due / old_total)
