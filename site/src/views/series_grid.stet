@@ -86,7 +86,7 @@ pub view SeriesGrid(series: Series) {
   live cursor = grid.cursor(@table, can_edit: (_, _) => true, on.edit: save(series, value))
 
   <p class="note">
-    "In {unit(series)}. Type over a cell, or paste a column or a block from a spreadsheet."
+    "In {unit(series)}, with at most 3 decimal places. Type over a cell, or paste a column or a block from a spreadsheet."
   </p>
   <grid.Grid table={@table} cursor={@cursor} label="Every half hour" style.max-height="15rem">
     view cell(row, field) {
