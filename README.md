@@ -23,8 +23,11 @@ The brief leaves these open. This is what the page does for now.
 
 - **How does the ending charge count?** A timer repeats, so the page prices the week that the battery settles into, which starts with the charge that it ends with. There's no starting charge to enter, and no price has to be guessed for what's left over. The first weeks after a change of settings may differ.
 - **What's a window?** One mode with a start, an end and some days. The limit, from 1 to 8, is on all windows together. You say which days the timer can pick out, whether a window can pass midnight, and whether it supplies or holds between windows.
-- **May two windows overlap?** Yes, if they have the same mode, as when Friday night's Charge runs on into Saturday morning's. The page only lists windows that overlap when your painting doesn't fit stretch by stretch, and the search never suggests any. A timer that refuses overlaps may need more windows than the page counts.
+- **May two windows overlap?** Yes, if they have the same mode, as when Friday night's Charge runs on into Saturday morning's. The page only lists windows that overlap when your painting doesn't fit stretch by stretch, and the search never suggests any. The page doesn't point them out, and now and then lists them where as few windows would do without. A timer that refuses overlaps may need more windows than the page counts.
 - **Does Supply sell to the grid?** No. It only covers the house, and only spare sun is sold.
+- **Should the search start from your painting too?** It doesn't. So "Nothing cheaper was found" doesn't mean that no small change to your painting would help.
+- **Should the grid round what's pasted?** It refuses an amount with more than three decimal places, or with a decimal comma, and changes nothing.
+- **Should Done set an amount that's only been typed?** It doesn't. An amount counts once you press **Set these hours** or **Scale the week**, and is otherwise dropped when the dialog closes.
 
 ## The rules that it keeps
 
@@ -37,18 +40,19 @@ These are proved for every battery, week, timer and painting, in site/src/rules.
 - **Draining the battery can't pass as a saving.** Every week that's priced ends with the charge that it started with, and the house gets no more from the battery than went in, less the losses (`follow`).
 - **A proposal never uses more windows than the timer holds,** nor days or a midnight that it can't be set to, and those windows give exactly the proposed painting (`Proposal`). The search isn't proved. Each painting that it suggests is checked on every call, and it's proved that only one which passes can be proposed.
 - **Your painting is read as fitting exactly when the timer can be set to it,** by any choice of windows (`fits`, `Timer.accepts`). If it needs more than the timer holds, but no more than 8, the count is the fewest that would do (`windows_for`).
-- **If your painting fits, the proposal is either that painting or cheaper,** to the penny. It's never dearer than a fitting painting that the search found (`propose`).
+- **If your painting fits, the proposal is either that painting or cheaper,** to the penny. It's never dearer than a fitting painting that the search found (`propose`). Likewise, each "cheapest week found" fits its number of windows, and neither your painting nor the search's does better with so few (`by_count`).
 - **The verdict is true.** A saving is announced whenever there is one, with the right amount. Otherwise you're told rightly whether your painting fits, and if not, what the proposal costs beyond it (`judge`).
 - **A half hour only counts as empty or full if it begins so,** and the painting asks for what the battery then can't do (`limit_at`).
-- **Scaling a week reaches its total exactly,** or changes nothing (`Series.scale`).
+- **Scaling a week reaches its total exactly,** and gives each half hour its share to within a watt-hour. It's only refused if the week is all zeros or a half hour couldn't hold its share, and then it changes nothing (`Series.scale`).
 
 These are only tested.
 
-- **That the proposal is a good one.** The search may miss the cheapest painting. For two daily windows, it's set beside a full search on all 144 mixes of the examples, with the example's battery, on timers that supply or hold between windows and do or don't pass midnight. It's within 2p a week in 575 of those 576 cases, and 3p out in the other. It's also set beside every single daily window, for some of the examples on a timer that supplies. With more windows, other days or other batteries, it's only tested on a few cases that were worked out by hand, and never to lose to setting nothing. Its quick pricing is compared with the ledger on generated weeks.
-- **The windows that are listed for a painting that no 8 windows could give.** They give it back, but may not be the fewest.
+- **That the proposal is a good one.** The search may miss the cheapest painting. For two daily windows, it's set beside a full search on all 144 mixes of the examples, with the example's battery, on timers that supply or hold between windows and do or don't pass midnight. It's within 2p a week in 575 of those 576 cases, and 3p out in the other. It's also set beside every single daily window, for some of the examples on a timer that supplies. For three to five daily windows, on generated batteries and tariffs of six rates, it's within a penny a window of every setting that changes only when the price does. Otherwise it's only tested on a few cases that were worked out by hand, and never to lose to setting nothing. Where days differ, it has been seen to miss by 50p a week. Its quick pricing is compared with the ledger on generated weeks.
+- **That each window which the search suggests saves a penny a week.**
+- **The windows that are listed for a painting that no 8 windows could give.** They give it back, but may not be the fewest, so the page may overstate how many too many there are.
 - **That a repeated painting settles into the week that's priced,** starting from empty.
 - **Joining empty and full half hours into marks and findings,** and which hours are the dearest.
-- **All that the page shows and does,** including that it hands the rules the right values. Page tests read back its figures, its drawings and what a refused entry is told, and try interrupted drags, damaged files and a second tab. test/built_page.py tries two refusals and the search in the built site.
+- **All that the page shows and does,** including that it hands the rules the right values. Page tests read back its figures, its drawings and what a refused entry is told, and try interrupted drags, damaged files, misplaced pastes, and a stray click or a second tab's save during an entry. test/built_page.py tries two refusals and the search in the built site.
 
 The full search is slow/full_search.stet, which the gate doesn't run. Its answers are kept in site/src/rules/cheapest_weeks.txt, so run it again if the examples or the battery's rules change.
 
@@ -58,8 +62,11 @@ The full search is slow/full_search.stet, which the gate doesn't run. Its answer
 - The whole round trip's loss is taken while charging. Standing charges, wear, export limits and clock changes are left out.
 - Stretches with the same mode and times share a window. If the timer can't take those, they're split or overlapped where that helps. A window that passes midnight belongs to the day on which it starts.
 - Your own painting may need more windows than the timer holds. The page says so, and then the proposal may cost more than it.
-- A window is only proposed if it saves a penny a week, and your painting wins a tie.
+- The search only suggests a window that saves a penny a week, and your painting wins a tie.
 - The dearest hours are those in the top quarter of a day's range of prices. "Empty" means down to the reserve, and a mark gives the first half hour that begins empty or full.
+- "As early as" goes by the clock, from 00:00. A battery that's been empty since the day before counts from when power next gets dear.
+- Pasted rows may begin with their 24-hour times. A paste that would put anything else over the times is refused.
+- A click outside a dialog doesn't close it.
 - Each day's cost is rounded by itself, so the days may add up to a few pence more or less than the week.
 - Choosing a currency changes the symbols, and converts nothing.
 

@@ -98,7 +98,8 @@ fn covering(options: [Stroke], slot: Slot) -> cover.Need {
   found
 }
 
-// Takes from each window what the others already do, so that they overlap as little as they can.
+// Takes from each window what the others already do. That may leave an overlap which some other
+// choice of windows would have avoided.
 fn trimmed(timer: Timer, painting: Painting, take windows: List<Stroke>) -> List<Stroke> {
   proved require gives(timer, windows, painting)
   claim gives(timer, result, painting) and result.size == old windows.size
