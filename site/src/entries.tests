@@ -1,7 +1,7 @@
 // What can happen while an entry is under way: a save in another tab, or a stray click.
 import json
 import test_tabs { BrowserTab, css }
-import ./helpers { click_beside_dialog, day_costs, open_plan, plain_plan }
+import ./helpers { begin_cell, click_beside_dialog, day_costs, open_plan, plain_plan, saved_plan }
 import ./rules/battery { Battery }
 import ./rules/fixtures { stroke }
 import ./rules/plan { Plan }
@@ -12,19 +12,6 @@ with test_tabs
 
 fn save_elsewhere(tab: BrowserTab, plan: Plan) {
   tab.store(:local, "home-battery-hours", json.encode(plan))
-}
-
-fn saved_plan(tab: BrowserTab) -> Plan {
-  json.decode<Plan>(tab.stored(:local, "home-battery-hours") else "")
-}
-
-// Types a price over Monday's at 00:00, and leaves the cell open.
-fn begin_cell(tab: BrowserTab, price: Str) {
-  tab.click("Edit Prices")
-  tab.click("Type or paste")
-  tab.press_in(css("[role=grid]"), "right")
-  tab.press("enter")
-  tab.type(css("[role=grid] input"), price)
 }
 
 test "saving the timer keeps the number of windows that another tab has set" {

@@ -84,3 +84,30 @@ pub fn click_beside_dialog(tab: BrowserTab) {
   tab.pointer_down()
   tab.pointer_up()
 }
+
+// All that the page is saying about an entry, in the dialog or in a toast.
+pub fn messages(tab: BrowserTab) -> List<Text> {
+  tab.texts(css("dialog :is([role=status], [role=alert], .field-error), .toast"))
+    .filter(text => not text.is_empty())
+}
+
+pub fn set_hours(tab: BrowserTab, days: Str, from: Str, until: Str, unit: Str, amount: Str) {
+  tab.type("Days", days)
+  tab.type("From", from)
+  tab.type("Until", until)
+  tab.type(unit, amount)
+  tab.click("Set these hours")
+}
+
+pub fn saved_plan(tab: BrowserTab) -> Plan {
+  json.decode<Plan>(tab.stored(:local, "home-battery-hours") else "")
+}
+
+// Types a price over Monday's at 00:00, and leaves the cell open.
+pub fn begin_cell(tab: BrowserTab, price: Str) {
+  tab.click("Edit Prices")
+  tab.click("Type or paste")
+  tab.press_in(css("[role=grid]"), "right")
+  tab.press("enter")
+  tab.type(css("[role=grid] input"), price)
+}

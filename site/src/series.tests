@@ -1,24 +1,12 @@
 import test_tabs { BrowserTab, css, role }
-import ./helpers { day_costs, open_plan, plain_plan, wait_for_proposal, week_costs }
+import ./helpers {
+  day_costs, messages, open_plan, plain_plan, set_hours, wait_for_proposal, week_costs,
+}
 import ./rules/fixtures { stroke }
 
 with test_tabs
 
 fn summaries(tab: BrowserTab) -> List<Text> { tab.texts(css(".setup-card strong")) }
-
-// All that the page is saying about an entry, in the dialog or in a toast.
-fn messages(tab: BrowserTab) -> List<Text> {
-  tab.texts(css("dialog :is([role=status], [role=alert], .field-error), .toast"))
-    .filter(text => not text.is_empty())
-}
-
-fn set_hours(tab: BrowserTab, days: Str, from: Str, until: Str, unit: Str, amount: Str) {
-  tab.type("Days", days)
-  tab.type("From", from)
-  tab.type("Until", until)
-  tab.type(unit, amount)
-  tab.click("Set these hours")
-}
 
 test "the cards sum up what's been entered" {
   tab = open_plan(plain_plan([]))
