@@ -1,6 +1,9 @@
 // What Done does about an amount that's been typed, and isn't set yet.
 import test_tabs { BrowserTab, css }
-import ./helpers { begin_cell, day_costs, messages, open_plan, plain_plan, set_hours, week_costs }
+import ./helpers {
+  begin_cell, day_costs, messages, open_plan, plain_plan, saved_plan, set_hours, week_costs,
+}
+import ./rules/series { Series }
 
 with test_tabs
 
@@ -52,4 +55,104 @@ test "Done waits for a cell that the grid has refused, and keeps one that it tak
   tab.type(css("[role=grid] input"), "110")
   tab.click("Done")
   expect not is_open(tab) and day_costs(tab)[0] == "£5.70"
+}
+
+type Form = hours | total
+
+table Typed | text: Str {
+  good      | "2"
+  too_large | "5000"
+  no_number | "lots"
+  nothing   | ""
+  spaces    | "  "
+}
+
+table Select | label: Str | first: Str | second: Str {
+  days       | "Days"     | "Mon"      | "Sat, Sun"
+  from       | "From"     | "01:00"    | "02:00"
+  until      | "Until"    | "03:00"    | "04:00"
+}
+
+type Step = enter(Form, Typed) | choose(Select) | set(Form) | done
+
+// The ticket's rule, for one form.
+data Model { typed: Typed = :nothing, is_changed: Bool = false }
+
+fn Model.is_waiting(self) -> Bool { @is_changed and @typed is not (:nothing | :spaces) }
+
+fn field_of(form: Form, series: Series) -> Str {
+  if form == :total { return total_field }
+  if series.is_price { "pence per kWh" } else { "kWh per half hour" }
+}
+
+// Takes the steps and then presses Done, and checks what each Done does.
+fn play(tab: BrowserTab, series: Series, steps: [Step]) {
+  forms: List<Form> = if series.is_price { [:hours] } else { Form.all }
+  var models = [Model {}; 2]
+  for step in steps + [Step.done] {
+    if not is_open(tab) {
+      tab.click("Edit {series.label}")
+      models = [Model {}; 2]
+    }
+
+    match step {
+      :enter(form, typed) => if forms.has(form) {
+        tab.type(field_of(form, series), typed.text)
+        models[Int(form)] = Model { typed, is_changed: true }
+      }
+      :choose(select) => {
+        tab.type(select.label, select.first)
+        tab.type(select.label, select.second)
+        models[Int(Form.hours)].is_changed = true
+      }
+      :set(form) => if forms.has(form) {
+        tab.click(if form == :hours { "Set these hours" } else { "Scale the week" })
+        models[Int(form)].is_changed = models[Int(form)].typed != :good
+      }
+      :done => {
+        waiting = forms.filter(form => models[Int(form)].is_waiting())
+        before = saved_plan(tab)
+        tab.click("Done")
+        expect saved_plan(tab) == before and is_open(tab) == not waiting.is_empty()
+        expect messages(tab).filter(text => text.contains("isn’t set"))
+          == waiting.map(form => Text(if form == :hours { hours_reminder } else { total_reminder }))
+        if waiting.first() is some(form) { expect tab.is_focused(field_of(form, series)) }
+      }
+    }
+  }
+
+  if is_open(tab) { tab.click("Close") }
+}
+
+// It has some sun, so that Solar can be scaled.
+fn open_sunny_plan() -> BrowserTab {
+  var plan = plain_plan([])
+  for edit now in plan.home.week { now.sun = 100 }
+  open_plan(plan)
+}
+
+test "each dialog's Done waits for amounts that are new, refused or moved, and for no others" {
+  set_time_limit(120s)
+  series = Series.all[each(0..Series.all.size)]
+  tab = open_sunny_plan()
+  play(tab, series, [:enter(:total, :good), :enter(:hours, :good), :done, :set(:hours)])
+  for refused in [Typed.too_large, :no_number] {
+    play(tab, series, [
+      :enter(:hours, refused),
+      :set(:hours),
+      :enter(:total, refused),
+      :set(:total),
+    ])
+  }
+
+  moved = Select.all.flat_map(select => [Step.set(:hours), :choose(select), :done])
+  play(tab, series, [Step.enter(:hours, :good)] + moved + [Step.enter(:hours, :spaces)])
+}
+
+test "whatever she does in the forms, Done closes exactly when no amount is waiting" (
+  series: Series,
+  steps: [Step; 12],
+) {
+  set_time_limit(120s)
+  play(open_sunny_plan(), series, steps)
 }
