@@ -27,7 +27,6 @@ The brief leaves these open. This is what the page does for now.
 - **Does Supply sell to the grid?** No. It only covers the house, and only spare sun is sold.
 - **Should the search start from your painting too?** It doesn't. So "Nothing cheaper was found" doesn't mean that no small change to your painting would help.
 - **Should the grid round what's pasted?** It refuses an amount with more than three decimal places, or with a decimal comma, and changes nothing.
-- **Should Done set an amount that's only been typed?** It doesn't. An amount counts once you press **Set these hours** or **Scale the week**, and is otherwise dropped when the dialog closes.
 
 ## The rules that it keeps
 
@@ -66,6 +65,7 @@ The full search is slow/full_search.stet, which the gate doesn't run. Its answer
 - The dearest hours are those in the top quarter of a day's range of prices. "Empty" means down to the reserve, and a mark gives the first half hour that begins empty or full.
 - "As early as" goes by the clock, from 00:00. A battery that's been empty since the day before counts from when power next gets dear.
 - Pasted rows may begin with their 24-hour times. A paste that would put anything else over the times is refused.
+- An amount is waiting when its field isn't blank and you've changed it, or its days or times, since it was last set, even if you changed them back. A refused amount waits too, in a form or in a cell of the grid. Done then stays open, says so beside each, and puts the cursor in the first. Close and Escape drop it.
 - A click outside a dialog doesn't close it.
 - Each day's cost is rounded by itself, so the days may add up to a few pence more or less than the week.
 - Choosing a currency changes the symbols, and converts nothing.

@@ -1,4 +1,5 @@
 // What Done does about an amount that's been typed, and isn't set yet.
+import random
 import test_tabs { BrowserTab, css }
 import ./helpers {
   begin_cell, day_costs, messages, open_plan, plain_plan, saved_plan, set_hours, week_costs,
@@ -149,10 +150,42 @@ test "each dialog's Done waits for amounts that are new, refused or moved, and f
   play(tab, series, [Step.enter(:hours, :good)] + moved + [Step.enter(:hours, :spaces)])
 }
 
-test "whatever she does in the forms, Done closes exactly when no amount is waiting" (
-  series: Series,
-  steps: [Step; 12],
-) {
+test "whatever she does in the forms, Done closes exactly when no amount is waiting" {
   set_time_limit(120s)
-  play(open_sunny_plan(), series, steps)
+  seed = each(0..8)
+  var rng = random.new(seed)
+  kinds = Form.all.flat_map(form => Typed.all.map(typed => Step.enter(form, typed)))
+    + Select.all.map(select => Step.choose(select))
+    + List.filled_by(3, _ => [Step.set(:hours), :set(:total), :done]).flat_map(it => it)
+  steps = List.filled_by(30, _ => kinds[rng.below(kinds.size)])
+  play(open_sunny_plan(), Series.all[seed % Series.all.size], steps)
+}
+
+test "a refused cell comes first, even once it's out of sight, until it's cleared" {
+  tab = open_plan(plain_plan([]))
+  begin_cell(tab, "1100")
+  tab.type("pence per kWh", "30")
+  tab.click("Draw")
+  tab.click("Done")
+  expect messages(tab) == ["Enter a price from -999 to 999.", cell_reminder, hours_reminder]
+  expect tab.is_focused(css("[role=grid] input")) and tab.value(css("[role=grid] input")) == "1100"
+  tab.scroll_by(css("[role=grid]"), 0.0, 2000.0)
+  tab.click("Done")
+  expect tab.is_focused(css("[role=grid] input"))
+  tab.type(css("[role=grid] input"), "")
+  expect not messages(tab).has(cell_reminder)
+  tab.click("Set these hours")
+  tab.click("Done")
+  expect not is_open(tab) and week_costs(tab)[0] == "£33.60"
+}
+
+test "a total that was set waits again if it's then refused" {
+  tab = open_sunny_plan()
+  tab.click("Edit Solar")
+  tab.type(total_field, "8")
+  tab.click("Scale the week")
+  tab.click("No panels")
+  tab.click("Scale the week")
+  tab.click("Done")
+  expect is_open(tab) and messages(tab).last() == total_reminder
 }

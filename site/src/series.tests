@@ -51,7 +51,7 @@ test "an amount that's missing or out of range is refused, with the range" {
     expect tab.texts(css("form [role=alert]")) == ["Enter from 0 to 25 kWh per half hour."]
   }
 
-  tab.click("Done")
+  tab.click("Close")
   expect tab.is_disabled("Undo")
 }
 

@@ -1,12 +1,13 @@
-// The dialog's contents for prices, use, solar or export prices. Each change counts at once.
+// The dialog's contents for prices, use, solar or export prices. A change counts once it's set.
 import widgets/tabs
 import ../rules/plan { Currency }
 import ../rules/presets { Preset }
 import ../rules/series { Series }
 import ../state/saved
+import ./entry { entry }
 import ./series_chart { SeriesChart }
 import ./series_forms { PeriodForm, ScaleForm }
-import ./series_grid { SeriesGrid }
+import ./series_grid { SeriesGrid, sheet }
 import ./undo_buttons { UndoButtons }
 
 table Way | label: Str {
@@ -16,6 +17,28 @@ table Way | label: Str {
 
 pub view SeriesEditor(series: Series, on.done) {
   var way = Way.chart
+  live cells = sheet(series)
+  live hours = entry("hours")
+  live total = entry("total")
+
+  // Closing would lose an amount that's waiting, so she's taken to the first one instead.
+  fn finish() {
+    // A tap doesn't always take the focus from a cell, which is what sets it.
+    if @cells.is_waiting { _ = @cells.cursor.keep() }
+    @cells.remind()
+    @hours.remind()
+    @total.remind()
+    if @cells.is_waiting {
+      @way = :grid
+      Window.focus(@cells.cursor.editor_id)
+    } else if @hours.is_waiting {
+      Window.focus(@hours.id)
+    } else if @total.is_waiting {
+      Window.focus(@total.id)
+    } else {
+      on.done()
+    }
+  }
 
   <div class="presets" role="group" aria-label="Examples">
     <span class="note">"Start from"</span>
@@ -42,12 +65,12 @@ pub view SeriesEditor(series: Series, on.done) {
     <tabs.Panel id="ways">
       match @way {
         :chart => <SeriesChart series={series}/>
-        :grid => <SeriesGrid series={series}/>
+        :grid => <SeriesGrid series={series} sheet={@cells}/>
       }
     </tabs.Panel>
   </div>
-  <PeriodForm series={series}/>
-  if not series.is_price { <ScaleForm series={series}/> }
+  <PeriodForm series={series} entry={@hours}/>
+  if not series.is_price { <ScaleForm series={series} entry={@total}/> }
   <footer>
     <UndoButtons/>
     if series.is_price {
@@ -59,6 +82,6 @@ pub view SeriesEditor(series: Series, on.done) {
         for currency in Currency.all { <option value={currency.name}>{currency.label}</option> }
       </select>
     }
-    <button class="primary" on.click={on.done()}>"Done"</button>
+    <button class="primary" on.click={finish()}>"Done"</button>
   </footer>
 }

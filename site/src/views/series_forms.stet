@@ -2,6 +2,7 @@
 import ../rules/series { Series }
 import ../state/saved
 import ../wording
+import ./entry { entry }
 import ./period_fields { Choice, PeriodFields }
 
 pub type Thousandths = Decimal(3)
@@ -14,7 +15,7 @@ fn range_problem(series: Series) -> Text {
   "Enter from {wording.decimal(series.lowest())} to {wording.decimal(series.highest())} {unit(series)}."
 }
 
-pub view PeriodForm(series: Series) {
+pub view PeriodForm(series: Series, entry: entry) {
   var choice = Choice {}
   var problem = ""
 
@@ -22,26 +23,33 @@ pub view PeriodForm(series: Series) {
     if amount is some(entered) and series.allows(entered.units) {
       saved.change(plan => series.set_period(edit plan.home, @choice.period(), entered.units))
       @problem = ""
+      entry.mark_set()
     } else {
       @problem = range_problem(series)
     }
   }
 
-  <form class="one-line" on.submit={submit(form)} on.input={@problem = ""}>
+  fn change() {
+    @problem = ""
+    entry.mark_unset()
+  }
+
+  <form class="one-line" on.submit={submit(form)} on.input={change()}>
     <PeriodFields choice={edit @choice}/>
     // A phone's decimal keypad has no minus, which a price may need.
     <label>
       {unit(series)} <input
         inputmode={if series.is_price { "text" } else { "decimal" }}
         name="amount"
+        id={entry.id}
+        on.input={entry.enter(value)}
       />
     </label>
-    <button>"Set these hours"</button>
-    if not @problem.is_empty() { <p role="alert">{@problem}</p> }
+    <SetButton label="Set these hours" problem={@problem} entry={entry}/>
   </form>
 }
 
-pub view ScaleForm(series: Series) {
+pub view ScaleForm(series: Series, entry: entry) {
   var problem = ""
 
   fn submit(daily: Thousandths?) {
@@ -59,15 +67,27 @@ pub view ScaleForm(series: Series) {
         :too_large =>
           "That would put more than {wording.fine_kwh(series.highest())} in a half hour."
       }
+
+      return entry.mark_unset()
     }
+
+    entry.mark_set()
   }
 
   <form class="one-line" on.submit={submit(form)} on.input={@problem = ""}>
     <span class="note">
       "If you only know the total, as from a bill, keep this shape and scale it."
     </span>
-    <label>"kWh in an average day" <input inputmode="decimal" name="daily"/></label>
-    <button>"Scale the week"</button>
-    if not @problem.is_empty() { <p role="alert">{@problem}</p> }
+    <label>"kWh in an average day" <input inputmode="decimal" name="daily" id={entry.id} on.input={entry.enter(value)}/></label>
+    <SetButton label="Scale the week" problem={@problem} entry={entry}/>
   </form>
+}
+
+// A form's button, and what there is to say about its amount.
+view SetButton(label: Str, problem: Str, entry: entry) {
+  <button>{label}</button>
+  if not problem.is_empty() { <p role="alert">{problem}</p> }
+  if entry.is_reminded {
+    <p role="alert">"This amount isn’t set yet. Press “{label}”, or clear it to drop it."</p>
+  }
 }

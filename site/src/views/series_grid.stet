@@ -10,7 +10,7 @@ import ./series_forms { Thousandths, unit }
 
 // The grid finds a column by its field's name, so the days can't be a list. The limits are on the
 // row, so that the grid itself refuses the whole of an edit, and doesn't report it as made.
-data Row {
+pub data Row {
   series: Series,
   at: HalfHour,
   from: Text,
@@ -39,7 +39,7 @@ fn are_allowed(series: Series, amounts: [Thousandths]) -> Bool {
   amounts.all(amount => series.allows(amount.units))
 }
 
-Row is fields.Fields
+pub Row is fields.Fields
 
 const day_fields: List<Text> = ["mon", "tue", "wed", "thu", "fri", "sat", "sun"]
 
@@ -76,19 +76,34 @@ fn columns() -> List<data_table.Column> {
   [data_table.column("from", "From", sortable: false, width: 80)] + days
 }
 
-pub view SeriesGrid(series: Series) {
+// The grid's state, which the dialog holds so that Done can see a cell that's still open.
+pub helper sheet(series: Series) {
   live amounts = series.amounts(saved.home)
   live rows = List.filled_by(day_size, at => Row(series, @amounts, at))
-  live table = data_table.table(@rows, row => "{row.at}", columns(), is_paged: false)
+  pub live table = data_table.table(@rows, row => "{row.at}", columns(), is_paged: false)
 
   // The grid skips a cell that can't be edited, so a week that was pasted over the times would lose
   // Monday and land a day early. This way the row's own check refuses it.
-  live cursor = grid.cursor(@table, can_edit: (_, _) => true, on.edit: save(series, value))
+  pub live cursor = grid.cursor(@table, can_edit: (_, _) => true, on.edit: save(series, value))
 
+  // Leaving a cell sets it, so one that stays open has been refused.
+  pub live is_waiting = @cursor.editing is some(cell) and not cell.text.is_blank()
+  pub var is_reminded = false
+
+  pub fn remind() { @is_reminded = @is_waiting }
+
+  task forget_reminder {
+    run while not @is_waiting
+
+    @is_reminded = false
+  }
+}
+
+pub view SeriesGrid(series: Series, sheet: sheet) {
   <p class="note">
     "In {unit(series)}, with at most 3 decimal places. Type over a cell, or paste a column or a block from a spreadsheet."
   </p>
-  <grid.Grid table={@table} cursor={@cursor} label="Every half hour" style.max-height="15rem">
+  <grid.Grid table={sheet.table} cursor={sheet.cursor} label="Every half hour" style.max-height="15rem">
     view cell(row, field) {
       match day_fields.find(field) {
         some(day) => "{wording.decimal(row.amounts()[day])}"
@@ -96,6 +111,11 @@ pub view SeriesGrid(series: Series) {
       }
     }
   </grid.Grid>
+  if sheet.is_reminded {
+    <p class="reminder" role="alert">
+      "The open cell isn’t set yet. Press Enter there, or clear it to drop it."
+    </p>
+  }
 }
 
 // The rest of an edited row may be out of date, if another tab has changed it meanwhile.
