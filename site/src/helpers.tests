@@ -15,8 +15,10 @@ pub fn plain_plan(strokes: [Stroke]) -> Plan {
   }
 }
 
-pub fn open_plan(plan: Plan) -> BrowserTab {
-  tab = test_tabs.open_tab("/")
+pub fn open_plan(plan: Plan, language: Str = "en-US") -> BrowserTab {
+  tab = open_blank_tab()
+  tab.set_language(language)
+  tab.visit("/")
   tab.store(:local, "home-battery-hours", json.encode(plan))
   wait_for_proposal(tab)
   tab

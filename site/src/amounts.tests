@@ -1,0 +1,62 @@
+// How an amount is read, in the grid and in the forms below it.
+import test_tabs { BrowserTab, css }
+import ./helpers { messages, open_plan, plain_plan, saved_plan, set_hours, week_costs }
+
+with test_tabs
+
+const cells = "[role=grid]"
+
+// Opens the prices as a grid, with its cursor on Monday at 00:00.
+fn open_prices(language: Str = "en-US") -> BrowserTab {
+  tab = open_plan(plain_plan([]), language: language)
+  tab.click("Edit Prices")
+  tab.click("Type or paste")
+  tab.press_in(css(cells), "right")
+  tab
+}
+
+fn monday(tab: BrowserTab, count: Size) -> List<Text> {
+  tab.texts(css("{cells} tbody td:nth-child(2)"))[..count]
+}
+
+test "a supplier's prices are rounded as they're pasted, and then checked against the range" {
+  tab = open_prices()
+  expect tab.has_text(css("dialog"), "In pence per kWh, rounded to 3 decimal places.")
+  tab.paste(css(cells), "24.0765\n-2.0005\n0.30000000000000004\n24.5000\n999.0004\n")
+  expect monday(tab, 5) == ["24.077", "-2.001", "0.3", "24.5", "999"]
+  tab.click(css("dialog [aria-label=Undo]"))
+  expect saved_plan(tab) == plain_plan([])
+
+  tab.paste(css(cells), "12\n999.0005\n")
+  expect messages(tab) == ["Nothing was changed. In 00:30, Enter a price from -999 to 999."]
+  expect saved_plan(tab) == plain_plan([])
+}
+
+test "the forms round an amount, and then check its range" {
+  tab = open_plan(plain_plan([]))
+  tab.click("Edit Prices")
+  set_hours(tab, "Every day", "00:00", "24:00", "pence per kWh", "24.0765")
+  expect week_costs(tab)[0] == "£40.45"
+  tab.click("Done")
+
+  tab.click("Edit Household use")
+  for (daily, watt_hours) in [("12.0005", 12_001), ("-0.0004", 0)] {
+    tab.type("kWh in an average day", daily)
+    tab.click("Scale the week")
+    expect saved_plan(tab).home.week.sum(now => now.use) == 7 * watt_hours
+  }
+}
+
+const with_commas = "24,5\n24,076\n24,0765\n24.076\n"
+
+test "in German, the grid takes a comma or a point" {
+  tab = open_prices(language: "de")
+  tab.paste(css(cells), with_commas)
+  expect monday(tab, 4) == ["24.5", "24.076", "24.077", "24.076"]
+}
+
+test "in English, the grid refuses a comma" {
+  tab = open_prices()
+  tab.paste(css(cells), with_commas)
+  expect messages(tab)[0].starts_with("Nothing was changed.") and saved_plan(tab) == plain_plan([])
+}
