@@ -1,4 +1,5 @@
 // How an amount is read, in the grid and in the forms below it.
+import random
 import test_tabs { BrowserTab, css }
 import ./helpers { messages, open_plan, plain_plan, saved_plan, set_hours, week_costs }
 
@@ -59,4 +60,57 @@ test "in English, the grid refuses a comma" {
   tab = open_prices()
   tab.paste(css(cells), with_commas)
   expect messages(tab)[0].starts_with("Nothing was changed.") and saved_plan(tab) == plain_plan([])
+}
+
+type Way = pasted | typed_in_cell | some_hours | daily_total
+
+// Enters Monday's first use in one of the four ways, and reads back what's stored for it.
+fn Way.enter(self, tab: BrowserTab, text: Str) -> Int {
+  match self {
+    :pasted => tab.paste(css(cells), text)
+    :typed_in_cell => {
+      tab.press_in(css(cells), "enter")
+      tab.type(css("{cells} input"), text)
+      tab.press("enter")
+      tab.press("up")
+    }
+    :some_hours => set_hours(tab, "Mon", "00:00", "00:30", "kWh per half hour", text)
+    :daily_total => {
+      tab.type("kWh in an average day", text)
+      tab.click("Scale the week")
+      return saved_plan(tab).home.week.sum(now => now.use) / 7
+    }
+  }
+
+  saved_plan(tab).home.week[0].use
+}
+
+test "however an amount is entered, and with however many places, the nearest is stored" {
+  set_time_limit(120s)
+  (language, mark) = [("en-GB", "."), ("de", ","), ("fr", ".")][each(0..3)]
+  tab = open_plan(plain_plan([]), language: language)
+  tab.click("Edit Household use")
+  tab.click("Type or paste")
+  tab.press_in(css(cells), "right")
+  var rng = random.new(1)
+  for way in Way.all {
+    // An F64 can't tell the third of these from a half.
+    for (rest, step) in [("0", 0), ("5", 1), ("49999999999999999999", 0), ("5000000001", 1)] {
+      watt_hours = rng.below(25_000)
+      text = "{watt_hours / 1000}{mark}{(watt_hours % 1000).zero_pad(3)}{rest}"
+      expect way.enter(tab, text) == watt_hours + step
+    }
+  }
+}
+
+test "the forms take other ways to write a number, but not one that could be two" {
+  tab = open_plan(plain_plan([]), language: "de")
+  tab.click("Edit Prices")
+  for (text, price) in [("24,5", 24_500), (" −2 ", -2000), ("２５．５", 25_500), ("1e1", 10_000)] {
+    set_hours(tab, "Mon", "00:00", "00:30", "pence per kWh", text)
+    expect saved_plan(tab).home.week[0].price == price
+  }
+
+  set_hours(tab, "Mon", "00:00", "00:30", "pence per kWh", "24,076")
+  expect messages(tab) == ["That could be two numbers. Write 24076 or 24,0760."]
 }
