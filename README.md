@@ -26,7 +26,6 @@ The brief leaves these open. This is what the page does for now.
 - **May two windows overlap?** Yes, if they have the same mode, as when Friday night's Charge runs on into Saturday morning's. The page only lists windows that overlap when your painting doesn't fit stretch by stretch, and the search never suggests any. The page doesn't point them out, and now and then lists them where as few windows would do without. A timer that refuses overlaps may need more windows than the page counts.
 - **Does Supply sell to the grid?** No. It only covers the house, and only spare sun is sold.
 - **Should the search start from your painting too?** It doesn't. So "Nothing cheaper was found" doesn't mean that no small change to your painting would help.
-- **Should the grid round what's pasted?** It refuses an amount with more than three decimal places, or with a decimal comma, and changes nothing.
 
 ## The rules that it keeps
 
@@ -43,6 +42,7 @@ These are proved for every battery, week, timer and painting, in site/src/rules.
 - **The verdict is true.** A saving is announced whenever there is one, with the right amount. Otherwise you're told rightly whether your painting fits, and if not, what the proposal costs beyond it (`judge`).
 - **A half hour only counts as empty or full if it begins so,** and the painting asks for what the battery then can't do (`limit_at`).
 - **Scaling a week reaches its total exactly,** and gives each half hour its share to within a watt-hour. It's only refused if the week is all zeros or a half hour couldn't hold its share, and then it changes nothing (`Series.scale`).
+- **An amount's digits are rounded to the nearest thousandth,** however many there are, and a half goes up (`nearest_whole`). They're only refused if the answer is too large for an Int. Finding the digits and the sign in what you typed is only tested.
 
 These are only tested.
 
@@ -64,6 +64,8 @@ The full search is slow/full_search.stet, which the gate doesn't run. Its answer
 - The search only suggests a window that saves a penny a week, and your painting wins a tie.
 - The dearest hours are those in the top quarter of a day's range of prices. "Empty" means down to the reserve, and a mark gives the first half hour that begins empty or full.
 - "As early as" goes by the clock, from 00:00. A battery that's been empty since the day before counts from when power next gets dear.
+- In the grid and the forms below it, an amount is rounded to three decimal places, with halves going away from zero, and its range is checked afterwards. If one cell of a paste is refused, so is all of it.
+- Where the browser's language writes a decimal comma, the grid takes a comma or a point, so 24,076 and 24.076 are the same amount there. Elsewhere it refuses a comma. The forms ask again about a number that could be two, such as 24,076.
 - Pasted rows may begin with their 24-hour times. A paste that would put anything else over the times is refused.
 - An amount is waiting when its field isn't blank and you've changed it, or its days or times, since it was last set, even if you changed them back. A refused amount waits too, in a form or in a cell of the grid. Done then stays open, says so beside each, and puts the cursor in the first. Close and Escape drop it.
 - A click outside a dialog doesn't close it.

@@ -88,6 +88,8 @@ def check(page):
 
     page.do("click('Cancel')", "click('Edit Prices')", "click('Type or paste')", r"paste('1000\t2')")
     page.expect("messages()", ["Nothing was changed. In 00:00, Enter a price from -999 to 999."])
+    page.do(r"paste('24.0765')")
+    page.expect("texts('[role=grid] td').includes('24.077')", True)
 
     # The rules' tests run the search as native code. This is their summer case, as JavaScript.
     page.do("click('Half-hourly market')", "click('Done')")

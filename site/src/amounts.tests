@@ -54,12 +54,21 @@ test "in German, the grid takes a comma or a point" {
   tab = open_prices(language: "de")
   tab.paste(css(cells), with_commas)
   expect monday(tab, 4) == ["24.5", "24.076", "24.077", "24.076"]
+  tab.paste(css(cells), "1.000,5")
+  expect messages(tab) == ["Nothing was changed. In 00:00, Mon: This isn't in the right format."]
 }
 
 test "in English, the grid refuses a comma" {
   tab = open_prices()
   tab.paste(css(cells), with_commas)
-  expect messages(tab)[0].starts_with("Nothing was changed.") and saved_plan(tab) == plain_plan([])
+  expect messages(tab)
+    == ["Nothing was changed. In 00:00, Write it with a decimal point, and no comma."]
+  for text in ["1\t2,5\t3", "1,000", "1,000.5", "1\n\n2"] {
+    tab.paste(css(cells), text)
+    expect messages(tab)[0].starts_with("Nothing was changed.")
+  }
+
+  expect saved_plan(tab) == plain_plan([])
 }
 
 type Way = pasted | typed_in_cell | some_hours | daily_total
@@ -106,7 +115,10 @@ test "however an amount is entered, and with however many places, the nearest is
 test "the forms take other ways to write a number, but not one that could be two" {
   tab = open_plan(plain_plan([]), language: "de")
   tab.click("Edit Prices")
-  for (text, price) in [("24,5", 24_500), (" −2 ", -2000), ("２５．５", 25_500), ("1e1", 10_000)] {
+  for (text, price) in [
+    ("24,5", 24_500), ("−0,30000000000000004", -300), ("٢٤٫٠٧٦٥", 24_077), (" −2 ", -2000),
+    ("２５．５", 25_500), ("1e1", 10_000),
+  ] {
     set_hours(tab, "Mon", "00:00", "00:30", "pence per kWh", text)
     expect saved_plan(tab).home.week[0].price == price
   }

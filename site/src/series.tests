@@ -61,7 +61,7 @@ test "an amount that isn't a number is told so, in place of the last refusal" {
   set_hours(tab, "Mon", "12:00", "13:00", "pence per kWh", "1000")
   expect messages(tab) == ["Enter from -999 to 999 pence per kWh."]
   set_hours(tab, "Mon", "12:00", "13:00", "pence per kWh", "lots")
-  expect messages(tab) == ["Enter a plain number such as 0.500, with at most 3 decimal places."]
+  expect messages(tab) == ["Enter a number."]
   set_hours(tab, "Mon", "12:00", "13:00", "pence per kWh", "999")
   expect messages(tab).is_empty() and summaries(tab)[0] == "10p to 999p"
 }
@@ -73,7 +73,7 @@ test "a total that can't be scaled to is told why" {
     ("", "Enter how many kWh there are in an average day."),
     ("1201", "That would put more than 25 kWh in a half hour."),
     ("-1", "Enter how many kWh there are in an average day."),
-    ("lots", "Enter a plain number such as 0.500, with at most 3 decimal places."),
+    ("lots", "Enter a number."),
   ] {
     tab.type("kWh in an average day", total)
     tab.click("Scale the week")

@@ -5,8 +5,6 @@ import ../wording
 import ./entry { entry }
 import ./period_fields { Choice, PeriodFields }
 
-pub type Thousandths = Decimal(3)
-
 pub fn unit(series: Series) -> Text {
   if series.is_price { "{saved.plan.currency.small_name} per kWh" } else { "kWh per half hour" }
 }
@@ -19,9 +17,9 @@ pub view PeriodForm(series: Series, entry: entry) {
   var choice = Choice {}
   var problem = ""
 
-  fn submit(amount: Thousandths?) {
-    if amount is some(entered) and series.allows(entered.units) {
-      saved.change(plan => series.set_period(edit plan.home, @choice.period(), entered.units))
+  fn submit(amount: F64?) {
+    if entry.thousandths(amount) is some(entered) and series.allows(entered) {
+      saved.change(plan => series.set_period(edit plan.home, @choice.period(), entered))
       @problem = ""
       entry.mark_set()
     } else {
@@ -52,8 +50,8 @@ pub view PeriodForm(series: Series, entry: entry) {
 pub view ScaleForm(series: Series, entry: entry) {
   var problem = ""
 
-  fn submit(daily: Thousandths?) {
-    watt_hours = daily?.units else -1
+  fn submit(daily: F64?) {
+    watt_hours = entry.thousandths(daily) else -1
     if watt_hours < 0 {
       @problem = "Enter how many kWh there are in an average day."
       return

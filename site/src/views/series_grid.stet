@@ -1,29 +1,50 @@
 // A series as a spreadsheet, with a row for each half hour and a column for each day.
+import decimal
 import fields
 import extra/data_table
 import extra/data_table/grid
+import ../rules/amount { nearest_thousandths }
 import ../rules/series { Series }
 import ../rules/week { HalfHour, day_size }
+import ../state/language
 import ../state/saved
 import ../wording
-import ./series_forms { Thousandths, unit }
+import ./series_forms { unit }
+
+// A cell is read without knowing her language, so it notes a comma for its row to judge.
+pub data Amount { thousandths: Int, has_comma: Bool = false }
+
+pub Amount is Shown, FromText {
+  misfit = "This isn't in the right format."
+
+  fn text(self) -> Text {
+    decimal.text(@thousandths, 3).replace(".", if @has_comma { "," } else { "." })
+  }
+
+  fn read(text: Str) -> Amount? {
+    Amount { thousandths: try nearest_thousandths(text.replace(",", ".")), has_comma: text.has(',') }
+  }
+}
 
 // The grid finds a column by its field's name, so the days can't be a list. The limits are on the
 // row, so that the grid itself refuses the whole of an edit, and doesn't report it as made.
 pub data Row {
   series: Series,
+  takes_comma: Bool,
   at: HalfHour,
   from: Text,
-  mon: Thousandths,
-  tue: Thousandths,
-  wed: Thousandths,
-  thu: Thousandths,
-  fri: Thousandths,
-  sat: Thousandths,
-  sun: Thousandths,
+  mon: Amount,
+  tue: Amount,
+  wed: Amount,
+  thu: Amount,
+  fri: Amount,
+  sat: Amount,
+  sun: Amount,
 }
   where starts_with_time(from, at),
     "From can only be the row’s own time. Paste amounts under the days.",
+    takes_comma or not [mon, tue, wed, thu, fri, sat, sun].any(amount => amount.has_comma),
+    "Write it with a decimal point, and no comma.",
     not series.is_price or are_allowed(series, [mon, tue, wed, thu, fri, sat, sun]),
     "Enter a price from -999 to 999.",
     series.is_price or are_allowed(series, [mon, tue, wed, thu, fri, sat, sun]),
@@ -35,18 +56,19 @@ fn starts_with_time(text: Str, at: HalfHour) -> Bool {
   text.starts_with(time) or "0{text}".starts_with(time)
 }
 
-fn are_allowed(series: Series, amounts: [Thousandths]) -> Bool {
-  amounts.all(amount => series.allows(amount.units))
+fn are_allowed(series: Series, amounts: [Amount]) -> Bool {
+  amounts.all(amount => series.allows(amount.thousandths))
 }
 
 pub Row is fields.Fields
 
 const day_fields: List<Text> = ["mon", "tue", "wed", "thu", "fri", "sat", "sun"]
 
-fn Row.new(series: Series, amounts: [Int], at: HalfHour) -> Row {
-  on = List.filled_by(7, day => Thousandths.units(amounts[week.slot_at(day, at)]))
+fn Row.new(series: Series, takes_comma: Bool, amounts: [Int], at: HalfHour) -> Row {
+  on = List.filled_by(7, day => Amount { thousandths: amounts[week.slot_at(day, at)] })
   Row {
     series,
+    takes_comma,
     at,
     from: wording.clock(at),
     mon: on[0],
@@ -60,7 +82,7 @@ fn Row.new(series: Series, amounts: [Int], at: HalfHour) -> Row {
 }
 
 fn Row.amounts(self) -> List<Int> {
-  [@mon, @tue, @wed, @thu, @fri, @sat, @sun].map(amount => amount.units)
+  [@mon, @tue, @wed, @thu, @fri, @sat, @sun].map(amount => amount.thousandths)
 }
 
 fn columns() -> List<data_table.Column> {
@@ -71,6 +93,7 @@ fn columns() -> List<data_table.Column> {
       wording.short_day_name(day),
       sortable: false,
       width: 108,
+      numeric: true,
     ),
   )
   [data_table.column("from", "From", sortable: false, width: 80)] + days
@@ -79,7 +102,7 @@ fn columns() -> List<data_table.Column> {
 // The grid's state, which the dialog holds so that Done can see a cell that's still open.
 pub helper sheet(series: Series) {
   live amounts = series.amounts(saved.home)
-  live rows = List.filled_by(day_size, at => Row(series, @amounts, at))
+  live rows = List.filled_by(day_size, at => Row(series, language.has_decimal_comma, @amounts, at))
   pub live table = data_table.table(@rows, row => "{row.at}", columns(), is_paged: false)
 
   // The grid skips a cell that can't be edited, so a week that was pasted over the times would lose
@@ -101,7 +124,7 @@ pub helper sheet(series: Series) {
 
 pub view SeriesGrid(series: Series, sheet: sheet) {
   <p class="note">
-    "In {unit(series)}, with at most 3 decimal places. Type over a cell, or paste a column or a block from a spreadsheet."
+    "In {unit(series)}, rounded to 3 decimal places. Type over a cell, or paste a column or a block from a spreadsheet."
   </p>
   <grid.Grid table={sheet.table} cursor={sheet.cursor} label="Every half hour" style.max-height="15rem">
     view cell(row, field) {
