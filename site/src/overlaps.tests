@@ -1,0 +1,82 @@
+// What she's told when two of the listed windows are open at once.
+import test_tabs { BrowserTab, css, role }
+import ./helpers { open_plan, paint_by_times, plain_plan }
+import ./rules/fixtures { stroke }
+import ./rules/series { Series }
+import ./rules/week
+
+with test_tabs
+
+fn open_weekend_timer() -> BrowserTab {
+  var plan = plain_plan([])
+  plan.timer.day_choice = :week_and_weekend
+  open_plan(plan)
+}
+
+fn warning(when: Str) -> Text { "Windows first overlap on {when}. Some timers refuse this." }
+
+fn copy_windows(tab: BrowserTab) -> List<Text> {
+  tab.click("Copy the windows")
+  (tab.copied() else "").lines().map(line => Text(line))
+}
+
+test "a night that runs into a morning's window is marked, and the copy says so too" {
+  for (nights, mornings, when) in [
+    ("Mon–Fri", "Sat, Sun", "Saturday 00:00–06:00"),
+    ("Sat, Sun", "Mon–Fri", "Monday 00:00–06:00"),
+  ] {
+    tab = open_weekend_timer()
+    paint_by_times(tab, "Charge", nights, "22:00", "06:00")
+    paint_by_times(tab, "Charge", mornings, "00:00", "08:00")
+    expect tab.texts(css(".window-count, .window, .overlap")) == [
+      "2 of 2",
+      "Charge 00:00–08:00 {mornings} Overlaps another window.",
+      "Charge 22:00–06:00 {nights} Overlaps another window.",
+      warning(when),
+    ]
+    expect copy_windows(tab) == [
+      "Charge 00:00–08:00, {mornings} (overlaps)",
+      "Charge 22:00–06:00, {nights} (overlaps)",
+      "Supply at all other times.",
+      warning(when),
+    ]
+    tab.close()
+  }
+}
+
+test "windows that only touch aren't marked" {
+  tab = open_weekend_timer()
+  paint_by_times(tab, "Charge", "Every day", "23:30", "05:30")
+  paint_by_times(tab, "Charge", "Sat, Sun", "05:30", "08:00")
+  expect tab.texts(css(".window-count, .window, .overlap"))
+    == ["2 of 2", "Charge 05:30–08:00 Sat, Sun", "Charge 23:30–05:30 Every day"]
+  expect copy_windows(tab) == [
+    "Charge 05:30–08:00, Sat, Sun",
+    "Charge 23:30–05:30, Every day",
+    "Supply at all other times.",
+  ]
+}
+
+test "the proposal's list has its own warning, or none" {
+  // Power is 40p, or 10p while she charges, so the search can't beat her painting.
+  cheap = [stroke(:charge, 44, 12, days: week.weekdays), stroke(:charge, 0, 16, days: week.weekend)]
+  var plan = plain_plan(cheap)
+  plan.timer.day_choice = :week_and_weekend
+  tab = open_plan(plan)
+  expect tab.count(css(".overlap")) == 1
+  tab.click(role(:tab, "Proposal"))
+  expect tab.count(css(".overlap")) == 0 and not tab.has_text(css("main"), "Overlaps")
+  tab.close()
+
+  (plan.home.battery.capacity, plan.home.battery.charge_watts) = (20_000, 1000)
+  Series.price.set_period(edit plan.home, week.between(week.every_day, 0, 0), 40_000)
+  for window in cheap {
+    Series.price.set_period(edit plan.home, window.period, 10_000)
+  }
+
+  other = open_plan(plan)
+  other.click(role(:tab, "Proposal"))
+  expect other.texts(css("#windows-title, .overlap"))
+    == ["Proposed windows", warning("Saturday 00:00–06:00")]
+  expect other.texts(css(".window")).count(text => text.contains("Overlaps")) == 2
+}
