@@ -1,9 +1,11 @@
 // What she's told when two of the listed windows are open at once.
+import json
+import random
 import test_tabs { BrowserTab, css, role }
 import ./helpers { open_plan, paint_by_times, plain_plan }
 import ./rules/fixtures { stroke }
 import ./rules/series { Series }
-import ./rules/week
+import ./rules/week { Days, week_size }
 
 with test_tabs
 
@@ -79,4 +81,66 @@ test "the proposal's list has its own warning, or none" {
   expect other.texts(css("#windows-title, .overlap"))
     == ["Proposed windows", warning("Saturday 00:00–06:00")]
   expect other.texts(css(".window")).count(text => text.contains("Overlaps")) == 2
+}
+
+const day_choices: List<(Text, Days)> = [
+  ("Mon–Fri", week.weekdays),
+  ("Sat, Sun", week.weekend),
+  ("Every day", week.every_day),
+]
+
+// The half hours in which a timer would open, if she keyed in a row such as "Charge 22:00–06:00
+// Mon–Fri".
+fn keyed_in(row: Str) -> List<Int> {
+  times = row.words().list()[1].split_text("–").list().map(time => {
+    (time[..2].to_int() else panic("no hour")) * 2 + if time.ends_with("30") { 1 } else { 0 }
+  })
+
+  length = (times[1] - times[0] + 47) % 48 + 1
+  (_, days) = day_choices.first_where(choice => row.contains(choice.0)) else panic("no days")
+  var slots = List<Int>()
+  for day in 0..7 {
+    if days[day] {
+      slots.extend(List.filled_by(length, at => (day * 48 + times[0] + at) % 336))
+    }
+  }
+
+  slots
+}
+
+test "the marks and the warning are just what the listed rows would do on a timer" {
+  set_time_limit(120s)
+  tab = open_weekend_timer()
+  var rng = random.new(1), warned = 0
+  for _ in 0..60 {
+    // Nights and mornings, since those are what run into each other.
+    strokes = [(36, 12), (0, 6), (0, 48)].map(((first, spread)) => {
+      stroke(
+        :charge,
+        first + rng.below(spread),
+        6 + rng.below(12),
+        days: day_choices[rng.below(2)].1,
+      )
+    })[..2 + rng.below(2)]
+
+    var plan = plain_plan(strokes)
+    (plan.timer.day_choice, plan.timer.window_count) = (:week_and_weekend, strokes.size)
+    tab.store(:local, "home-battery-hours", json.encode(plan))
+
+    rows = tab.texts(css(".window"))
+    open = rows.flat_map(keyed_in)
+    shared = List.filled_by(week_size, slot => open.count(it => it == slot) > 1)
+    for row in rows {
+      expect row.contains("Overlaps") == keyed_in(row).any(slot => shared[slot])
+    }
+
+    warnings = tab.texts(css(".overlap"))
+    expect warnings.size == if shared.has(true) { 1 } else { 0 }
+    first = shared.find(true) else continue
+    day = ["Monday", "Tuesday", "Wednesday", "Thursday", "Friday", "Saturday", "Sunday"][first / 48]
+    expect warnings[0].contains("{day} {(first % 48 / 2).zero_pad(2)}:{first % 2 * 3}0–")
+    warned += 1
+  }
+
+  expect 5 <= warned <= 55
 }
