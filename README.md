@@ -23,7 +23,6 @@ The brief leaves these open. This is what the page does for now.
 
 - **How does the ending charge count?** A timer repeats, so the page prices the week that the battery settles into, which starts with the charge that it ends with. There's no starting charge to enter, and no price has to be guessed for what's left over. The first weeks after a change of settings may differ.
 - **What's a window?** One mode with a start, an end and some days. The limit, from 1 to 8, is on all windows together. You say which days the timer can pick out, whether a window can pass midnight, and whether it supplies or holds between windows.
-- **May two windows overlap?** Yes, if they have the same mode, as when Friday night's Charge runs on into Saturday morning's. The page only lists windows that overlap when your painting doesn't fit stretch by stretch, and the search never suggests any. The page doesn't point them out, and now and then lists them where as few windows would do without. A timer that refuses overlaps may need more windows than the page counts.
 - **Does Supply sell to the grid?** No. It only covers the house, and only spare sun is sold.
 - **Should the search start from your painting too?** It doesn't. So "Nothing cheaper was found" doesn't mean that no small change to your painting would help.
 
@@ -38,6 +37,7 @@ These are proved for every battery, week, timer and painting, in site/src/rules.
 - **Draining the battery can't pass as a saving.** Every week that's priced ends with the charge that it started with, and the house gets no more from the battery than went in, less the losses (`follow`).
 - **A proposal never uses more windows than the timer holds,** nor days or a midnight that it can't be set to, and those windows give exactly the proposed painting (`Proposal`). The search isn't proved. Each painting that it suggests is checked on every call, and it's proved that only one which passes can be proposed.
 - **Your painting is read as fitting exactly when the timer can be set to it,** by any choice of windows (`fits`, `Timer.accepts`). If it needs more than the timer holds, but no more than 8, the count is the fewest that would do (`windows_for`).
+- **An overlap is found exactly when two of the windows share a half hour** (overlap.stet). So is each window that has one, and the times are those of the week's first. Putting them on the page and in the copied text is only tested.
 - **If your painting fits, the proposal is either that painting or cheaper,** to the penny. It's never dearer than a fitting painting that the search found (`propose`). Likewise, each "cheapest week found" fits its number of windows, and neither your painting nor the search's does better with so few (`by_count`).
 - **The verdict is true.** A saving is announced whenever there is one, with the right amount. Otherwise you're told rightly whether your painting fits, and if not, what the proposal costs beyond it (`judge`).
 - **A half hour only counts as empty or full if it begins so,** and the painting asks for what the battery then can't do (`limit_at`).
@@ -60,6 +60,8 @@ The full search is slow/full_search.stet, which the gate doesn't run. Its answer
 - The sun serves the house first. Charge and Supply both store what's spare, and Hold does if the battery is set to.
 - The whole round trip's loss is taken while charging. Standing charges, wear, export limits and clock changes are left out.
 - Stretches with the same mode and times share a window. If the timer can't take those, they're split or overlapped where that helps. A window that passes midnight belongs to the day on which it starts.
+- Windows of one mode may overlap, and still fit. An overlap may be listed where other windows would have avoided it, so a timer that refuses overlaps may need more windows than the page counts. In your list and the proposal's, each window that overlaps is marked, and a warning gives the week's first overlap. The copied text has both. Windows that only touch don't overlap.
+- The first overlap is counted from 00:00 on Monday, even if it began on Sunday night. It lasts for as long as any two windows are open.
 - Your own painting may need more windows than the timer holds. The page says so, and then the proposal may cost more than it.
 - The search only suggests a window that saves a penny a week, and your painting wins a tie.
 - The dearest hours are those in the top quarter of a day's range of prices. "Empty" means down to the reserve, and a mark gives the first half hour that begins empty or full.

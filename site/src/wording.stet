@@ -1,4 +1,5 @@
 // How times, days and amounts are written on the page.
+import ./rules/overlap { Overlap }
 import ./rules/plan { Currency }
 import ./rules/runs { runs }
 import ./rules/week { Day, Days, Period, day_size }
@@ -17,6 +18,14 @@ pub fn clock(half_hours: Int) -> Text {
 }
 
 pub fn times(period: Period) -> Text { "{clock(period.start)}–{clock(period.end())}" }
+
+// Like a window, it only names the day on which it ends if it lasts more than a day.
+pub fn overlap(found: Overlap) -> Text {
+  last = found.end - 1
+  last_day = if found.end - found.start > day_size { "{day_name(last / day_size)} " } else { "" }
+  from = "{day_name(found.start / day_size)} {clock(found.start % day_size)}"
+  "{from}–{last_day}{clock(last % day_size + 1)}"
+}
 
 pub fn days(chosen: Days) -> Text {
   if chosen == week.every_day { return "Every day" }

@@ -19,7 +19,9 @@ li { margin: 0; }
 .mode { display: flex; align-items: center; gap: 0.3rem; }
 .mode :global(svg) { color: var(--mode); }
 .when { font-size: 0.82rem; text-align: end; }
-.misfit { grid-column: 1 / -1; color: var(--price); font-size: 0.82rem; font-weight: 600; }
+.misfit, .caution { grid-column: 1 / -1; font-size: 0.82rem; font-weight: 600; }
+.misfit { color: var(--price); }
+.caution { color: light-dark(#8a5200, var(--sun)); }
 
 .by-count { grid-template-columns: repeat(auto-fill, minmax(5rem, 1fr)); font-size: 0.78rem; }
 .by-count strong { display: block; font-size: 0.95rem; }

@@ -1,6 +1,7 @@
 // The windows to key into the timer, for whichever painting is on the board.
 import icons { Icon }
 import widgets/toasts
+import ../rules/overlap { first_overlap, overlaps_another }
 import ../rules/painting { Stroke }
 import ../rules/proposal { by_count, weekly_pennies }
 import ../state/proposer
@@ -31,10 +32,13 @@ pub view Windows() {
     </header>
     if not shown.windows.is_empty() {
       <ol>
-        for index, window in shown.windows key index { <WindowRow window={window}/> }
+        for index, window in shown.windows key index {
+          <WindowRow window={window} is_overlapping={overlaps_another(shown.windows, index)}/>
+        }
       </ol>
     }
     <p class="note idle">{idle_note()}</p>
+    if overlap_warning() is some(warning) { <p class="caution overlap">{warning}</p> }
     if @has_too_many {
       <p class="misfit">
         "That’s {shown.windows.size - saved.timer.window_count} more than your timer holds."
@@ -44,7 +48,7 @@ pub view Windows() {
   </section>
 }
 
-view WindowRow(window: Stroke) {
+view WindowRow(window: Stroke, is_overlapping: Bool) {
   <li class="window {window.mode.name}">
     <span class="mode"><ModeIcon mode={window.mode}/>{window.mode.label}</span>
     " "
@@ -54,6 +58,10 @@ view WindowRow(window: Stroke) {
     if not saved.timer.allows(window.period) {
       " "
       <span class="misfit">"Your timer can’t pick out these days."</span>
+    }
+    if is_overlapping {
+      " "
+      <span class="caution">"Overlaps another window."</span>
     }
   </li>
 }
@@ -77,13 +85,24 @@ fn idle_note() -> Text {
   "{saved.timer.idle_mode.label} at all {if shown.windows.is_empty() { "" } else { "other " }}times."
 }
 
+fn overlap_warning() -> Text? {
+  when = wording.overlap(try first_overlap(shown.windows))
+  "Windows first overlap on {when}. Some timers refuse this."
+}
+
 action copy_windows() {
   skip if running
 
-  lines = shown.windows.map(
-    window => "{window.mode.label} {wording.times(window.period)}, {wording.days(window.period.days)}"
-  )
-  if await Clipboard.write((lines + [idle_note()]).join("\n")) {
+  var lines = List<Text>()
+  for index, window in shown.windows {
+    when = "{wording.times(window.period)}, {wording.days(window.period.days)}"
+    mark = if overlaps_another(shown.windows, index) { " (overlaps)" } else { "" }
+    lines.push("{window.mode.label} {when}{mark}")
+  }
+
+  lines.push(idle_note())
+  if overlap_warning() is some(warning) { lines.push(warning) }
+  if await Clipboard.write(lines.join("\n")) {
     toasts.show("The windows are copied.", kind: :success)
   } else {
     toasts.show("This browser wouldn’t copy them.", kind: :error)
