@@ -1,5 +1,5 @@
 import test_tabs { css, role }
-import ./helpers { open_plan, paint_by_times, plain_plan, week_costs }
+import ./helpers { open_plan, paint_by_times, plain_plan, verdict, week_costs }
 import ./rules/fixtures { stroke }
 import ./rules/series { Series }
 import ./rules/week
@@ -56,4 +56,30 @@ test "the cheapest week found with two windows is hers, when it beats the search
   // In 47 cheap hours the house buys 47 kWh and the battery 94, which spares 75.2 of the other 121.
   expect week_costs(tab)[1..] == ["£32.42", "£32.42"]
   expect tab.texts(css(".window-count, .by-count li:last-child")) == ["2 of 2", "2 windows £32.42"]
+}
+
+test "past 8 windows, no figure is given for how many there are" {
+  // Nine windows give this, but its stretches are ten.
+  var plan = plain_plan(
+    [
+      stroke(:charge, 0, 2, days: [true, true, false, false, false, false, false]),
+      stroke(:charge, 2, 4, days: [false, true, true, false, false, false, false]),
+    ] + List.filled_by(7, index => stroke(:charge, 20 + 4 * index, 22 + 4 * index))
+  )
+  (plan.timer.window_count, plan.timer.day_choice) = (8, :any_days)
+  tab = open_plan(plan)
+  expect tab.texts(css(".window-count, .misfit"))
+    == ["More than 8", "That’s more than your timer holds."]
+  expect tab.count(css(".window")) == 10
+  expect verdict(tab)[0] == "Your painting doesn’t fit your timer."
+
+  paint_by_times(tab, "Supply", "Every day", "22:00", "23:00")
+  expect tab.texts(css(".window-count, .misfit")) == ["8 of 8"]
+  expect not verdict(tab)[0].contains("doesn’t fit")
+
+  tab.click("Edit Timer")
+  tab.type("Windows it holds", "3")
+  tab.click("Save")
+  expect tab.texts(css(".window-count, .misfit"))
+    == ["8 of 3", "That’s 5 more than your timer holds."]
 }
