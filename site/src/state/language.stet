@@ -2,7 +2,10 @@
 // always English.
 import browser
 
-// A tag that the browser can't format for, such as "en-US@posix", has no comma.
-pub var has_decimal_comma = (NumberFormat(navigator.language) catch _ { NumberFormat("en") })
-  .format(0.5)
-  .has(',')
+pub var has_decimal_comma = writes_decimal_comma()
+
+fn writes_decimal_comma() -> Bool {
+  // Some systems give a tag that the browser itself refuses, such as "en-US@posix".
+  numbers = NumberFormat(navigator.language) catch _ { return false }
+  numbers.format(0.5).has(',')
+}

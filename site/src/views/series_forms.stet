@@ -76,7 +76,10 @@ pub view ScaleForm(series: Series, entry: entry) {
     <span class="note">
       "If you only know the total, as from a bill, keep this shape and scale it."
     </span>
-    <label>"kWh in an average day" <input inputmode="decimal" name="daily" id={entry.id} on.input={entry.enter(value)}/></label>
+    <label>
+      "kWh in an average day"
+      <input inputmode="decimal" name="daily" id={entry.id} on.input={entry.enter(value)}/>
+    </label>
     <SetButton label="Scale the week" problem={@problem} entry={entry}/>
   </form>
 }

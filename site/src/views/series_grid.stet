@@ -22,7 +22,10 @@ pub Amount is Shown, FromText {
   }
 
   fn read(text: Str) -> Amount? {
-    Amount { thousandths: try nearest_thousandths(text.replace(",", ".")), has_comma: text.has(',') }
+    Amount {
+      thousandths: try nearest_thousandths(text.replace(",", ".")),
+      has_comma: text.has(','),
+    }
   }
 }
 
@@ -126,7 +129,12 @@ pub view SeriesGrid(series: Series, sheet: sheet) {
   <p class="note">
     "In {unit(series)}, rounded to 3 decimal places. Type over a cell, or paste a column or a block from a spreadsheet."
   </p>
-  <grid.Grid table={sheet.table} cursor={sheet.cursor} label="Every half hour" style.max-height="15rem">
+  <grid.Grid
+    table={sheet.table}
+    cursor={sheet.cursor}
+    label="Every half hour"
+    style.max-height="15rem"
+  >
     view cell(row, field) {
       match day_fields.find(field) {
         some(day) => "{wording.decimal(row.amounts()[day])}"
