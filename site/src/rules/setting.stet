@@ -31,6 +31,19 @@ pub fn windows_for(timer: Timer, painting: Painting) -> List<Stroke> {
   if is_usable and plain.size <= fewest.size { plain } else { trimmed(timer, painting, fewest) }
 }
 
+// The figure to give for a list of windows, or none if all that's known is "more than 8".
+pub fn stated_count(windows: [Stroke]) -> Int? { windows.size }
+
+// However else the timer could give her painting, she isn't told that it takes more than that.
+pub proof fn count_is_never_overstated(timer: Timer, painting: Painting, other: List<Stroke>) {
+  require gives(timer, other, painting)
+  claim match stated_count(windows_for(timer, painting)) {
+    some(count) =>
+      count == windows_for(timer, painting).size and count <= max(other.size, timer.window_count)
+    none => other.size > max_windows
+  }
+}
+
 // It's none if no timer of this kind could do it, even with `max_windows`.
 fn fewest_windows(timer: Timer, painting: Painting) -> List<Stroke>? {
   claim if result is some(windows) { gives(timer, windows, painting) }

@@ -4,6 +4,8 @@ import widgets/toasts
 import ../rules/overlap { first_overlap, overlaps_another }
 import ../rules/painting { Stroke }
 import ../rules/proposal { by_count, weekly_pennies }
+import ../rules/setting { stated_count }
+import ../rules/timer { max_windows }
 import ../state/proposer
 import ../state/saved
 import ../state/shown
@@ -12,6 +14,7 @@ import ./brushes { ModeIcon }
 
 pub view Windows() {
   live has_too_many = shown.windows.size > saved.timer.window_count
+  live count = stated_count(shown.windows)
 
   <section class="panel" aria-labelledby="windows-title">
     <header>
@@ -19,7 +22,10 @@ pub view Windows() {
         if shown.side == :own { "Your windows" } else { "Proposed windows" }
       </h2>
       <span class="badge window-count" class.danger={@has_too_many}>
-        "{shown.windows.size} of {saved.timer.window_count}"
+        match @count {
+          some(count) => "{count} of {saved.timer.window_count}"
+          none => "More than {max_windows}"
+        }
       </span>
       <button
         class="ghost icon small"
@@ -41,7 +47,10 @@ pub view Windows() {
     if overlap_warning() is some(warning) { <p class="caution overlap">{warning}</p> }
     if @has_too_many {
       <p class="misfit">
-        "That’s {shown.windows.size - saved.timer.window_count} more than your timer holds."
+        match @count {
+          some(count) => "That’s {count - saved.timer.window_count} more than your timer holds."
+          none => "That’s more than your timer holds."
+        }
       </p>
     }
     if shown.side == :proposed and not proposer.is_searching { <CostByCount/> }
