@@ -36,7 +36,7 @@ These are proved for every battery, week, timer and painting, in site/src/rules.
 - **All the energy is paid for.** A half hour costs what a meter would charge for the house's use, the losses and the change in the battery, less the sun. A day and a week cost the sum of their half hours, and are rounded to the nearest penny. "No battery" is the meter's charge for the use less the sun (ledger.stet).
 - **Draining the battery can't pass as a saving.** Every week that's priced ends with the charge that it started with, and the house gets no more from the battery than went in, less the losses (`follow`).
 - **A proposal never uses more windows than the timer holds,** nor days or a midnight that it can't be set to, and those windows give exactly the proposed painting (`Proposal`). The search isn't proved. Each painting that it suggests is checked on every call, and it's proved that only one which passes can be proposed.
-- **Your painting is read as fitting exactly when the timer can be set to it,** by any choice of windows (`fits`, `Timer.accepts`). If it needs more than the timer holds, but no more than 8, the count is the fewest that would do (`windows_for`).
+- **Your painting is read as fitting exactly when the timer can be set to it,** by any choice of windows (`fits`, `Timer.accepts`). If it needs more than the timer holds, but no more than 8, the count is the fewest that would do (`windows_for`). You're only told "More than 8" if no 8 windows give it (`count_is_never_overstated`).
 - **An overlap is found exactly when two of the windows share a half hour** (overlap.stet). So is each window that has one, and the times are those of the week's first. Putting them on the page and in the copied text is only tested.
 - **If your painting fits, the proposal is either that painting or cheaper,** to the penny. It's never dearer than a fitting painting that the search found (`propose`). Likewise, each "cheapest week found" fits its number of windows, and neither your painting nor the search's does better with so few (`by_count`).
 - **The verdict is true.** A saving is announced whenever there is one, with the right amount. Otherwise you're told rightly whether your painting fits, and if not, what the proposal costs beyond it (`judge`).
@@ -48,7 +48,7 @@ These are only tested.
 
 - **That the proposal is a good one.** The search may miss the cheapest painting. For two daily windows, it's set beside a full search on all 144 mixes of the examples, with the example's battery, on timers that supply or hold between windows and do or don't pass midnight. It's within 2p a week in 575 of those 576 cases, and 3p out in the other. It's also set beside every single daily window, for some of the examples on a timer that supplies. For three to five daily windows, on generated batteries and tariffs of six rates, it's within a penny a window of every setting that changes only when the price does. Otherwise it's only tested on a few cases that were worked out by hand, and never to lose to setting nothing. Where days differ, it has been seen to miss by 50p a week. Its quick pricing is compared with the ledger on generated weeks.
 - **That each window which the search suggests saves a penny a week.**
-- **The windows that are listed for a painting that no 8 windows could give.** They give it back, but may not be the fewest, so the page may overstate how many too many there are.
+- **The windows that are listed for a painting that no 8 windows could give.** They give it back, but may not be the fewest, so the page gives no figure for them.
 - **That a repeated painting settles into the week that's priced,** starting from empty.
 - **Joining empty and full half hours into marks and findings,** and which hours are the dearest.
 - **All that the page shows and does,** including that it hands the rules the right values. Page tests read back its figures, its drawings and what a refused entry is told, and try interrupted drags, damaged files, misplaced pastes, and a stray click or a second tab's save during an entry. test/built_page.py tries two refusals and the search in the built site.
@@ -62,7 +62,7 @@ The full search is slow/full_search.stet, which the gate doesn't run. Its answer
 - Stretches with the same mode and times share a window. If the timer can't take those, they're split or overlapped where that helps. A window that passes midnight belongs to the day on which it starts.
 - Windows of one mode may overlap, and still fit. An overlap may be listed where other windows would have avoided it, so a timer that refuses overlaps may need more windows than the page counts. In your list and the proposal's, each window that overlaps is marked, and a warning gives the week's first overlap. The copied text has both. Windows that only touch don't overlap.
 - The first overlap is counted from 00:00 on Monday, even if it began on Sunday night. It lasts for as long as any two windows are open.
-- Your own painting may need more windows than the timer holds. The page says so, and then the proposal may cost more than it.
+- Your own painting may need more windows than the timer holds. The page says so, and then the proposal may cost more than it. When more than 8 are listed, the count reads "More than 8".
 - The search only suggests a window that saves a penny a week, and your painting wins a tie.
 - The dearest hours are those in the top quarter of a day's range of prices. "Empty" means down to the reserve, and a mark gives the first half hour that begins empty or full.
 - "As early as" goes by the clock, from 00:00. A battery that's been empty since the day before counts from when power next gets dear.

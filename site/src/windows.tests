@@ -1,6 +1,7 @@
 import test_tabs { css, role }
-import ./helpers { open_plan, paint_by_times, plain_plan, verdict, week_costs }
+import ./helpers { open_plan, paint_by_times, plain_plan, saved_plan, week_costs }
 import ./rules/fixtures { stroke }
+import ./rules/proposal { fits }
 import ./rules/series { Series }
 import ./rules/week
 
@@ -71,11 +72,11 @@ test "past 8 windows, no figure is given for how many there are" {
   expect tab.texts(css(".window-count, .misfit"))
     == ["More than 8", "That’s more than your timer holds."]
   expect tab.count(css(".window")) == 10
-  expect verdict(tab)[0] == "Your painting doesn’t fit your timer."
+  expect tab.is_visible(css(".window-count.danger")) and not fits(plan.timer, plan.painting)
 
   paint_by_times(tab, "Supply", "Every day", "22:00", "23:00")
   expect tab.texts(css(".window-count, .misfit")) == ["8 of 8"]
-  expect not verdict(tab)[0].contains("doesn’t fit")
+  expect fits(plan.timer, saved_plan(tab).painting)
 
   tab.click("Edit Timer")
   tab.type("Windows it holds", "3")

@@ -31,8 +31,11 @@ pub fn windows_for(timer: Timer, painting: Painting) -> List<Stroke> {
   if is_usable and plain.size <= fewest.size { plain } else { trimmed(timer, painting, fewest) }
 }
 
-// The figure to give for a list of windows, or none if all that's known is "more than 8".
-pub fn stated_count(windows: [Stroke]) -> Int? { windows.size }
+// The figure to give for a list of windows. There's none past `max_windows`, where the list may not
+// be the fewest.
+pub fn stated_count(windows: [Stroke]) -> Int? {
+  if windows.size <= max_windows { windows.size } else { none }
+}
 
 // However else the timer could give her painting, she isn't told that it takes more than that.
 pub proof fn count_is_never_overstated(timer: Timer, painting: Painting, other: List<Stroke>) {
