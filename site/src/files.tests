@@ -2,6 +2,7 @@ import json
 import test_tabs { BrowserTab, css, open_tab, role }
 import ./helpers { open_plan, plain_plan, wait_for_proposal, week_costs }
 import ./rules/fixtures { stroke }
+import ./rules/plan { Plan }
 
 with test_tabs
 
@@ -68,4 +69,19 @@ test "the help opens and closes" {
   expect tab.is_visible("Hold brush")
   tab.press("escape")
   expect not tab.is_visible("Hold brush")
+}
+
+test "changing the reserve of a battery from a file leaves its finer figures as they were" {
+  var plan = plain_plan([])
+  edit battery = plan.home.battery
+  (battery.capacity, battery.charge_watts, battery.supply_watts) = (9984, 2496, 3333)
+  tab = open_plan(plain_plan([]))
+  choose_from_menu(tab, "Open a file…")
+  open_file(tab, json.encode(plan))
+  tab.click("Edit Battery")
+  tab.type("Reserve (%)", "35")
+  tab.click("Save")
+  choose_from_menu(tab, "Save to a file")
+  plan.home.battery.reserve_percent = 35
+  expect json.decode<Plan>(tab.downloads()[0].text()).home.battery == plan.home.battery
 }
