@@ -1,5 +1,6 @@
 // What can happen while an entry is under way: a save in another tab, or a stray click.
 import json
+import random
 import test_tabs { BrowserTab, css }
 import ./helpers { begin_cell, click_beside_dialog, day_costs, open_plan, plain_plan, saved_plan }
 import ./rules/battery { Battery }
@@ -133,4 +134,25 @@ test "no entry is lost to a stray click beside its dialog" {
   if entry != :cell { entry.finish(tab) }
   entry.apply(edit plan)
   expect saved_plan(tab) == plan
+}
+
+test "an entry leaves every other figure exactly as it was, however fine" {
+  set_time_limit(120s)
+  entry = Entry.all[each(0..Entry.all.size)]
+  var rng = random.new(Int(entry)), plan = plain_plan([])
+  edit battery = plan.home.battery
+  battery.capacity = 500 + rng.below(99_500)
+  (battery.charge_watts, battery.supply_watts) = (100 + rng.below(29_900), 100 + rng.below(29_900))
+  for edit now in plan.home.week {
+    (now.price, now.use) = (rng.below(99_000) - 9000, rng.below(2000))
+  }
+
+  // In German, a figure that went by way of a field might also be misread.
+  tab = open_plan(plan, language: "de")
+  entry.begin(tab)
+  entry.finish(tab)
+  entry.apply(edit plan)
+  saved = saved_plan(tab)
+  expect saved.home.battery == plan.home.battery
+  expect saved == plan
 }
