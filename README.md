@@ -70,6 +70,7 @@ The full search is slow/full_search.stet, which the gate doesn't run. Its answer
 - Where the browser's language writes a decimal comma, the grid takes a comma or a point, so 24,076 and 24.076 are the same amount there. Elsewhere it refuses a comma. The forms ask again about a number that could be two, such as 24,076.
 - Pasted rows may begin with their 24-hour times. A paste that would put anything else over the times is refused.
 - An amount is waiting when its field isn't blank and you've changed it, or its days or times, since it was last set, even if you changed them back. A refused amount waits too, in a form or in a cell of the grid. Done then stays open, says so beside each, and puts the cursor in the first. Close and Escape drop it.
+- The battery's form shows and takes two decimal places. A finer capacity or power from a file stays exactly as it is until you type in its field.
 - A click outside a dialog doesn't close it.
 - Each day's cost is rounded by itself, so the days may add up to a few pence more or less than the week.
 - Choosing a currency changes the symbols, and converts nothing.

@@ -166,3 +166,17 @@ test "a stray click beside the dialog keeps the battery that she's typing in" {
   tab.click("Save")
   expect tab.is_visible("13.5 kWh")
 }
+
+test "a finer capacity is kept until she types there, even if it's the figure that's shown" {
+  var plan = evenings
+  plan.home.battery.capacity = 9984
+  tab = open_plan(plan)
+  tab.click("Edit Battery")
+  tab.click("Capacity (kWh)")
+  tab.click("Save")
+  expect tab.is_visible("9.984 kWh") and tab.is_disabled("Undo")
+  tab.click("Edit Battery")
+  tab.type("Capacity (kWh)", "9.98")
+  tab.click("Save")
+  expect tab.is_visible("9.98 kWh")
+}

@@ -11,6 +11,11 @@ type Efficiency = Int where 50 <= it <= 100, "Enter a whole number from 50 to 10
 
 // The fields are named, and not tied to vars, since only then is a refused entry shown its message.
 pub view BatteryForm(battery: Battery, on.done) {
+  // A file can hold finer figures than these fields show, so only those that she edits are saved.
+  var is_capacity_edited = false
+  var is_charge_edited = false
+  var is_supply_edited = false
+
   fn save(
     capacity: Kwh,
     reserve: Reserve,
@@ -20,10 +25,10 @@ pub view BatteryForm(battery: Battery, on.done) {
     stores_sun_on_hold: Bool,
   ) {
     chosen = Battery {
-      capacity: capacity.units * 10,
+      capacity: if @is_capacity_edited { capacity.units * 10 } else { battery.capacity },
       reserve_percent: reserve,
-      charge_watts: charge.units * 10,
-      supply_watts: supply.units * 10,
+      charge_watts: if @is_charge_edited { charge.units * 10 } else { battery.charge_watts },
+      supply_watts: if @is_supply_edited { supply.units * 10 } else { battery.supply_watts },
       efficiency_percent: efficiency,
       stores_sun_on_hold,
     }
@@ -35,7 +40,7 @@ pub view BatteryForm(battery: Battery, on.done) {
   // allow(unchecked-edit): there's one battery, and a field follows it until she types there.
   <form on.submit={save(form)}>
     <div class="pairs">
-      <div>
+      <div on.input={@is_capacity_edited = true}>
         <label>
           "Capacity (kWh)"
           <input
@@ -53,7 +58,7 @@ pub view BatteryForm(battery: Battery, on.done) {
           <input name="reserve" required inputmode="numeric" value={battery.reserve_percent}/>
         </label>
       </div>
-      <div>
+      <div on.input={@is_charge_edited = true}>
         <label>
           "Charges at (kW)"
           <input
@@ -64,7 +69,7 @@ pub view BatteryForm(battery: Battery, on.done) {
           />
         </label>
       </div>
-      <div>
+      <div on.input={@is_supply_edited = true}>
         <label>
           "Supplies up to (kW)"
           <input
