@@ -17,14 +17,13 @@ It's written in Stet, whose pages are experimental. It has only been tried in Ch
 
 The last 100 changes can be undone, until you reload or another tab changes the plan. The **⋯** menu saves the plan to a file.
 
-## Open questions
+## How it reads the brief
 
-The brief leaves these open. This is what the page does for now.
-
-- **How does the ending charge count?** A timer repeats, so the page prices the week that the battery settles into, which starts with the charge that it ends with. There's no starting charge to enter, and no price has to be guessed for what's left over. The first weeks after a change of settings may differ.
-- **What's a window?** One mode with a start, an end and some days. The limit, from 1 to 8, is on all windows together. You say which days the timer can pick out, whether a window can pass midnight, and whether it supplies or holds between windows.
-- **Does Supply sell to the grid?** No. It only covers the house, and only spare sun is sold.
-- **Should the search start from your painting too?** It doesn't. So "Nothing cheaper was found" doesn't mean that no small change to your painting would help.
+- **The page prices the week that the battery settles into,** which starts with the charge that it ends with, since a timer repeats. There's no starting charge to enter, and no price has to be guessed for what's left over. The first weeks after a change of settings may differ.
+- **One limit, from 1 to 8, covers all windows together.** A window is one mode with a start, an end and some days. You say which days the timer can pick out, whether a window can pass midnight, and whether it supplies or holds between windows.
+- **Windows of one mode may overlap, so long as they're marked,** as when Friday night's Charge runs on into Saturday morning's. An overlap may be listed where other windows would have avoided it, so a timer that refuses overlaps may need more windows than the page counts.
+- **Supply covers only the house.** Only spare sun is sold.
+- **The search needn't start from your painting,** and doesn't. So "Nothing cheaper was found" doesn't mean that no small change to your painting would help.
 
 ## The rules that it keeps
 
@@ -51,7 +50,7 @@ These are only tested.
 - **The windows that are listed for a painting that no 8 windows could give.** They give it back, but may not be the fewest, so the page gives no figure for them.
 - **That a repeated painting settles into the week that's priced,** starting from empty.
 - **Joining empty and full half hours into marks and findings,** and which hours are the dearest.
-- **All that the page shows and does,** including that it hands the rules the right values. Page tests read back its figures, its drawings and what a refused entry is told, and try interrupted drags, damaged files, misplaced pastes, and a stray click or a second tab's save during an entry. test/built_page.py tries two refusals and the search in the built site.
+- **All that the page shows and does,** including that it hands the rules the right values. Page tests read back its figures, its drawings and what a refused entry is told, and try interrupted drags, damaged files, misplaced pastes, and a stray click or a second tab's save during an entry. They also check, on drawn cases, that Done loses no amount, that a save leaves other figures alone, and that the overlap warning matches the rows. test/built_page.py tries two refusals, a rounded paste and the search in the built site.
 
 The full search is slow/full_search.stet, which the gate doesn't run. Its answers are kept in site/src/rules/cheapest_weeks.txt, so run it again if the examples or the battery's rules change.
 
@@ -60,7 +59,7 @@ The full search is slow/full_search.stet, which the gate doesn't run. Its answer
 - The sun serves the house first. Charge and Supply both store what's spare, and Hold does if the battery is set to.
 - The whole round trip's loss is taken while charging. Standing charges, wear, export limits and clock changes are left out.
 - Stretches with the same mode and times share a window. If the timer can't take those, they're split or overlapped where that helps. A window that passes midnight belongs to the day on which it starts.
-- Windows of one mode may overlap, and still fit. An overlap may be listed where other windows would have avoided it, so a timer that refuses overlaps may need more windows than the page counts. In your list and the proposal's, each window that overlaps is marked, and a warning gives the week's first overlap. The copied text has both. Windows that only touch don't overlap.
+- In your list and the proposal's, each window that overlaps is marked, and a warning gives the week's first overlap. The copied text has both. Windows that only touch don't overlap.
 - The first overlap is counted from 00:00 on Monday, even if it began on Sunday night. It lasts for as long as any two windows are open.
 - Your own painting may need more windows than the timer holds. The page says so, and then the proposal may cost more than it. When more than 8 are listed, the count reads "More than 8".
 - The search only suggests a window that saves a penny a week, and your painting wins a tie.
