@@ -25,6 +25,23 @@ The last 100 changes can be undone, until you reload or another tab changes the 
 - **Supply covers only the house.** Only spare sun is sold.
 - **The search needn't start from your painting,** and doesn't. So "Nothing cheaper was found" doesn't mean that no small change to your painting would help.
 
+## Seasons and the year
+
+These must always hold.
+
+- Every month belongs to exactly one season, and every season has a month.
+- Every schedule fits the timer in every month, and never changes more often than it says.
+- Allowing more changes never costs more. No schedule is dearer than one of its kind that you could put together from your fitting paintings and the seasons' proposals.
+- Changing one season's amounts or painting never alters another's, unless you ask for that.
+
+A plan has one to four seasons. Each has a name, some months, which needn't be adjacent, and its own prices, use, solar, export prices and painting. They share the battery, the timer and the currency. The example, and a plan from before there were seasons, open as one season, "All year".
+
+- A new season is a copy of the one on show. Names are trimmed, have 1 to 20 characters, and must differ, ignoring case. An edit that breaks a rule is refused with the reason, and changes nothing.
+- Each edit is one Undo step, and picking a season isn't. An Undo or a Redo that changes or brings back just one season's amounts or painting shows that season.
+- A year costs the sum of its twelve months' weekly costs, in pennies as shown, times 52/12, to the nearest penny. Each season's week settles by itself.
+- A schedule gives each season one painting. A change is a month whose painting differs from the month before's, and December comes before January. **Set it once** has no changes, **Twice a year** has two at most, and **As often as it pays** has any number.
+- Of schedules that cost the same, your own paintings win if they all fit and change seldom enough. Otherwise the one with fewer changes does.
+
 ## The rules that it keeps
 
 These are proved for every battery, week, timer and painting, in site/src/rules. A proof is about the answer that a function gives. That it gives one at all, and quickly, is only tested.
