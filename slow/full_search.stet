@@ -29,7 +29,7 @@ fn main() {
 }
 
 fn report(mix: [Preset], idle_mode: Mode) -> Text {
-  var home = plan.example().home
+  var home = plan.example().home(0)
   for preset in mix { preset.apply(edit home) }
   (crossing, within_day) = cheapest(home, idle_mode)
   names = mix.map(preset => Text(preset.name)).join(" ")

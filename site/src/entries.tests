@@ -5,13 +5,13 @@ import test_tabs { BrowserTab, css }
 import ./helpers { begin_cell, click_beside_dialog, day_costs, open_plan, plain_plan, saved_plan }
 import ./rules/battery { Battery }
 import ./rules/fixtures { stroke }
-import ./rules/plan { Plan }
+import ./rules/plan { PlanV1 }
 import ./rules/presets { Preset }
 import ./rules/timer { Timer }
 
 with test_tabs
 
-fn save_elsewhere(tab: BrowserTab, plan: Plan) {
+fn save_elsewhere(tab: BrowserTab, plan: PlanV1) {
   tab.store(:local, "home-battery-hours", json.encode(plan))
 }
 
@@ -38,7 +38,7 @@ test "typing over Monday's price keeps the Tuesday price that another tab has se
 }
 
 // It differs from the plain plan in each field of the battery and the timer, and in every series.
-fn other_plan() -> Plan {
+fn other_plan() -> PlanV1 {
   var plan = plain_plan([stroke(:charge, 0, 8)])
   for preset in [Preset.flat_price, :home_by_day, :winter, :unpaid] { preset.apply(edit plan.home) }
   plan.home.battery = Battery {
@@ -88,7 +88,7 @@ fn Entry.finish(self, tab: BrowserTab) {
   }
 }
 
-fn Entry.apply(self, edit plan: Plan) {
+fn Entry.apply(self, edit plan: PlanV1) {
   match self {
     :capacity => plan.home.battery.capacity = 7000
     :reserve => plan.home.battery.reserve_percent = 7

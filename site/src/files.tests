@@ -83,5 +83,5 @@ test "changing the reserve of a battery from a file leaves its finer figures as 
   tab.click("Save")
   choose_from_menu(tab, "Save to a file")
   plan.home.battery.reserve_percent = 35
-  expect json.decode<Plan>(tab.downloads()[0].text()).home.battery == plan.home.battery
+  expect json.decode<Plan>(tab.downloads()[0].text()).battery == plan.home.battery
 }

@@ -3,11 +3,12 @@ import json
 import test_tabs { BrowserTab, css, open_blank_tab }
 import ./rules/fixtures { over, plain_home, plain_timer }
 import ./rules/painting { Stroke }
-import ./rules/plan { Plan }
+import ./rules/plan { Plan, PlanV1 }
 
-// The plain home of rules/fixtures.tests, with these strokes over a week of Supply.
-pub fn plain_plan(strokes: [Stroke]) -> Plan {
-  Plan {
+// The plain home of rules/fixtures.tests, with these strokes over a week of Supply. It's in the
+// form that was saved before there were seasons, which the page opens as one season.
+pub fn plain_plan(strokes: [Stroke]) -> PlanV1 {
+  PlanV1 {
     home: plain_home(),
     timer: plain_timer,
     painting: over(:supply, strokes),
@@ -15,7 +16,7 @@ pub fn plain_plan(strokes: [Stroke]) -> Plan {
   }
 }
 
-pub fn open_plan(plan: Plan, language: Str = "en-US") -> BrowserTab {
+pub fn open_plan<T: json.Json>(plan: T, language: Str = "en-US") -> BrowserTab {
   tab = open_blank_tab()
   tab.set_language(language)
   tab.visit("/")
@@ -101,8 +102,20 @@ pub fn set_hours(tab: BrowserTab, days: Str, from: Str, until: Str, unit: Str, a
   tab.click("Set these hours")
 }
 
-pub fn saved_plan(tab: BrowserTab) -> Plan {
+pub fn saved_year(tab: BrowserTab) -> Plan {
   json.decode<Plan>(tab.stored(:local, "home-battery-hours") else "")
+}
+
+// What's saved, when it's all one season.
+pub fn saved_plan(tab: BrowserTab) -> PlanV1 {
+  year = saved_year(tab)
+  expect year.seasons.map(each => each.name) == ["All year"]
+  PlanV1 {
+    home: year.home(0),
+    timer: year.timer,
+    painting: year.seasons[0].painting,
+    currency: year.currency,
+  }
 }
 
 // Types a price over Monday's at 00:00, and leaves the cell open.

@@ -57,7 +57,7 @@ test "the ledger is of the week that repeating the painting settles into" (
 expect [499_999, 500_000, -500_000, -500_001].map(pennies) == [0, 1, 0, -1]
 
 test "the days' costs add up to the week's, before they're rounded" (strokes: List<Stroke>) {
-  home = plan.example().home
+  home = plan.example().home(0)
   ledger = follow(home, over(:supply, strokes))
   expect List.filled_by(7, day => ledger.day_cost(home, day)).sum() == ledger.cost
 }

@@ -38,7 +38,7 @@ test "it gives a single free half hour a window, if the timer can name the day" 
 test "no single daily window beats the one that it finds" {
   timer = Timer { ..plain_timer, window_count: 1 }
   for preset in Preset.all {
-    var home = plan.example().home
+    var home = plan.example().home(0)
     preset.apply(edit home)
     pricer = Pricer(home)
     found = pricer.cost(cheapest_paintings(home, timer)[0])
@@ -53,7 +53,7 @@ test "no single daily window beats the one that it finds" {
 }
 
 test "with a market's prices in summer, it charges briefly at night and again after noon" {
-  var home = plan.example().home
+  var home = plan.example().home(0)
   for preset in [Preset.half_hourly, :summer] { preset.apply(edit home) }
   best = cheapest_paintings(home, plain_timer)[1]
   expect plain_timer.stretches(best) == [stroke(:charge, 6, 8), stroke(:charge, 26, 29)]
@@ -68,7 +68,7 @@ test "for every mix of the examples, two daily windows do as well as a full sear
   var misses = List<(Text, Bool, Int)>()
   for line in cheapest_weeks.lines() {
     words = line.words().list()
-    var home = plan.example().home
+    var home = plan.example().home(0)
     for name in words[..4] {
       (Preset.from_name(name) else panic("no such example")).apply(edit home)
     }
@@ -93,7 +93,7 @@ test "for every mix of the examples, two daily windows do as well as a full sear
 }
 
 test "each painting fits its number of windows, and another window never costs more" {
-  var home = plan.example().home
+  var home = plan.example().home(0)
   Preset.half_hourly.apply(edit home)
   timer = Timer {
     window_count: 4,
@@ -115,7 +115,7 @@ test "each painting fits its number of windows, and another window never costs m
 
 test "of the timings that cost the same, it takes the tariff's own" {
   example = plan.example()
-  best = cheapest_paintings(example.home, example.timer)[2]
+  best = cheapest_paintings(example.home(0), example.timer)[2]
   expect example.timer.stretches(best)[0] == stroke(:charge, 1, 11)
 }
 
@@ -135,7 +135,7 @@ test "for any battery and prices, what's found fits and is no dearer than settin
 }
 
 test "on a heat pump's tariff, a timer that holds gets both of the night's cheap spells" {
-  var home = plan.example().home
+  var home = plan.example().home(0)
   for preset in [Preset.heat_pump, :no_panels] { preset.apply(edit home) }
   (home.battery.capacity, home.battery.charge_watts) = (27_000, 5000)
   for (from, until, price) in [(0, 0, 27), (8, 14, 13), (26, 32, 13), (32, 38, 40), (44, 0, 13)] {
@@ -151,7 +151,7 @@ type Several = Int where 3 <= it <= 5
 
 // A day of six spells that are cheap and dear by turns, and a battery of an ordinary size.
 fn home_with_six_rates(seed: u32) -> Home {
-  var rng = random.new(seed), home = plan.example().home
+  var rng = random.new(seed), home = plan.example().home(0)
   Preset.heat_pump.apply(edit home)
   home.battery.capacity = 2000 + rng.below(25_000)
   home.battery.charge_watts = 1000 + rng.below(4000)
@@ -205,11 +205,12 @@ fn pointless_windows(home: Home, timer: Timer, painting: Painting) -> List<Strok
 }
 
 test "in a summer of unpaid exports, she isn't asked to set a window for half a penny" {
-  var example = plan.example()
-  for preset in [Preset.summer, :unpaid] { preset.apply(edit example.home) }
-  found = cheapest_paintings(example.home, example.timer)
-  proposed = proposal.propose(example.home, example.timer, example.painting, found)
-  expect pointless_windows(example.home, example.timer, proposed.painting) == []
+  example = plan.example()
+  var home = example.home(0)
+  for preset in [Preset.summer, :unpaid] { preset.apply(edit home) }
+  found = cheapest_paintings(home, example.timer)
+  proposed = proposal.propose(home, example.timer, example.seasons[0].painting, found)
+  expect pointless_windows(home, example.timer, proposed.painting) == []
 }
 
 // Sun brings small savings, and those are the ones that another window may take over.
@@ -218,7 +219,7 @@ test "in any summer of the examples, every window that it finds saves a penny a 
   timer: Timer,
 ) {
   set_time_limit(120s)
-  var home = plan.example().home
+  var home = plan.example().home(0)
   for preset in presets + [Preset.summer] { preset.apply(edit home) }
   for painting in cheapest_paintings(home, timer) {
     expect pointless_windows(home, timer, painting) == []

@@ -39,7 +39,7 @@ test "the spells are just the half hours in which the battery stood still at a l
   background: battery.Mode,
   strokes: List<Stroke>,
 ) {
-  var home = plan.example().home
+  var home = plan.example().home(0)
   for preset in presets { preset.apply(edit home) }
   painting = over(background, strokes)
   followed = ledger.follow(home, painting)

@@ -19,9 +19,9 @@ pub live footprint = @reach.period(@anchor else @cursor, @cursor)
 
 // A stroke that's under way is shown and priced as if it were finished.
 pub live painting = if @stroke is some(stroke) {
-  painted(saved.plan.painting, stroke)
+  painted(saved.painting, stroke)
 } else {
-  saved.plan.painting
+  saved.painting
 }
 
 pub fn pick(chosen: Mode) { @mode = chosen }
@@ -42,5 +42,5 @@ pub fn finish() {
 
 pub fn paint(period: Period) {
   finished = Stroke { mode: @mode, period }
-  saved.change(plan => plan.painting = painted(plan.painting, finished))
+  saved.repaint(painted(saved.painting, finished))
 }

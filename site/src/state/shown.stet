@@ -36,7 +36,6 @@ pub fn show(chosen: Side) {
 }
 
 pub fn take_proposal() {
-  taken = copy proposer.proposal.painting
-  saved.change(plan => plan.painting = taken)
+  saved.repaint(proposer.proposal.painting)
   show(:own)
 }

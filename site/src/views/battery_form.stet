@@ -33,7 +33,7 @@ pub view BatteryForm(battery: Battery, on.done) {
       stores_sun_on_hold,
     }
 
-    saved.change(plan => plan.home.battery = chosen)
+    saved.change(plan => plan.battery = chosen)
     on.done()
   }
 

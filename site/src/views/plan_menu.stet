@@ -9,7 +9,7 @@ import ../rules/plan { Plan, example }
 import ../state/saved
 import ./setup_dialog { SetupDialog }
 
-// A plan takes about 25 KB, so anything much larger is some other file.
+// A season takes about 25 KB, so anything much larger is some other file.
 const max_file_size = 1_000_000
 
 pub view PlanMenu() {

@@ -38,7 +38,7 @@ pub view SeriesChart(series: Series) {
     if @drawing?.0 != event.id { return }
     (_, sketch) = @drawing.take() else return
     if is_finished {
-      saved.change(plan => sketch.apply(edit plan.home, series, @reach.days(@day, @day)))
+      saved.change_amounts(home => sketch.apply(edit home, series, @reach.days(@day, @day)))
     }
   }
 

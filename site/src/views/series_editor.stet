@@ -46,7 +46,7 @@ pub view SeriesEditor(series: Series, on.done) {
       <button
         class="small"
         aria-pressed={preset.is_applied(saved.home)}
-        on.click={saved.change(plan => preset.apply(edit plan.home))}
+        on.click={saved.change_amounts(home => preset.apply(edit home))}
       >
         {preset.label}
       </button>

@@ -151,11 +151,11 @@ pub view SeriesGrid(series: Series, sheet: sheet) {
 
 // The rest of an edited row may be out of date, if another tab has changed it meanwhile.
 fn save(series: Series, changes: [grid.Edit<Row>]) {
-  saved.change(plan => {
+  saved.change_amounts(home => {
     for change in changes {
       for day, amount in change.after.amounts() {
         if change.fields.has(day_fields[day]) {
-          series.set(edit plan.home, week.slot_at(day, change.after.at), amount)
+          series.set(edit home, week.slot_at(day, change.after.at), amount)
         }
       }
     }
