@@ -2,6 +2,9 @@
 import ./battery { Battery, Mode }
 import ./home { Conditions, Home }
 import ./painting { Painting, Stroke }
+import ./plan { Plan, PlanV1 }
+import ./season { Months }
+import ./series { Series }
 import ./timer { Timer }
 import ./week { Days, HalfHour, week_size }
 
@@ -42,4 +45,35 @@ pub const plain_timer = Timer {
   day_choice: :every_day,
   can_cross_midnight: true,
   idle_mode: :supply,
+}
+
+// Months by their usual numbers, from 1 for January.
+pub fn months(numbers: [Int]) -> Months {
+  var chosen = [false; 12]
+  for number in numbers { chosen[number - 1] = true }
+  chosen
+}
+
+// The plain home with unpaid exports and a timer of one window, painted Supply.
+pub fn one_season() -> PlanV1 {
+  var home = plain_home()
+  for edit now in home.week { now.export_price = 0 }
+  timer = Timer { ..plain_timer, window_count: 1 }
+  PlanV1 { home, timer, painting: over(:supply, []), currency: :pound }
+}
+
+// Adds a copy of the first season, which has this much sun in each half hour from 10:00 to 15:00.
+pub fn add_sunny_season(edit plan: Plan, name: Str, numbers: [Int], sun: Int) {
+  plan.add_season(0, name, months(numbers))
+  var home = plan.home(0)
+  Series.sun.set_period(edit home, week.between(week.every_day, 20, 30), sun)
+  plan.set_week(plan.seasons.size - 1, home.week)
+}
+
+// A week with no battery is £36.40 in Winter, and £29.40 in Summer, which is May to September.
+pub fn two_seasons() -> Plan {
+  var plan = Plan.all_year(one_season())
+  plan.rename_season(0, "Winter")
+  add_sunny_season(edit plan, "Summer", [5, 6, 7, 8, 9], 1500)
+  plan
 }

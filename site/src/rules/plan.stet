@@ -1,10 +1,13 @@
 // Everything that the owner has entered, which is saved and undone as one value.
 import json { Json }
+import unicode
 import ./battery { Battery }
 import ./home { Conditions, Home }
 import ./painting { Painting, Stroke }
 import ./presets { Preset }
-import ./season { Calendar, Name, Place, Season, max_seasons, names_differ }
+import ./season {
+  Calendar, Months, Name, Place, Refusal, Season, is_name, is_same_name, max_seasons, names_differ,
+}
 import ./timer { Timer }
 import ./week { week_size }
 
@@ -68,7 +71,7 @@ pub fn Plan.homes(self) -> List<Home> { List.filled_by(@seasons.size, place => @
 
 // Only the season at `place` differs from what it was in `before`.
 spec fn Plan.only_differs_at(self, place: Place, before: Plan) -> Bool {
-  (@battery, @timer, @currency) == (before.battery, before.timer, before.currency)
+  @shares_with(before)
     and @calendar == before.calendar
     and @seasons.size == before.seasons.size
     and every other, each in @seasons { other == place or each == before.seasons[other] }
@@ -90,6 +93,143 @@ pub fn Plan.set_painting(edit self, place: Place, painting: Painting) {
   claim @only_differs_at(place, old self)
 
   @seasons[place].painting = painting
+}
+
+pub fn Plan.place_of(self, id: Int) -> Place? { try @seasons.find_where(each => each.id == id) }
+
+pub fn Plan.months_of(self, place: Place) -> Months {
+  var months = [false; 12]
+  for month in 0..12 { months[month] = @calendar[month] == place }
+  months
+}
+
+spec fn Plan.shares_with(self, before: Plan) -> Bool {
+  @battery == before.battery and @timer == before.timer and @currency == before.currency
+}
+
+// Whether `name` would do for the season at `place`, which may be a new one.
+spec fn Plan.allows_name(self, place: Int, name: Str) -> Bool {
+  is_name(name)
+    and every other, each in @seasons { other == place or not is_same_name(each.name, name) }
+}
+
+fn Plan.checked_name(self, place: Int, typed: Str) -> Name fails Refusal {
+  claim succeeds == @allows_name(place, unicode.trim(typed))
+  claim if succeeds { result == unicode.trim(typed) }
+
+  trimmed = unicode.trim(typed)
+  name = Name.of(trimmed) else fail if trimmed.is_empty() { Refusal.no_name } else { :long_name }
+  for other, each in @seasons {
+    if other != place and is_same_name(each.name, name) { fail Refusal.name_is_taken(each.name) }
+  }
+
+  name
+}
+
+fn Plan.check_each_has_a_month(self, calendar: Calendar) fails Refusal {
+  claim succeeds == every place in 0..@seasons.size {
+    any month in 0..12 { calendar[month] == place }
+  }
+
+  for place, each in @seasons {
+    if not calendar.has(place) { fail Refusal.left_without_months(each.name) }
+  }
+}
+
+// Adds a copy of the season at `source`, which takes over `months`, and puts it last.
+pub fn Plan.add_season(edit self, source: Place, name: Str, months: Months) fails Refusal {
+  require source < @seasons.size
+  spec before = old self
+  spec count = before.seasons.size
+  claim succeeds
+    == (count < max_seasons
+      and before.allows_name(count, unicode.trim(name))
+      and months.has(true)
+      and every place in 0..count {
+        any month in 0..12 { before.calendar[month] == place and not months[month] }
+      })
+
+  claim if fails { self == before }
+  claim if succeeds {
+    @shares_with(before)
+      and @seasons.size == count + 1
+      and @seasons[..count] == before.seasons
+      and @seasons[count].name == unicode.trim(name)
+      and @seasons[count].week == before.seasons[source].week
+      and @seasons[count].painting == before.seasons[source].painting
+      and every month in 0..12 {
+        @calendar[month] == if months[month] { count } else { before.calendar[month] }
+      }
+  }
+
+  place = Place.of(@seasons.size) else fail Refusal.too_many
+  checked = @checked_name(place, name)
+  if not months.has(true) { fail Refusal.no_months }
+  var calendar = @calendar
+  for month in 0..12 {
+    if months[month] { calendar[month] = place }
+  }
+
+  @check_each_has_a_month(calendar)
+  var id = 0
+  while @seasons.any(each => each.id == id) { id += 1 }
+  added = Season { ..@seasons[source], id, name: checked }
+  self = Plan { ..self, seasons: @seasons + [added], calendar }
+}
+
+// allow(slow-guard): there are four names at most to compare.
+pub fn Plan.rename_season(edit self, place: Place, name: Str) fails Refusal {
+  require place < @seasons.size
+  claim succeeds == (old self).allows_name(place, unicode.trim(name))
+  claim if fails { self == old self } else { @seasons[place].name == unicode.trim(name) }
+  claim @seasons[place] == Season { ..(old @seasons)[place], name: @seasons[place].name }
+  claim @only_differs_at(place, old self)
+
+  checked = @checked_name(place, name)
+  @seasons[place].name = checked
+}
+
+pub fn Plan.move_months(edit self, calendar: Calendar) fails Refusal {
+  require calendar.all(place => place < @seasons.size)
+  claim succeeds == every place in 0..old @seasons.size { calendar.has(place) }
+  claim if fails { self == old self } else { @calendar == calendar }
+  claim @shares_with(old self) and @seasons == old @seasons
+
+  @check_each_has_a_month(calendar)
+  @calendar = calendar
+}
+
+// The season at `heir` gets the months. A plan's only season has no heir, so it can't be removed.
+pub fn Plan.remove_season(edit self, place: Place, heir: Place) {
+  require place < @seasons.size and heir < @seasons.size and heir != place
+  spec before = old self
+  claim @shares_with(before) and @seasons == before.seasons[..place] + before.seasons[place + 1..]
+  claim every month in 0..12 {
+    owner = before.calendar[month]
+    @seasons[@calendar[month]] == before.seasons[if owner == place { heir } else { owner }]
+  }
+
+  var seasons = copy @seasons, calendar = @calendar
+  _ = seasons.remove(place)
+  for month in 0..12 {
+    invariant every past in 0..month { calendar[past] == handed_on(@calendar[past], place, heir) }
+
+    calendar[month] = handed_on(@calendar[month], place, heir)
+  }
+
+  prove every kept in 0..seasons.size {
+    any month in 0..12 { calendar[month] == kept }
+  } by {
+    prove @calendar.has(if kept < place { kept } else { kept + 1 })
+  }
+
+  self = Plan { ..self, seasons, calendar }
+}
+
+// The place of the season that has one of `owner`'s months, once `removed` has left the list.
+fn handed_on(owner: Place, removed: Place, heir: Place) -> Place {
+  kept = if owner == removed { heir } else { owner }
+  if kept > removed { kept - 1 } else { kept }
 }
 
 // The first visit shows the setting that most people begin with: charge while it's cheap, and

@@ -11,6 +11,9 @@ pub const max_name_length = 20
 // January is 0.
 pub type Month = Int where 0 <= it < 12
 
+// Which months are meant.
+pub type Months = [Bool; 12]
+
 // A place in a plan's list of seasons.
 pub type Place = Int where 0 <= it < max_seasons
 
@@ -26,6 +29,15 @@ pub data Season is Json {
   week: [Conditions; week_size],
   painting: Painting,
 }
+
+// Why an edit to the seasons wasn't made. The text is the name of the season that's in the way.
+pub type Refusal =
+  | no_name
+  | long_name
+  | name_is_taken(Text)
+  | no_months
+  | left_without_months(Text)
+  | too_many
 
 pub fn is_name(name: Str) -> Bool {
   unicode.trim(name) == name and 1 <= unicode.grapheme_count(name) <= max_name_length
