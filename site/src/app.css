@@ -35,7 +35,7 @@ main {
 }
 
 main.shows-proposal { --level: var(--proposal); --other-level: var(--foreground); }
-.column { display: grid; grid-template-columns: minmax(0, 1fr); gap: 0.9rem; }
+.season, .column { display: grid; grid-template-columns: minmax(0, 1fr); gap: 0.9rem; }
 
 @media (width < 66rem) {
   main { grid-template-columns: repeat(2, minmax(0, 1fr)); align-items: stretch; }

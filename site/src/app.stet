@@ -2,6 +2,7 @@
 // the page remembers, and views/ draws it.
 import icons { Icon }
 import widgets/shortcuts
+import widgets/tabs
 import widgets/toasts { ToastList }
 import widgets/tooltips { Tooltips }
 import ./commands
@@ -11,6 +12,7 @@ import ./views/day_panel { DayPanel }
 import ./views/findings { Findings }
 import ./views/help { Help }
 import ./views/plan_menu { PlanMenu }
+import ./views/season_bar { SeasonBar }
 import ./views/setup { Setup }
 import ./views/totals { Totals }
 import ./views/undo_buttons { UndoButtons }
@@ -34,19 +36,24 @@ view Page() {
       </hgroup>
       <div class="buttons"><UndoButtons/><Help/><PlanMenu/></div>
     </header>
-    <Setup/>
-    <main class.shows-proposal={shown.side == :proposed}>
-      <div class="column">
-        <WeekPanel/>
-        <div class="detail"><DayPanel/></div>
+    <SeasonBar/>
+    <tabs.Panel id="seasons">
+      <div class="season">
+        <Setup/>
+        <main class.shows-proposal={shown.side == :proposed}>
+          <div class="column">
+            <WeekPanel/>
+            <div class="detail"><DayPanel/></div>
+          </div>
+          <div class="column">
+            <Costs/>
+            <Findings/>
+            <Windows/>
+            <Totals/>
+          </div>
+        </main>
       </div>
-      <div class="column">
-        <Costs/>
-        <Findings/>
-        <Windows/>
-        <Totals/>
-      </div>
-    </main>
+    </tabs.Panel>
     <ToastList/>
     <Tooltips/>
   </div>

@@ -4,6 +4,7 @@ import test_tabs { BrowserTab, css, open_blank_tab }
 import ./rules/fixtures { over, plain_home, plain_timer }
 import ./rules/painting { Stroke }
 import ./rules/plan { Plan, PlanV1 }
+import ./wording
 
 // The plain home of rules/fixtures.tests, with these strokes over a week of Supply. It's in the
 // form that was saved before there were seasons, which the page opens as one season.
@@ -125,4 +126,30 @@ pub fn begin_cell(tab: BrowserTab, price: Str) {
   tab.press_in(css("[role=grid]"), "right")
   tab.press("enter")
   tab.type(css("[role=grid] input"), price)
+}
+
+// Each season's name and months, such as "Summer May–Sep".
+pub fn season_tabs(tab: BrowserTab) -> List<Text> { tab.texts(css(".season-label")) }
+
+pub fn season_on_show(tab: BrowserTab) -> Text {
+  tab.texts(css("[aria-selected=true] .season-name")).join(" and ")
+}
+
+pub fn pick_season(tab: BrowserTab, name: Str) {
+  tab.click(css(".season-name", text: name))
+}
+
+// Months go by their usual numbers, from 1 for January.
+pub fn add_season(tab: BrowserTab, name: Str, months: [Int]) {
+  tab.click("Add a season")
+  tab.type("Name", name)
+  for number in months { tab.click(wording.month_name(number - 1)) }
+  tab.click("Save")
+}
+
+// Gives the season on show this many kWh of sun in each half hour from 10:00 to 15:00.
+pub fn set_sun(tab: BrowserTab, amount: Str) {
+  tab.click("Edit Solar")
+  set_hours(tab, "Every day", "10:00", "15:00", "kWh per half hour", amount)
+  tab.click("Done")
 }

@@ -2,12 +2,19 @@
 import ./rules/overlap { Overlap }
 import ./rules/plan { Currency }
 import ./rules/runs { runs }
+import ./rules/season { Month, Months, Refusal, max_name_length, max_seasons }
 import ./rules/week { Day, Days, Period, day_size }
 
 const day_names: List<Text> = [
   "Monday", "Tuesday", "Wednesday", "Thursday", "Friday", "Saturday", "Sunday",
 ]
 
+const month_names: List<Text> = [
+  "January", "February", "March", "April", "May", "June",
+  "July", "August", "September", "October", "November", "December",
+]
+
+pub fn month_name(month: Month) -> Text { month_names[month] }
 pub fn day_name(day: Day) -> Text { day_names[day] }
 pub fn short_day_name(day: Day) -> Text { day_names[day].first_bytes(3) }
 
@@ -29,10 +36,24 @@ pub fn overlap(found: Overlap) -> Text {
 
 pub fn days(chosen: Days) -> Text {
   if chosen == week.every_day { return "Every day" }
+  stretches(chosen, List.filled_by(7, day => short_day_name(day)))
+}
+
+// A winter is read from its first month, and isn't cut in two at the new year.
+pub fn months(chosen: Months) -> Text {
+  first = if chosen[0] and chosen.find_last_where(it => not it) is some(gap) { gap + 1 } else { 0 }
+  order = List.filled_by(12, step => (first + step) % 12)
+  stretches(
+    order.map(month => chosen[month]),
+    order.map(month => Text(month_names[month].first_bytes(3))),
+  )
+}
+
+fn stretches(chosen: [Bool], names: [Text]) -> Text {
   runs(chosen)
     .filter(run => run.value)
     .map(run => {
-      (first, last) = (short_day_name(run.start), short_day_name(run.end() - 1))
+      (first, last) = (names[run.start], names[run.end() - 1])
       match run.length {
         1 => first
         2 => "{first}, {last}"
@@ -40,6 +61,17 @@ pub fn days(chosen: Days) -> Text {
       }
     })
     .join(", ")
+}
+
+pub fn refusal(reason: Refusal) -> Text {
+  match reason {
+    :no_name => "Give the season a name."
+    :long_name => "A name can have {max_name_length} characters at most."
+    :name_is_taken(name) => "There’s already a season called {name}."
+    :no_months => "Choose at least one month."
+    :left_without_months(name) => "That would leave {name} with no months."
+    :too_many => "A plan can have {max_seasons} seasons at most."
+  }
 }
 
 pub fn money(pennies: Int, currency: Currency) -> Text {
@@ -74,6 +106,10 @@ fn sign(amount: Int) -> Str {
 
 expect [0, 35, 48, 59].map(clock) == ["00:00", "17:30", "24:00", "05:30"]
 expect days([true, true, true, false, false, true, true]) == "Mon–Wed, Sat, Sun"
+
+expect months([true, true, false, false, true, true, false, true, false, false, false, true])
+  == "Dec–Feb, May, Jun, Aug"
+
 expect [5, -5, 123_456].map(it => money(it, :euro)) == ["€0.05", "−€0.05", "€1,234.56"]
 expect [9000, -500, 24_075].map(it => price(it, :pound)) == ["9p", "−0.5p", "24.075p"]
 expect [49, 50, 9960].map(kwh) == ["0.0 kWh", "0.1 kWh", "10.0 kWh"]

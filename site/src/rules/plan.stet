@@ -232,6 +232,15 @@ fn handed_on(owner: Place, removed: Place, heir: Place) -> Place {
   if kept > removed { kept - 1 } else { kept }
 }
 
+// The id of the one season that's new since `before`, or has other amounts or another painting.
+// It's none if there are several.
+pub fn Plan.only_change_from(self, before: Plan) -> Int? {
+  changed = @seasons.filter(now => not before.seasons.any(
+    then => then.id == now.id and then.week == now.week and then.painting == now.painting
+  ))
+  if changed.size == 1 { changed[0].id } else { none }
+}
+
 // The first visit shows the setting that most people begin with: charge while it's cheap, and
 // supply the house from then on. On dull days, that leaves little for the evening.
 pub fn example() -> Plan {

@@ -24,6 +24,13 @@ pub live painting = if @stroke is some(stroke) {
   saved.painting
 }
 
+// A stroke is only meant for the season that it began in.
+task drop_stroke {
+  restart on saved.season.id
+
+  cancel()
+}
+
 pub fn pick(chosen: Mode) { @mode = chosen }
 pub fn set_reach(chosen: Reach) { @reach = chosen }
 pub fn point_at(cell: Cell) { @cursor = cell }
