@@ -153,3 +153,19 @@ pub fn set_sun(tab: BrowserTab, amount: Str) {
   set_hours(tab, "Every day", "10:00", "15:00", "kWh per half hour", amount)
   tab.click("Done")
 }
+
+pub fn rename_season(tab: BrowserTab, name: Str) {
+  tab.click("Rename")
+  tab.type("Name", name)
+  tab.click("Save")
+}
+
+// Gives these months to Summer, and the rest to Winter.
+pub fn make_summer(tab: BrowserTab, months: [Int]) {
+  tab.click("Move months")
+  for month in 0..12 {
+    tab.type(wording.month_name(month), if months.has(month + 1) { "Summer" } else { "Winter" })
+  }
+
+  tab.click("Save")
+}

@@ -1,10 +1,12 @@
 // Adding, picking and changing seasons.
-import test_tabs { css, open_tab }
+import json
+import test_tabs { BrowserTab, css, open_tab }
 import ./helpers {
-  add_season, messages, open_plan, paint_by_times, periods, pick_season, saved_year, season_on_show,
-  season_tabs, set_sun, wait_for_proposal, week_costs,
+  add_season, make_summer, messages, rename_season, open_plan, paint_by_times, periods, pick_season,
+  saved_year, season_on_show, season_tabs, set_sun, wait_for_proposal, week_costs,
 }
-import ./rules/fixtures { one_season, two_seasons }
+import ./rules/fixtures { add_sunny_season, one_season, two_seasons }
+import ./rules/plan { Plan }
 
 with test_tabs
 
@@ -88,4 +90,100 @@ test "a season can be picked when the browser has no room to note it" {
   tab.set_storage_full(true)
   pick_season(tab, "Summer")
   expect week_costs(tab)[0] == "£29.40"
+}
+
+test "a season is renamed in one step, but not to another's name" {
+  tab = open_plan(two_seasons())
+  pick_season(tab, "Summer")
+  rename_season(tab, "winter")
+  expect messages(tab) == ["There’s already a season called Winter."]
+  tab.type("Name", " ")
+  tab.click("Save")
+  expect messages(tab) == ["Give the season a name."] and saved_year(tab) == two_seasons()
+  tab.type("Name", "SUMMER ")
+  tab.click("Save")
+  expect season_tabs(tab) == ["Winter Oct–Apr", "SUMMER May–Sep"]
+    and season_on_show(tab) == "SUMMER"
+  tab.click("Undo")
+  expect saved_year(tab) == two_seasons() and tab.is_disabled("Undo")
+}
+
+test "months are moved in one step, so long as each season keeps one" {
+  tab = open_plan(two_seasons())
+  make_summer(tab, [])
+  expect messages(tab) == ["That would leave Summer with no months."]
+  tab.click("Cancel")
+  expect tab.is_disabled("Undo")
+  make_summer(tab, [1, 2, 11])
+  expect season_tabs(tab) == ["Winter Mar–Oct, Dec", "Summer Jan, Feb, Nov"]
+  tab.click("Undo")
+  expect saved_year(tab) == two_seasons()
+}
+
+test "a removed season's months go to the one that she chooses, and the last can't be removed" {
+  var plan = two_seasons()
+  add_sunny_season(edit plan, "Spring", [3, 4], 800)
+  tab = open_plan(plan)
+  tab.click("Remove")
+  tab.type("Give its months to", "Spring")
+  tab.click("Remove the season")
+  expect season_tabs(tab) == ["Summer May–Sep", "Spring Oct–Apr"]
+    and season_on_show(tab) == "Spring"
+  tab.click("Remove")
+  tab.click("Remove the season")
+  expect season_tabs(tab) == ["Summer Jan–Dec"]
+  tab.click("Remove")
+  expect messages(tab) == ["A plan’s only season can’t be removed."]
+  tab.click("Close")
+  tab.click("Undo")
+  tab.click("Undo")
+  expect saved_year(tab) == plan
+}
+
+fn save_elsewhere(tab: BrowserTab, plan: Plan) {
+  tab.store(:local, "home-battery-hours", json.encode(plan))
+}
+
+test "moving a month keeps one that another tab has moved meanwhile" {
+  var plan = two_seasons()
+  tab = open_plan(plan)
+  tab.click("Move months")
+  tab.type("April", "Summer")
+  plan.move_months([0, 0, 0, 0, 1, 1, 1, 1, 1, 1, 0, 0])
+  save_elsewhere(tab, plan)
+  tab.click("Save")
+  expect season_tabs(tab) == ["Winter Nov–Mar", "Summer Apr–Oct"]
+}
+
+test "a fifth season is refused if another tab added the fourth meanwhile" {
+  var plan = two_seasons()
+  add_sunny_season(edit plan, "Spring", [3, 4], 800)
+  tab = open_plan(plan)
+  tab.click("Add a season")
+  tab.type("Name", "Yule")
+  tab.click("December")
+  add_sunny_season(edit plan, "Autumn", [10], 800)
+  save_elsewhere(tab, plan)
+  tab.click("Save")
+  expect messages(tab) == ["A plan can have 4 seasons at most."] and saved_year(tab) == plan
+}
+
+test "another tab's removal of a season never turns her entry on a different one" {
+  var plan = two_seasons()
+  add_sunny_season(edit plan, "Spring", [3, 4], 800)
+  tab = open_plan(plan)
+  pick_season(tab, "Summer")
+  tab.click("Remove")
+  plan.remove_season(0, 2)
+  save_elsewhere(tab, plan)
+  expect tab.texts(css("dialog h2")) == ["Remove Summer"]
+  plan.remove_season(0, 1)
+  save_elsewhere(tab, plan)
+  expect not tab.is_visible(css("dialog")) and season_on_show(tab) == "Spring"
+
+  // These take the ids that Winter and Summer had.
+  plan.add_season(0, "Yule", fixtures.months([12]))
+  plan.add_season(0, "Easter", fixtures.months([4]))
+  save_elsewhere(tab, plan)
+  expect season_on_show(tab) == "Spring"
 }

@@ -68,6 +68,12 @@ pub fn add_season(name: Str, months: Months) fails Refusal {
   pick(@plan.seasons[@plan.seasons.size - 1].id)
 }
 
+pub fn remove_season(heir: Place) {
+  id = @plan.seasons[heir].id
+  change(plan => plan.remove_season(@place, heir))
+  pick(id)
+}
+
 pub fn undo() {
   var earlier = copy @plan
   if @history.undo(edit earlier) { go_to(earlier) }

@@ -5,10 +5,10 @@ import widgets/toasts
 import ../rules/season { max_seasons }
 import ../state/saved
 import ../wording
-import ./season_forms { AddForm }
+import ./season_forms { AddForm, MonthsForm, RemoveForm, RenameForm }
 import ./setup_dialog { SetupDialog }
 
-type Edit = add
+type Edit = add | rename | move_months | remove
 
 pub view SeasonBar() {
   var open: Edit? = none
@@ -40,13 +40,31 @@ pub view SeasonBar() {
     </tabs.Tabs>
     <div class="edits">
       <button class="ghost small" on.click={begin(:add)}><Icon name={icons.plus}/>"Add a season"</button>
+      <button class="ghost small" on.click={begin(:rename)}>"Rename"</button>
+      if saved.has_seasons {
+        <button class="ghost small" on.click={begin(:move_months)}>"Move months"</button>
+      }
+      <button class="ghost small" on.click={begin(:remove)}>"Remove"</button>
     </div>
   </section>
-  match @open {
-    none => {}
-    some(:add) => <SetupDialog title="Add a season" on.close={@open = none}>
-      <AddForm on.done={@open = none}/>
+  if @open is some(chosen) {
+    <SetupDialog title={title(chosen)} on.close={@open = none}>
+      match chosen {
+        :add => <AddForm on.done={@open = none}/>
+        :rename => <RenameForm on.done={@open = none}/>
+        :move_months => <MonthsForm on.done={@open = none}/>
+        :remove => <RemoveForm on.done={@open = none}/>
+      }
     </SetupDialog>
+  }
+}
+
+fn title(chosen: Edit) -> Text {
+  match chosen {
+    :add => "Add a season"
+    :rename => "Rename {saved.season.name}"
+    :move_months => "Move months"
+    :remove => "Remove {saved.season.name}"
   }
 }
 
