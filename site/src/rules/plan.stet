@@ -8,6 +8,7 @@ import ./presets { Preset }
 import ./season {
   Calendar, Months, Name, Place, Refusal, Season, is_name, is_same_name, max_seasons, names_differ,
 }
+import ./series { Series }
 import ./timer { Timer }
 import ./week { week_size }
 
@@ -93,6 +94,27 @@ pub fn Plan.set_painting(edit self, place: Place, painting: Painting) {
   claim @only_differs_at(place, old self)
 
   @seasons[place].painting = painting
+}
+
+// Gives every season the amounts that the one at `source` has for a series.
+pub fn Plan.copy_to_all(edit self, series: Series, source: Place) {
+  require source < @seasons.size
+  spec before = old self
+  claim @shares_with(before) and @calendar == before.calendar and @seasons.size == before.seasons.size
+  claim every place, now in @seasons {
+    then = before.seasons[place]
+    now == Season { ..then, week: now.week } and every other: Series {
+      from = if other == series { before.seasons[source] } else { then }
+      every slot in 0..week_size { other.at(now.week[slot]) == other.at(from.week[slot]) }
+    }
+  }
+
+  from = @home(source)
+  seasons = @seasons.map(each => Season {
+    ..each,
+    week: series.copied(from, Home { ..from, week: each.week }).week,
+  })
+  self = Plan { ..self, seasons }
 }
 
 pub fn Plan.place_of(self, id: Int) -> Place? { try @seasons.find_where(each => each.id == id) }

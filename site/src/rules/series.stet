@@ -57,6 +57,19 @@ pub fn Series.set_period(self, edit home: Home, period: Period, amount: Int) {
   }
 }
 
+// `onto`, with this series' amounts taken from another home.
+pub fn Series.copied(self, from: Home, onto: Home) -> Home {
+  claim every other: Series {
+    every slot in 0..week_size {
+      other.at(result.week[slot]) == other.at(if other == self { from.week[slot] } else { onto.week[slot] })
+    }
+  }
+
+  var home = copy onto
+  for slot in 0..week_size { @set(edit home, slot, @at(from.week[slot])) }
+  home
+}
+
 pub type ScaleRefusal = no_shape | too_large
 
 // Stretches the week's shape until it adds up to exactly `total`. A refusal changes nothing.

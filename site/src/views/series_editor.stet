@@ -1,5 +1,6 @@
 // The dialog's contents for prices, use, solar or export prices. A change counts once it's set.
 import widgets/tabs
+import widgets/toasts
 import ../rules/plan { Currency }
 import ../rules/presets { Preset }
 import ../rules/series { Series }
@@ -21,8 +22,8 @@ pub view SeriesEditor(series: Series, on.done) {
   live hours = entry("hours")
   live total = entry("total")
 
-  // Closing would lose an amount that's waiting, so she's taken to the first one instead.
-  fn finish() {
+  // Takes her to the first amount that's waiting, and says whether there is one.
+  fn stop_for_waiting() -> Bool {
     // A tap doesn't always take the focus from a cell, which is what sets it.
     if @cells.is_waiting { _ = @cells.cursor.keep() }
     @cells.remind()
@@ -36,8 +37,22 @@ pub view SeriesEditor(series: Series, on.done) {
     } else if @total.is_waiting {
       Window.focus(@total.id)
     } else {
-      on.done()
+      return false
     }
+
+    true
+  }
+
+  // Closing would lose an amount that's waiting.
+  fn finish() {
+    if not stop_for_waiting() { on.done() }
+  }
+
+  // Copying would leave it out.
+  fn copy_to_all() {
+    if stop_for_waiting() { return }
+    saved.change(plan => plan.copy_to_all(series, saved.place))
+    toasts.show("Every season now has the {series.label.lower_ascii()} of {saved.season.name}.", kind: :success)
   }
 
   <div class="presets" role="group" aria-label="Examples">
@@ -82,6 +97,7 @@ pub view SeriesEditor(series: Series, on.done) {
         for currency in Currency.all { <option value={currency.name}>{currency.label}</option> }
       </select>
     }
+    if saved.has_seasons { <button on.click={copy_to_all()}>"Copy to all seasons"</button> }
     <button class="primary" on.click={finish()}>"Done"</button>
   </footer>
 }

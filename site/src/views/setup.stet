@@ -15,6 +15,13 @@ pub view Setup() {
   var open: Topic? = none
   live battery = saved.home.battery
 
+  // The amounts that she was entering were meant for the season that has gone.
+  task close_with_season {
+    restart on saved.seasons_lost
+
+    if @open is some(:series(_)) { @open = none }
+  }
+
   <section class="cards" aria-label="Your home">
     if saved.is_example {
       <p class="example-note">
@@ -43,7 +50,7 @@ pub view Setup() {
   match @open {
     none => {}
     some(:series(series)) => <SetupDialog
-      title={series.label}
+      title={if saved.has_seasons { "{series.label} in {saved.season.name}" } else { series.label }}
       is_wide={true}
       on.close={@open = none}
     >

@@ -3,5 +3,5 @@
 
 .body { display: grid; grid-template-columns: minmax(0, 1fr); gap: 0.9rem; }
 header { display: flex; align-items: center; justify-content: space-between; }
-h2 { margin: 0; }
+h2 { margin: 0; overflow-wrap: anywhere; }
 footer { display: flex; justify-content: end; gap: 0.5rem; }

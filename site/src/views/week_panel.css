@@ -1,3 +1,5 @@
+h2 { overflow-wrap: anywhere; }
+
 .above { display: grid; align-items: center; min-height: 2.4rem; margin-block-end: 0.5rem; }
 .above p { margin: 0; font-size: 0.9rem; }
 

@@ -2,6 +2,7 @@
 import widgets/tabs
 import ../state/brush
 import ../state/proposer
+import ../state/saved
 import ../state/shown { Side }
 import ./board { Board }
 import ./brushes { Brushes }
@@ -9,6 +10,7 @@ import ./readout { Readout }
 
 pub view WeekPanel() {
   <section class="panel" aria-label="The week">
+    if saved.has_seasons { <h2 id="week-title">"A week in {saved.season.name}"</h2> }
     <tabs.Tabs
       id="sides"
       aria-label="Painting"

@@ -1,0 +1,86 @@
+// The four dialogs, when there are several seasons.
+import json
+import test_tabs { css }
+import ./helpers {
+  begin_cell, messages, open_plan, pick_season, saved_year, season_on_show, set_hours, week_costs,
+}
+import ./rules/fixtures { add_sunny_season, one_season, two_seasons }
+import ./rules/presets { Preset }
+import ./rules/series { Series }
+
+with test_tabs
+
+test "with one season, nothing names it or offers to copy it" {
+  tab = open_plan(one_season())
+  tab.click("Edit Solar")
+  expect tab.texts(css("dialog h2, #week-title")) == ["Solar"]
+  expect not tab.is_visible("Copy to all seasons")
+}
+
+test "Summer's prices are its own until they're copied, which is one step" {
+  tab = open_plan(two_seasons())
+  pick_season(tab, "Summer")
+  tab.click("Edit Prices")
+  set_hours(tab, "Every day", "16:00", "20:00", "pence per kWh", "30")
+  tab.click("Done")
+  expect week_costs(tab)[0] == "£26.60"
+  pick_season(tab, "Winter")
+  expect week_costs(tab)[0] == "£36.40"
+
+  pick_season(tab, "Summer")
+  tab.click("Edit Prices")
+  tab.click("Copy to all seasons")
+  tab.click("Done")
+  pick_season(tab, "Winter")
+  expect week_costs(tab)[0] == "£33.60" and tab.is_visible("0.0 kWh a day")
+  tab.click("Undo")
+  expect week_costs(tab)[0] == "£36.40"
+  tab.click("Undo")
+  expect season_on_show(tab) == "Summer" and week_costs(tab)[0] == "£29.40"
+}
+
+test "each dialog names its season, changes only that, and copies only its own amounts" {
+  preset = each(Preset.flat_price, Preset.heat_pump, Preset.summer, Preset.high_export)
+  var plan = two_seasons()
+  add_sunny_season(edit plan, "Spring", [3, 4], 800)
+  tab = open_plan(plan)
+  pick_season(tab, "Summer")
+  tab.click("Edit {preset.series.label}")
+  expect tab.texts(css("dialog h2, #week-title"))
+    == ["{preset.series.label} in Summer", "A week in Summer"]
+
+  for (button, places) in [(preset.label, [1, 1]), ("Copy to all seasons", [0, 2])] {
+    tab.click(button)
+    for place in places {
+      var home = plan.home(place)
+      preset.apply(edit home)
+      plan.set_week(place, home.week)
+    }
+
+    expect saved_year(tab) == plan
+  }
+}
+
+test "a copy waits for an amount that isn't set, and takes a cell that's still open" {
+  tab = open_plan(two_seasons())
+  begin_cell(tab, "110")
+  tab.type("pence per kWh", "30")
+  tab.click("Copy to all seasons")
+  expect messages(tab)
+    .has("This amount isn’t set yet. Press “Set these hours”, or clear it to drop it.")
+  expect saved_year(tab).homes().map(home => home.week[0].price) == [110_000, 10_000]
+  tab.type("pence per kWh", "")
+  tab.press_in(css("[role=grid]"), "enter")
+  tab.type(css("[role=grid] input"), "120")
+  tab.click("Copy to all seasons")
+  expect saved_year(tab).homes().map(home => home.week[0].price) == [120_000, 120_000]
+}
+
+test "a cell that's open when another tab removes its season isn't set in any other" {
+  var plan = two_seasons()
+  tab = open_plan(plan)
+  begin_cell(tab, "110")
+  plan.remove_season(0, 1)
+  tab.store(:local, "home-battery-hours", json.encode(plan))
+  expect not tab.is_visible(css("dialog")) and saved_year(tab) == plan
+}
