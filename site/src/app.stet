@@ -6,6 +6,7 @@ import widgets/tabs
 import widgets/toasts { ToastList }
 import widgets/tooltips { Tooltips }
 import ./commands
+import ./state/saved
 import ./state/shown
 import ./views/costs { Costs }
 import ./views/day_panel { DayPanel }
@@ -18,6 +19,7 @@ import ./views/totals { Totals }
 import ./views/undo_buttons { UndoButtons }
 import ./views/week_panel { WeekPanel }
 import ./views/windows { Windows }
+import ./views/year_panel { YearPanel }
 
 view Page() {
   var listener = shortcuts.Listener()
@@ -43,6 +45,7 @@ view Page() {
         <main class.shows-proposal={shown.side == :proposed}>
           <div class="column">
             <WeekPanel/>
+            if saved.has_seasons { <div class="detail"><YearPanel/></div> }
             <div class="detail"><DayPanel/></div>
           </div>
           <div class="column">

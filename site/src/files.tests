@@ -1,20 +1,12 @@
 import json
-import test_tabs { BrowserTab, css, open_tab, role }
-import ./helpers { open_plan, plain_plan, wait_for_proposal, week_costs }
+import test_tabs { css, open_tab, role }
+import ./helpers {
+  choose_from_menu, open_file, open_plan, plain_plan, wait_for_proposal, week_costs,
+}
 import ./rules/fixtures { stroke }
 import ./rules/plan { Plan }
 
 with test_tabs
-
-fn choose_from_menu(tab: BrowserTab, item: Str) {
-  tab.click("More")
-  tab.click(item)
-}
-
-fn open_file(tab: BrowserTab, text: Str) {
-  tab.add_file("plan.json", "application/json", text.bytes)
-  tab.type(css("input[type=file]"), "plan.json")
-}
 
 test "a plan that's saved to a file comes back after starting again" {
   tab = open_plan(plain_plan([stroke(:charge, 0, 8)]))

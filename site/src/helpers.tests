@@ -169,3 +169,16 @@ pub fn make_summer(tab: BrowserTab, months: [Int]) {
 
   tab.click("Save")
 }
+
+pub fn choose_from_menu(tab: BrowserTab, item: Str) {
+  tab.click("More")
+  tab.click(item)
+}
+
+pub fn open_file(tab: BrowserTab, text: Str) {
+  tab.add_file("plan.json", "application/json", text.bytes)
+  tab.type(css("input[type=file]"), "plan.json")
+}
+
+// The year's cost with no battery and with her paintings.
+pub fn year_costs(tab: BrowserTab) -> List<Text> { tab.texts(css(".year-cost")) }

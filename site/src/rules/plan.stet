@@ -70,6 +70,8 @@ pub fn Plan.home(self, place: Place) -> Home {
 
 pub fn Plan.homes(self) -> List<Home> { List.filled_by(@seasons.size, place => @home(place)) }
 
+pub fn Plan.paintings(self) -> List<Painting> { @seasons.map(each => each.painting) }
+
 // Only the season at `place` differs from what it was in `before`.
 spec fn Plan.only_differs_at(self, place: Place, before: Plan) -> Bool {
   @shares_with(before)

@@ -1,11 +1,10 @@
 // The week's three costs side by side, and what to make of them.
 import icons { Icon }
 import widgets/toasts
+import ../rules/year { weeks_in_year }
 import ../state/proposer
 import ../state/saved
 import ../state/shown
-
-const weeks_in_year = 52
 
 pub view Costs() {
   live amounts = [shown.pennies_without_battery, shown.own_pennies, shown.proposed_pennies]
@@ -58,7 +57,9 @@ view Verdict() {
   match shown.verdict {
     :saves(pennies) => {
       <strong>"The proposal saves {saved.money(pennies)} a week."</strong>
-      <span>"That’s {saved.money(pennies * weeks_in_year)} in a year of weeks like this."</span>
+      if not saved.has_seasons {
+        <span>"That’s {saved.money(pennies * weeks_in_year)} in a year of weeks like this."</span>
+      }
     }
     :already_best => {
       <strong>"Nothing cheaper was found."</strong>
