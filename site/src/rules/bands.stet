@@ -2,7 +2,7 @@
 // whose windows only pay together, such as a second charge and the supply that uses it.
 import ./battery { Mode }
 import ./painting { Painting }
-import ./pricer { Pricer }
+import ./pricer { Blend }
 import ./runs { runs }
 import ./timer { Timer }
 import ./week { HalfHour, day_size, week_size }
@@ -12,7 +12,7 @@ const max_bands = 8
 
 // The cheapest daily painting for one window, for two, and so on up to the number that the timer
 // holds. `starts` has the time at which each band begins, in order from midnight.
-pub fn cheapest_in_bands(pricer: Pricer, timer: Timer, starts: [HalfHour]) -> List<Painting> {
+pub fn cheapest_in_bands(pricer: Blend, timer: Timer, starts: [HalfHour]) -> List<Painting> {
   require starts.size <= max_bands and starts.first() == 0
 
   idle = painting.filled(timer.idle_mode)

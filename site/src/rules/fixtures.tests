@@ -7,6 +7,7 @@ import ./season { Months }
 import ./series { Series }
 import ./timer { Timer }
 import ./week { Days, HalfHour, week_size }
+import ./year_search { Question }
 
 // It uses 500 Wh in every half hour, and has no sun. A kilowatt-hour is 10p until 04:00, 40p from
 // 16:00 to 20:00, and otherwise 20p. That makes £5.20 a day. The battery has 4 kWh above its
@@ -76,4 +77,12 @@ pub fn two_seasons() -> Plan {
   plan.rename_season(0, "Winter")
   add_sunny_season(edit plan, "Summer", [5, 6, 7, 8, 9], 1500)
   plan
+}
+
+// Runs all of the year's searches, as the page does.
+pub fn search_year(plan: Plan) -> List<Painting> {
+  question = Question(plan)
+  var found = List<List<Painting>>()
+  for group in question.groups() { found.push(question.answer(group, found)) }
+  found.flat_map(paintings => paintings)
 }

@@ -66,3 +66,17 @@ fn Pricer.foothold(self, painting: Painting) -> (Int, F64) {
 fn Pricer.within_limits(self, level: F64) -> F64 {
   if level < @reserve { @reserve } else if level > @capacity { @capacity } else { level }
 }
+
+// A season's week, and the number of months that it stands for.
+pub data Share { home: Home, months: Int }
+
+// Prices one painting that's kept through several seasons, as the sum of their months' weeks.
+pub type Blend { parts: List<(Pricer, Int)> }
+
+pub fn Blend.new(shares: [Share]) -> Blend {
+  Blend { parts: shares.map(share => (Pricer(share.home), share.months)) }
+}
+
+pub fn Blend.cost(self, painting: Painting) -> Int {
+  @parts.sum(((pricer, months)) => pricer.cost(painting) * months)
+}

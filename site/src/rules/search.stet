@@ -6,7 +6,7 @@ import ./battery { Mode }
 import ./home { Home }
 import ./ledger { penny }
 import ./painting { Painting, Stroke, painted }
-import ./pricer { Pricer }
+import ./pricer { Blend, Share }
 import ./timer { Timer }
 import ./week { Days, HalfHour, Period, day_size, week_size }
 
@@ -20,11 +20,13 @@ const price_jumps_tried = 6
 // With up to this many windows, where each one goes matters most, so the search tries harder.
 const few_windows = 4
 
-// A candidate's score is its cost, with `window_worth` added for each window.
+// A candidate's score is its cost, with the search's `worth` added for each window.
 data Candidate { painting: Painting, windows: List<Stroke>, score: Int }
 
 data Search {
-  pricer: Pricer,
+  pricer: Blend,
+  // `window_worth` for each of the months that the pricer adds up.
+  worth: Int,
   timer: Timer,
   jumps: List<HalfHour>,
   edges: List<HalfHour>,
@@ -36,14 +38,21 @@ data Search {
 
 // The best painting found for one window, for two, and so on up to the number that the timer holds.
 pub fn cheapest_paintings(home: Home, timer: Timer) -> List<Painting> {
-  jumps = largest_jumps(home)
+  cheapest_shared([Share { home, months: 1 }], timer, [])
+}
+
+// The same for a painting that's kept through several seasons. `leads` has other answers for this
+// timer to start from, such as each season's own.
+pub fn cheapest_shared(shares: [Share], timer: Timer, leads: [List<Painting>]) -> List<Painting> {
+  jumps = largest_jumps(shares)
   times = List.filled_by(day_size, at => HalfHour(at))
   var search = Search {
-    pricer: Pricer(home),
+    pricer: Blend(shares),
+    worth: window_worth * shares.sum(share => share.months),
     timer,
     jumps,
     edges: times.filter(at => at % edge_spacing == 0 or jumps.has(at)),
-    day_sets: likely_days(home).filter(days => timer.allows_days(days)),
+    day_sets: likely_days(shares).filter(days => timer.allows_days(days)),
   }
 
   // Bands that begin at the jumps suit a tariff with a few rates, and even ones suit a market.
@@ -51,6 +60,7 @@ pub fn cheapest_paintings(home: Home, timer: Timer) -> List<Painting> {
     times.filter(at => at == 0 or jumps.has(at)),
     times.filter(at => at % edge_spacing == 0),
   ].map(starts => cheapest_in_bands(search.pricer, timer, starts))
+  openings = banded + leads
 
   idle = painting.filled(timer.idle_mode)
   var best = Candidate { painting: idle, windows: [], score: search.pricer.cost(idle) }
@@ -59,7 +69,7 @@ pub fn cheapest_paintings(home: Home, timer: Timer) -> List<Painting> {
     search.timer.window_count = window_count
     (search.bases, search.adjusted) = (Set(), Set())
     search.improve(edit best)
-    for paintings in banded { search.start_from(paintings[window_count - 1], edit best) }
+    for paintings in openings { search.start_from(paintings[window_count - 1], edit best) }
     search.tidy(edit best)
     search.drop_needless(edit best)
     found.push(best.painting)
@@ -69,18 +79,20 @@ pub fn cheapest_paintings(home: Home, timer: Timer) -> List<Painting> {
 }
 
 // The usual groups of days, and the day with the lowest price, which may deserve its own window.
-fn likely_days(home: Home) -> List<Days> {
+fn likely_days(shares: [Share]) -> List<Days> {
+  prices = List.filled_by(week_size, slot => shares.sum(it => it.home.week[slot].price * it.months))
   var cheapest = 0
-  for slot, now in home.week {
-    if now.price < home.week[cheapest].price { cheapest = slot }
+  for slot, price in prices {
+    if price < prices[cheapest] { cheapest = slot }
   }
 
   [week.every_day, week.weekdays, week.weekend, week.only(cheapest / day_size)]
 }
 
-fn largest_jumps(home: Home) -> List<HalfHour> {
-  times = List.filled_by(day_size, at => HalfHour(at)).sorted_by(at => -price_jump(home, at))
-  times[..price_jumps_tried].filter(at => price_jump(home, at) > 0)
+fn largest_jumps(shares: [Share]) -> List<HalfHour> {
+  sizes = List.filled_by(day_size, at => shares.sum(it => price_jump(it.home, at) * it.months))
+  times = List.filled_by(day_size, at => HalfHour(at)).sorted_by(at => -sizes[at])
+  times[..price_jumps_tried].filter(at => sizes[at] > 0)
 }
 
 // How much the price changes at this time of day, over the whole week.
@@ -113,14 +125,14 @@ fn Search.improve(edit self, edit best: Candidate) {
     before = copy best
     for window in before.windows { @add_stroke(@erased(before.painting, window), edit best) }
     if @has_few_windows() { @move_gaps(edit best) }
-    if best.score > before.score - window_worth { return }
+    if best.score > before.score - @worth { return }
   }
 }
 
 // Carries on from `painting` in place of `best`, if it's the better once it has been adjusted.
 fn Search.start_from(edit self, painting: Painting, edit best: Candidate) {
   var candidate = @as_candidate(painting, @pricer.cost(painting))
-    else panic("the bands only give paintings that fit")
+    else panic("the bands and the leads only have paintings that fit")
   @adjust(edit candidate)
   if candidate.score >= best.score { return }
   best = candidate
@@ -296,5 +308,5 @@ fn Search.best_stroke(self, base: Painting, strokes: [Stroke], cost_limit: Int) 
 fn Search.as_candidate(self, painting: Painting, cost: Int) -> Candidate? {
   windows = @timer.stretches(painting)
   if not @timer.accepts(windows) { return none }
-  Candidate { painting, windows, score: cost + windows.size * window_worth }
+  Candidate { painting, windows, score: cost + windows.size * @worth }
 }

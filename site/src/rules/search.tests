@@ -4,6 +4,7 @@ import ./fixtures { over, plain_home, plain_timer, stroke }
 import ./home { Conditions }
 import ./plan
 import ./presets { Preset }
+import ./pricer { Pricer }
 import ./proposal
 import ./series { Series }
 
