@@ -1,10 +1,13 @@
-// What a year costs. A list of paintings has one for each season.
+// What a year costs, and when its painting changes. A list of paintings has one for each season.
 import ./ledger
 import ./painting { Painting }
 import ./plan { Plan }
 import ./proposal { weekly_pennies }
+import ./season { Calendar, Month }
 
 pub const weeks_in_year = 52
+
+const all_months: List<Month> = List.filled_by(12, month => month)
 
 // `total` is the sum of the twelve months' weekly costs.
 pub fn yearly_pennies(total: Int) -> Int {
@@ -32,6 +35,19 @@ pub fn cost_without_battery(plan: Plan) -> Int {
 
   weekly = plan.homes().map(home => ledger.pennies(ledger.without_battery(home).cost))
   yearly_pennies(plan.calendar.sum(place => weekly[place]))
+}
+
+// December comes before January.
+pub fn is_change(calendar: Calendar, paintings: [Painting], month: Month) -> Bool {
+  paintings[calendar[month]] != paintings[calendar[if month == 0 { 11 } else { month - 1 }]]
+}
+
+pub fn count_changes(calendar: Calendar, paintings: [Painting]) -> Int {
+  claim result == range_list(0, 12).count(
+    month => paintings[calendar[month]] != paintings[calendar[(month + 11) % 12]]
+  )
+
+  all_months.count(month => is_change(calendar, paintings, month))
 }
 
 expect [0, 1, 2, -1, -2].map(yearly_pennies) == [0, 4, 9, -4, -9]
