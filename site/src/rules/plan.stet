@@ -98,6 +98,17 @@ pub fn Plan.set_painting(edit self, place: Place, painting: Painting) {
   @seasons[place].painting = painting
 }
 
+pub fn Plan.set_paintings(edit self, paintings: [Painting]) {
+  require paintings.size == @seasons.size
+  claim @shares_with(old self) and @calendar == old @calendar and @seasons.size == paintings.size
+  claim every place, each in @seasons {
+    each == Season { ..(old @seasons)[place], painting: paintings[place] }
+  }
+
+  seasons = List.filled_by(paintings.size, place => Season { ..@seasons[place], painting: paintings[place] })
+  self = Plan { ..self, seasons }
+}
+
 // Gives every season the amounts that the one at `source` has for a series.
 pub fn Plan.copy_to_all(edit self, series: Series, source: Place) {
   require source < @seasons.size

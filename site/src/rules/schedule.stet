@@ -3,10 +3,11 @@
 // Trying every painting in every season would be too slow. But a schedule's changes only depend on
 // which seasons share a painting. So this tries each way of grouping the seasons, and gives each
 // group the painting that's cheapest for it.
-import ./painting { Painting }
+import ./painting { Painting, Stroke }
 import ./plan { Plan }
 import ./proposal { fits, weekly_pennies }
-import ./season { Calendar, Place, max_seasons }
+import ./season { Calendar, Month, Place, max_seasons }
+import ./setting { windows_for }
 import ./timer { Timer }
 import ./year { count_changes, total_of_months }
 
@@ -27,6 +28,22 @@ pub type Schedule {
   // It fits the timer in every month, and never changes more often than it says.
   claim every place in @calendar { place < @paintings.size and fits(@timer, @paintings[place]) }
   claim count_changes(@calendar, @paintings) <= @kind.most_changes
+
+// The windows to set on the first of a month, or for all year if `from` is none.
+pub data Setting { from: Month?, windows: List<Stroke> }
+
+// One for each change, from January on, or just one if there are no changes.
+pub fn Schedule.settings(self) -> List<Setting> {
+  months = year.change_months(@calendar, @paintings)
+  if months.is_empty() { return [Setting { from: none, windows: @windows_in(0) }] }
+  months.map(month => Setting { from: month, windows: @windows_in(month) })
+}
+
+fn Schedule.windows_in(self, month: Month) -> List<Stroke> {
+  claim @timer.accepts(result) and @timer.reproduces(result, @paintings[@calendar[month]])
+
+  windows_for(@timer, @paintings[@calendar[month]])
+}
 
 // Whether `paintings` is a schedule of this kind, which only uses paintings that are known and fit.
 pub spec fn qualifies(plan: Plan, known: [Painting], kind: Kind, paintings: [Painting]) -> Bool {

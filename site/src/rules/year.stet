@@ -37,17 +37,13 @@ pub fn cost_without_battery(plan: Plan) -> Int {
   yearly_pennies(plan.calendar.sum(place => weekly[place]))
 }
 
-// December comes before January.
-pub fn is_change(calendar: Calendar, paintings: [Painting], month: Month) -> Bool {
-  paintings[calendar[month]] != paintings[calendar[if month == 0 { 11 } else { month - 1 }]]
+// The months whose painting differs from the month before's. December comes before January.
+pub fn change_months(calendar: Calendar, paintings: [Painting]) -> List<Month> {
+  all_months.filter(month => paintings[calendar[month]] != paintings[calendar[(month + 11) % 12]])
 }
 
 pub fn count_changes(calendar: Calendar, paintings: [Painting]) -> Int {
-  claim result == range_list(0, 12).count(
-    month => paintings[calendar[month]] != paintings[calendar[(month + 11) % 12]]
-  )
-
-  all_months.count(month => is_change(calendar, paintings, month))
+  change_months(calendar, paintings).size
 }
 
 expect [0, 1, 2, -1, -2].map(yearly_pennies) == [0, 4, 9, -4, -9]

@@ -31,20 +31,12 @@ pub view Windows() {
         class="ghost icon small"
         aria-label="Copy the windows"
         data-tip="Copy"
-        on.click={copy_windows()}
+        on.click={copy_windows(windows_text(shown.windows))}
       >
         <Icon name={icons.clipboard_copy}/>
       </button>
     </header>
-    if not shown.windows.is_empty() {
-      <ol>
-        for index, window in shown.windows key index {
-          <WindowRow window={window} is_overlapping={overlaps_another(shown.windows, index)}/>
-        }
-      </ol>
-    }
-    <p class="note idle">{idle_note()}</p>
-    if overlap_warning() is some(warning) { <p class="caution overlap">{warning}</p> }
+    <WindowList windows={shown.windows}/>
     if @has_too_many {
       <p class="misfit">
         match @count {
@@ -55,6 +47,18 @@ pub view Windows() {
     }
     if shown.side == :proposed and not proposer.is_searching { <CostByCount/> }
   </section>
+}
+
+pub view WindowList(windows: [Stroke]) {
+  if not windows.is_empty() {
+    <ol>
+      for index, window in windows key index {
+        <WindowRow window={window} is_overlapping={overlaps_another(windows, index)}/>
+      }
+    </ol>
+  }
+  <p class="note idle">{idle_note(windows)}</p>
+  if overlap_warning(windows) is some(warning) { <p class="caution overlap">{warning}</p> }
 }
 
 view WindowRow(window: Stroke, is_overlapping: Bool) {
@@ -90,28 +94,32 @@ view CostByCount() {
   </ul>
 }
 
-fn idle_note() -> Text {
-  "{saved.timer.idle_mode.label} at all {if shown.windows.is_empty() { "" } else { "other " }}times."
+fn idle_note(windows: [Stroke]) -> Text {
+  "{saved.timer.idle_mode.label} at all {if windows.is_empty() { "" } else { "other " }}times."
 }
 
-fn overlap_warning() -> Text? {
-  when = wording.overlap(try first_overlap(shown.windows))
+fn overlap_warning(windows: [Stroke]) -> Text? {
+  when = wording.overlap(try first_overlap(windows))
   "Windows first overlap on {when}. Some timers refuse this."
 }
 
-action copy_windows() {
-  skip if running
-
+pub fn windows_text(windows: [Stroke]) -> Text {
   var lines = List<Text>()
-  for index, window in shown.windows {
+  for index, window in windows {
     when = "{wording.times(window.period)}, {wording.days(window.period.days)}"
-    mark = if overlaps_another(shown.windows, index) { " (overlaps)" } else { "" }
+    mark = if overlaps_another(windows, index) { " (overlaps)" } else { "" }
     lines.push("{window.mode.label} {when}{mark}")
   }
 
-  lines.push(idle_note())
-  if overlap_warning() is some(warning) { lines.push(warning) }
-  if await Clipboard.write(lines.join("\n")) {
+  lines.push(idle_note(windows))
+  if overlap_warning(windows) is some(warning) { lines.push(warning) }
+  lines.join("\n")
+}
+
+pub action copy_windows(text: Text) {
+  skip if running
+
+  if await Clipboard.write(text) {
     toasts.show("The windows are copied.", kind: :success)
   } else {
     toasts.show("This browser wouldn’t copy them.", kind: :error)
