@@ -135,9 +135,7 @@ pub fn season_on_show(tab: BrowserTab) -> Text {
   tab.texts(css("[aria-selected=true] .season-name")).join(" and ")
 }
 
-pub fn pick_season(tab: BrowserTab, name: Str) {
-  tab.click(css(".season-name", text: name))
-}
+pub fn pick_season(tab: BrowserTab, name: Str) { tab.click(css(".season-name", text: name)) }
 
 // Months go by their usual numbers, from 1 for January.
 pub fn add_season(tab: BrowserTab, name: Str, months: [Int]) {

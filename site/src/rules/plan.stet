@@ -105,7 +105,11 @@ pub fn Plan.set_paintings(edit self, paintings: [Painting]) {
     each == Season { ..(old @seasons)[place], painting: paintings[place] }
   }
 
-  seasons = List.filled_by(paintings.size, place => Season { ..@seasons[place], painting: paintings[place] })
+  seasons = List.filled_by(paintings.size, place => Season {
+    ..@seasons[place],
+    painting: paintings[place],
+  })
+
   self = Plan { ..self, seasons }
 }
 
@@ -113,7 +117,9 @@ pub fn Plan.set_paintings(edit self, paintings: [Painting]) {
 pub fn Plan.copy_to_all(edit self, series: Series, source: Place) {
   require source < @seasons.size
   spec before = old self
-  claim @shares_with(before) and @calendar == before.calendar and @seasons.size == before.seasons.size
+  claim @shares_with(before)
+    and @calendar == before.calendar
+    and @seasons.size == before.seasons.size
   claim every place, now in @seasons {
     then = before.seasons[place]
     now == Season { ..then, week: now.week } and every other: Series {
@@ -127,6 +133,7 @@ pub fn Plan.copy_to_all(edit self, series: Series, source: Place) {
     ..each,
     week: series.copied(from, Home { ..from, week: each.week }).week,
   })
+
   self = Plan { ..self, seasons }
 }
 
@@ -270,9 +277,11 @@ fn handed_on(owner: Place, removed: Place, heir: Place) -> Place {
 // The id of the one season that's new since `before`, or has other amounts or another painting.
 // It's none if there are several.
 pub fn Plan.only_change_from(self, before: Plan) -> Int? {
-  changed = @seasons.filter(now => not before.seasons.any(
-    then => then.id == now.id and then.week == now.week and then.painting == now.painting
-  ))
+  changed = @seasons.filter(
+    now => not before.seasons.any(
+      then => then.id == now.id and then.week == now.week and then.painting == now.painting
+    )
+  )
   if changed.size == 1 { changed[0].id } else { none }
 }
 

@@ -61,7 +61,8 @@ pub fn Series.set_period(self, edit home: Home, period: Period, amount: Int) {
 pub fn Series.copied(self, from: Home, onto: Home) -> Home {
   claim every other: Series {
     every slot in 0..week_size {
-      other.at(result.week[slot]) == other.at(if other == self { from.week[slot] } else { onto.week[slot] })
+      other.at(result.week[slot])
+        == other.at(if other == self { from.week[slot] } else { onto.week[slot] })
     }
   }
 

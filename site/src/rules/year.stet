@@ -25,12 +25,14 @@ pub fn cost(plan: Plan, paintings: [Painting]) -> Int {
   require paintings.size == plan.seasons.size
   claim -6 <= total_of_months(plan, paintings) * 52 - result * 12 < 6
 
-  weekly = List.filled_by(paintings.size, place => weekly_pennies(plan.home(place), paintings[place]))
+  weekly =
+    List.filled_by(paintings.size, place => weekly_pennies(plan.home(place), paintings[place]))
   yearly_pennies(plan.calendar.sum(place => weekly[place]))
 }
 
 pub fn cost_without_battery(plan: Plan) -> Int {
-  spec total = plan.calendar.sum(place => ledger.pennies(ledger.without_battery(plan.home(place)).cost))
+  spec total =
+    plan.calendar.sum(place => ledger.pennies(ledger.without_battery(plan.home(place)).cost))
   claim -6 <= total * 52 - result * 12 < 6
 
   weekly = plan.homes().map(home => ledger.pennies(ledger.without_battery(home).cost))

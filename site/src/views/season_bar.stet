@@ -39,7 +39,9 @@ pub view SeasonBar() {
       view label(id) { <SeasonLabel id={id}/> }
     </tabs.Tabs>
     <div class="edits">
-      <button class="ghost small" on.click={begin(:add)}><Icon name={icons.plus}/>"Add a season"</button>
+      <button class="ghost small" on.click={begin(:add)}>
+        <Icon name={icons.plus}/>"Add a season"
+      </button>
       <button class="ghost small" on.click={begin(:rename)}>"Rename"</button>
       if saved.has_seasons {
         <button class="ghost small" on.click={begin(:move_months)}>"Move months"</button>
@@ -70,6 +72,7 @@ fn title(chosen: Edit) -> Text {
 
 view SeasonLabel(id: Int) {
   place = saved.plan.place_of(id) else return
+
   <span class="season-label">
     <span class="season-name">{saved.plan.seasons[place].name}</span>
     " "

@@ -26,7 +26,11 @@ pub view AddForm(on.done) {
       <div class="months">
         for month in 0..12 {
           <label>
-            <input type="checkbox" aria-label={wording.month_name(month)} checked={edit @months[month]}/>
+            <input
+              type="checkbox"
+              aria-label={wording.month_name(month)}
+              checked={edit @months[month]}
+            />
             <span>
               {wording.month_name(month)}
               if saved.has_seasons {
@@ -132,5 +136,7 @@ pub view RemoveForm(on.done) {
 }
 
 view Reason(refusal: Refusal?) {
-  if refusal is some(reason) { <p class="alert danger" role="alert">{wording.refusal(reason)}</p> }
+  if refusal is some(reason) {
+    <p class="alert danger" role="alert">{wording.refusal(reason)}</p>
+  }
 }

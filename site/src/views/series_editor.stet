@@ -52,7 +52,10 @@ pub view SeriesEditor(series: Series, on.done) {
   fn copy_to_all() {
     if stop_for_waiting() { return }
     saved.change(plan => plan.copy_to_all(series, saved.place))
-    toasts.show("Every season now has the {series.label.lower_ascii()} of {saved.season.name}.", kind: :success)
+    toasts.show(
+      "Every season now has the {series.label.lower_ascii()} of {saved.season.name}.",
+      kind: :success,
+    )
   }
 
   <div class="presets" role="group" aria-label="Examples">
@@ -97,7 +100,9 @@ pub view SeriesEditor(series: Series, on.done) {
         for currency in Currency.all { <option value={currency.name}>{currency.label}</option> }
       </select>
     }
-    if saved.has_seasons { <button on.click={copy_to_all()}>"Copy to all seasons"</button> }
+    if saved.has_seasons {
+      <button on.click={copy_to_all()}>"Copy to all seasons"</button>
+    }
     <button class="primary" on.click={finish()}>"Done"</button>
   </footer>
 }

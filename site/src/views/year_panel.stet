@@ -36,7 +36,11 @@ pub view YearPanel() {
     if scheduler.schedules is some(schedules) {
       <div class="schedules" role="group" aria-label="Schedules">
         for each in schedules key each.kind {
-          <button class="plain schedule" aria-pressed={@chosen == each.kind} on.click={@chosen = each.kind}>
+          <button
+            class="plain schedule"
+            aria-pressed={@chosen == each.kind}
+            on.click={@chosen = each.kind}
+          >
             <span class="kind">{each.kind.label}</span>
             " "
             <strong>{saved.money(each.pennies)}</strong>
@@ -66,11 +70,19 @@ view Settings(schedule: Schedule) {
     }
   </div>
   <div class="actions">
-    <button on.click={windows.copy_windows(@settings.map(it => "{heading(it)}\n{windows_text(it.windows)}").join("\n\n"))}>
+    <button
+      on.click={windows.copy_windows(
+        @settings.map(it => "{heading(it)}\n{windows_text(it.windows)}").join("\n\n")
+      )}
+    >
       <Icon name={icons.clipboard_copy}/>
       "Copy the schedule"
     </button>
-    <button class="primary" disabled={schedule.paintings == saved.plan.paintings()} on.click={take_schedule(schedule)}>
+    <button
+      class="primary"
+      disabled={schedule.paintings == saved.plan.paintings()}
+      on.click={take_schedule(schedule)}
+    >
       <Icon name={icons.check}/>
       "Use the schedule"
     </button>
@@ -94,5 +106,8 @@ fn heading(setting: Setting) -> Text {
 fn take_schedule(schedule: Schedule) {
   saved.change(plan => plan.set_paintings(schedule.paintings))
   shown.show(:own)
-  toasts.show("Every season now has the schedule’s painting. Undo brings yours back.", kind: :success)
+  toasts.show(
+    "Every season now has the schedule’s painting. Undo brings yours back.",
+    kind: :success,
+  )
 }
