@@ -1,6 +1,6 @@
 #!/usr/bin/env python3
 """Drives the built site in Chromium, for what the page tests can't show: that the build keeps the
-refusals' messages, and that the search runs in a real worker."""
+refusals' messages, that the search runs in a real worker, and that the year's is quick enough."""
 import functools, http.server, json, os, shutil, signal, subprocess, sys, tempfile, threading, time
 
 # These run in the page.
@@ -99,6 +99,34 @@ def check(page):
     page.expect("texts('.proposed[aria-busy=false] .amount')", ["£1.41"])
 
 
+def add_season(page, name, months, **examples):
+    page.do("click('Add a season')", f"enter('Name', '{name}')")
+    page.do(*(f"all('input[aria-label={month}]')[0].click()" for month in months.split()))
+    page.do("click('Save')")
+    for card, example in examples.items():
+        page.do(f"click('Edit {card}')", f"click('{example}')", "click('Done')")
+
+
+def check_year(page):
+    """Four seasons on the example's timer. A market's prices give the search the most to do."""
+    page.do("click('More')", "click('Start again from the example')")
+    page.do("click('Edit Prices')", "click('Half-hourly market')", "click('Done')")
+    add_season(page, "Winter", "December January February", Solar="Winter")
+    add_season(page, "Spring", "March April May", Solar="Autumn", Prices="Cheap night")
+    add_season(page, "Summer", "June July August", Solar="Summer", Prices="Half-hourly market")
+    began = time.monotonic()
+    page.expect("texts('.year-status, .schedule')", ["Working out the schedules…"])
+
+    # She can get on meanwhile, and another season's proposal doesn't wait for the year.
+    page.do("all('.season-name')[1].click()")
+    page.expect("texts('#week-title, .year-status')", ["A week in Winter", "Working out the schedules…"])
+    page.expect("all('.proposed[aria-busy=false], .schedule').length", 1)
+
+    page.expect("texts('.schedule .kind')", ["Set it once", "Twice a year", "As often as it pays"])
+    if (seconds := time.monotonic() - began) > 10:
+        sys.exit(f"The schedules took {seconds:.1f} seconds.")
+
+
 def main():
     chromium = os.environ.get("CHROME_PATH") or shutil.which("chromium")
     if not chromium:
@@ -116,6 +144,7 @@ def main():
         try:
             page.open(f"http://127.0.0.1:{server.server_port}/")
             check(page)
+            check_year(page)
         finally:
             page.close()
 

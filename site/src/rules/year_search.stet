@@ -25,7 +25,7 @@ pub fn Question.groups(self) -> List<List<Int>> {
   groups[1..].sorted_by(group => group.size)
 }
 
-// `found` has the answers for the groups before this one.
+// For a group of several, `found` has to begin with the answers for each season by itself.
 pub fn Question.answer(self, group: [Int], found: [List<Painting>]) -> List<Painting> {
   // This is the search behind a season's proposal, so a schedule can always use that.
   if group is [place] { return cheapest_paintings(@shares[place].home, @timer) }

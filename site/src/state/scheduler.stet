@@ -3,7 +3,11 @@ import worker
 import ../rules/painting { Painting }
 import ../rules/schedule { Schedule, cheapest_schedules }
 import ../rules/year_search { Question }
+import ./proposer
 import ./saved
+
+// This leaves one of four cores to the page and the proposal.
+const searches_at_once = 3
 
 live question: Question? = if saved.has_seasons { Question(saved.plan) } else { none }
 
@@ -19,20 +23,30 @@ pub live schedules: List<Schedule>? = if @is_answered and @answered is some((_, 
   none
 }
 
-// It takes one worker at a time, so that the proposal's search isn't kept waiting.
 task keep_searching {
   restart on @question
 
   asked = copy (@question else return)
   if @is_answered { return }
-  var found = List<List<Painting>>()
-  for group in asked.groups() {
-    answer = await worker.run(() => asked.answer(group, found))
 
-    // If the worker's script can't be loaded, the page searches, and takes input between groups.
-    if answer is none { await sleep(50ms) }
-    found.push(answer else asked.answer(group, found))
+  // The larger groups start from what each season's own search has found.
+  groups = asked.groups()
+  batches =
+    [groups[..asked.shares.size]] + groups[asked.shares.size..].chunks(searches_at_once).list()
+  var found = List<List<Painting>>()
+  for batch in batches {
+    await until not proposer.is_searching
+    answers = await all_of(batch, group => search(asked, group, found))
+    found += answers
   }
 
   @answered = (asked, found.flat_map(paintings => paintings))
+}
+
+fn search(asked: Question, group: [Int], found: [List<Painting>]) -> List<Painting> {
+  if await worker.run(() => asked.answer(group, found)) is some(answer) { return answer }
+
+  // The worker's script couldn't be loaded. So the page searches, once it has heard any input.
+  await sleep(50ms)
+  asked.answer(group, found)
 }
