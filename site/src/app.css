@@ -7,6 +7,9 @@
   padding: 1rem clamp(0.5rem, 2vw, 1.5rem) 2rem;
 }
 
+/* A ring round the whole page would say nothing, and the Tab key doesn't stop there. */
+.page > :global([role="tabpanel"]) { outline: none; }
+
 header { display: flex; align-items: center; gap: 0.75rem; }
 .buttons { display: flex; }
 hgroup { flex: 1; }

@@ -39,7 +39,7 @@ view Page() {
       <div class="buttons"><UndoButtons/><Help/><PlanMenu/></div>
     </header>
     <SeasonBar/>
-    <tabs.Panel id="seasons">
+    <tabs.Panel id="seasons" tabindex="-1">
       <div class="season">
         <Setup/>
         <main class.shows-proposal={shown.side == :proposed}>

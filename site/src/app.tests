@@ -1,5 +1,6 @@
 import test_tabs { css, open_tab, role }
-import ./helpers { verdict, wait_for_proposal }
+import ./helpers { open_plan, verdict, wait_for_proposal }
+import ./rules/fixtures { add_sunny_season, two_seasons }
 
 with test_tabs
 
@@ -29,4 +30,32 @@ test "the page and its dialogs fit a phone, and Show me brings the board into si
 test "clicking and typing at random breaks nothing" {
   set_time_limit(120s)
   open_tab("/").run_random_steps(120)
+}
+
+test "four seasons with the widest names fit a phone, and so do their dialogs and schedules" {
+  set_time_limit(120s)
+  var plan = two_seasons()
+  for month in [3, 11] { add_sunny_season(edit plan, "Mild {month}", [month], 800) }
+  for place in 0..4 { plan.rename_season(place, "{"W".repeat(19)}{place}") }
+  plan.set_painting(0, fixtures.over(:hold, [fixtures.stroke(:charge, 0, 8)]))
+  tab = open_plan(plan)
+  tab.resize(360, 640)
+  expect test_tabs.becomes_true(30s, () => tab.count(css(".schedule")) == 3)
+  tab.click(css(".kind", text: "As often as it pays"))
+  for part in ["html", ".season-bar", ".year"] { expect not tab.overflows_horizontally(css(part)) }
+  for button in ["Edit Export prices", "Rename", "Move months", "Remove"] {
+    tab.click(button)
+    expect not tab.overflows_horizontally(role(:dialog))
+    tab.click("Close")
+  }
+
+  tab.click("Remove")
+  tab.click("Remove the season")
+  tab.click("Add a season")
+  expect not tab.overflows_horizontally(role(:dialog))
+}
+
+test "clicking and typing at random breaks nothing with several seasons either" {
+  set_time_limit(120s)
+  open_plan(two_seasons()).run_random_steps(120)
 }

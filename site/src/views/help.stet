@@ -38,6 +38,10 @@ pub view Help() {
         <p>
           "It’s the cheapest painting that a quick search finds, and always fits your timer. A cheaper one may exist, so try to beat it."
         </p>
+        <h3>"Seasons"</h3>
+        <p>
+          "Add a season to give some months their own prices, use, solar and painting. The page then prices the whole year, and shows whether it pays to change your timer as the seasons turn."
+        </p>
         <h3>"Keys"</h3>
         <p>
           "On the week, the arrows move, Shift and the arrows stretch a stroke, and Space paints."

@@ -7,6 +7,9 @@
 
 .ways { display: grid; grid-template-columns: minmax(0, 1fr); gap: 0.7rem; }
 
-footer { display: flex; flex-wrap: wrap; align-items: center; gap: 0.4rem; }
+.sharing { display: flex; align-items: center; gap: 0.6rem; }
+.sharing button { flex: none; }
+
+footer { display: flex; align-items: center; gap: 0.4rem; }
 footer select { width: auto; min-width: 0; }
 footer .primary { margin-inline-start: auto; }

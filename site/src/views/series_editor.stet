@@ -1,6 +1,5 @@
 // The dialog's contents for prices, use, solar or export prices. A change counts once it's set.
 import widgets/tabs
-import widgets/toasts
 import ../rules/plan { Currency }
 import ../rules/presets { Preset }
 import ../rules/series { Series }
@@ -21,6 +20,7 @@ pub view SeriesEditor(series: Series, on.done) {
   live cells = sheet(series)
   live hours = entry("hours")
   live total = entry("total")
+  live is_shared = saved.plan.homes().all(home => series.amounts(home) == series.amounts(saved.home))
 
   // Takes her to the first amount that's waiting, and says whether there is one.
   fn stop_for_waiting() -> Bool {
@@ -52,10 +52,6 @@ pub view SeriesEditor(series: Series, on.done) {
   fn copy_to_all() {
     if stop_for_waiting() { return }
     saved.change(plan => plan.copy_to_all(series, saved.place))
-    toasts.show(
-      "Every season now has the {series.label.lower_ascii()} of {saved.season.name}.",
-      kind: :success,
-    )
   }
 
   <div class="presets" role="group" aria-label="Examples">
@@ -89,6 +85,14 @@ pub view SeriesEditor(series: Series, on.done) {
   </div>
   <PeriodForm series={series} entry={@hours}/>
   if not series.is_price { <ScaleForm series={series} entry={@total}/> }
+  if saved.has_seasons {
+    <div class="sharing">
+      <button on.click={copy_to_all()}>"Copy to all seasons"</button>
+      <span class="note" aria-live="polite">
+        if @is_shared { "Every season has these amounts." } else { "The seasons’ amounts differ." }
+      </span>
+    </div>
+  }
   <footer>
     <UndoButtons/>
     if series.is_price {
@@ -99,9 +103,6 @@ pub view SeriesEditor(series: Series, on.done) {
       >
         for currency in Currency.all { <option value={currency.name}>{currency.label}</option> }
       </select>
-    }
-    if saved.has_seasons {
-      <button on.click={copy_to_all()}>"Copy to all seasons"</button>
     }
     <button class="primary" on.click={finish()}>"Done"</button>
   </footer>
