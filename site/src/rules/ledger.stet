@@ -11,6 +11,9 @@ import ./week { Day, Slot, week_size }
 // A cost is watt-hours times a Price, which makes it millionths of a penny.
 pub const penny = 1_000_000
 
+// No half hour costs or earns this much, whatever the amounts.
+const max_half_hour_cost = 100_000 * penny
+
 pub data Ledger { start_level: Int, flows: List<Flow>, cost: Int } where flows.size == week_size
 
 pub fn Ledger.end_level(self) -> Int { @flows[week_size - 1].level }
@@ -50,6 +53,10 @@ pub fn pennies(cost: Int) -> Int {
 }
 
 pub fn follow(home: Home, painting: Painting) -> Ledger {
+  // The year's claims add up weeks, so they need every week to have a cost.
+  claim never panics
+  claim result.cost.abs() <= week_size * max_half_hour_cost
+
   // The week ends with the charge that it started with.
   claim result.end_level() == result.start_level
 
@@ -84,6 +91,7 @@ pub fn follow(home: Home, painting: Painting) -> Ledger {
 
     invariant (level - start_level + flows.sum(flow => flow.battery_to_house)) * 100
       <= flows.sum(flow => flow.drawn()) * home.battery.efficiency_percent
+    invariant cost.abs() <= slot * max_half_hour_cost
     invariant cost == range_list(0, slot).sum(past => cost_of(flows[past], home.week[past]))
 
     flow = run(home, painting, slot, level)
@@ -97,6 +105,8 @@ pub fn follow(home: Home, painting: Painting) -> Ledger {
 
 // A battery that holds all week, and leaves the sun alone, is the same as none.
 pub fn without_battery(home: Home) -> Ledger {
+  claim never panics
+  claim result.cost.abs() <= week_size * max_half_hour_cost
   claim every flow in result.flows { flow.drawn() == 0 and flow.battery_to_house == 0 }
   claim result.cost == range_list(0, week_size)
     .sum(slot => metered(home.week[slot].use - home.week[slot].sun, home.week[slot]))

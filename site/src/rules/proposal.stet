@@ -28,6 +28,8 @@ pub fn fits(timer: Timer, painting: Painting) -> Bool {
 
 // What the page shows as a painting's cost for the week.
 pub fn weekly_pennies(home: Home, painting: Painting) -> Int {
+  claim never panics
+
   // The claims below compare paintings by this, so it has to be the ledger's cost and no other.
   claim -500_000 <= ledger.follow(home, painting).cost - result * 1_000_000 < 500_000
 
@@ -57,6 +59,13 @@ pub fn choose(home: Home, timer: Timer, choices: [Painting]) -> Proposal {
 // The owner's painting goes first, so that she's only asked to change it for a real saving.
 pub fn propose(home: Home, timer: Timer, own: Painting, found: [Painting]) -> Proposal {
   claim result.windows.size <= timer.window_count and result.timer == timer
+
+  claim fits(timer, result.painting)
+
+  // It's hers, or one that was found, or no windows at all.
+  claim result.painting == own
+    or found.has(result.painting)
+    or result.painting == painting.filled(timer.idle_mode)
 
   // If her painting fits her timer, taking the proposal never costs her more.
   claim if fits(timer, own) {

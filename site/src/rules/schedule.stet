@@ -1,15 +1,12 @@
 // Picks the cheapest schedule of each kind from the paintings that are known.
-//
-// Trying every painting in every season would be too slow. But a schedule's changes only depend on
-// which seasons share a painting. So this tries each way of grouping the seasons, and gives each
-// group the painting that's cheapest for it.
+import ./drafts { Draft, all_drafts, are_enough, is_made_from }
 import ./painting { Painting, Stroke }
 import ./plan { Plan }
-import ./proposal { fits, weekly_pennies }
-import ./season { Calendar, Month, Place, max_seasons }
+import ./proposal { fits, propose }
+import ./season { Calendar, Month, Place }
 import ./setting { windows_for }
 import ./timer { Timer }
-import ./year { count_changes, total_of_months }
+import ./year { changes_in, count_changes, total_of_months }
 
 pub table Kind | label: Str            | most_changes: Int {
   once         | "Set it once"         | 0
@@ -27,13 +24,21 @@ pub type Schedule {
 }
   // It fits the timer in every month, and never changes more often than it says.
   claim every place in @calendar { place < @paintings.size and fits(@timer, @paintings[place]) }
-  claim count_changes(@calendar, @paintings) <= @kind.most_changes
+  claim changes_in(@calendar, @paintings) <= @kind.most_changes
 
 // The windows to set on the first of a month, or for all year if `from` is none.
 pub data Setting { from: Month?, windows: List<Stroke> }
 
 // One for each change, from January on, or just one if there are no changes.
 pub fn Schedule.settings(self) -> List<Setting> {
+  spec changes = year.change_months(@calendar, @paintings)
+  claim result.size == max(changes.size, 1)
+  claim every index, setting in result {
+    setting.from == changes.get(index)
+      and @timer.accepts(setting.windows)
+      and @timer.reproduces(setting.windows, @paintings[@calendar[setting.from else 0]])
+  }
+
   months = year.change_months(@calendar, @paintings)
   if months.is_empty() { return [Setting { from: none, windows: @windows_in(0) }] }
   months.map(month => Setting { from: month, windows: @windows_in(month) })
@@ -45,96 +50,95 @@ fn Schedule.windows_in(self, month: Month) -> List<Stroke> {
   windows_for(@timer, @paintings[@calendar[month]])
 }
 
-// Whether `paintings` is a schedule of this kind, which only uses paintings that are known and fit.
-pub spec fn qualifies(plan: Plan, known: [Painting], kind: Kind, paintings: [Painting]) -> Bool {
-  paintings.size == plan.seasons.size
-    and (every each in paintings { known.has(each) and fits(plan.timer, each) })
-    and count_changes(plan.calendar, paintings) <= kind.most_changes
+spec fn qualifies(plan: Plan, known: [Painting], kind: Kind, paintings: [Painting]) -> Bool {
+  is_made_from(plan, known, paintings) and changes_in(plan.calendar, paintings) <= kind.most_changes
+}
+
+spec fn is_cheapest(plan: Plan, known: [Painting], schedule: Schedule) -> Bool {
+  own = plan.paintings()
+  changes = changes_in(plan.calendar, schedule.paintings)
+
+  // It's for this plan, and its cost is that of its paintings.
+  schedule.timer == plan.timer
+    and schedule.calendar == plan.calendar
+    and qualifies(plan, known, schedule.kind, schedule.paintings)
+    and year.is_cost(plan, schedule.paintings, schedule.pennies)
+    // Her paintings only lose to something cheaper.
+    and (schedule.paintings == own
+      or not qualifies(plan, known, schedule.kind, own)
+      or total_of_months(plan, schedule.paintings) < total_of_months(plan, own))
+    // Nothing else is cheaper, or as cheap with fewer changes.
+    and every other: List<Painting> {
+      if qualifies(plan, known, schedule.kind, other) {
+        saving = total_of_months(plan, other) - total_of_months(plan, schedule.paintings)
+        saving > 0
+          or (saving == 0
+            and (schedule.paintings == own or changes <= changes_in(plan.calendar, other)))
+      }
+    }
 }
 
 // Her paintings, what the search found, and setting no windows at all, which always fits.
-pub fn known_paintings(plan: Plan, found: [Painting]) -> List<Painting> {
+fn known_paintings(plan: Plan, found: [Painting]) -> List<Painting> {
+  claim every season in plan.seasons { result.has(season.painting) }
+  claim every each in found { result.has(each) }
+  claim result.has(painting.filled(plan.timer.idle_mode))
+
   plan.paintings() + found + [painting.filled(plan.timer.idle_mode)]
 }
 
 // One schedule of each kind, in the order of `Kind`.
 pub fn cheapest_schedules(plan: Plan, found: [Painting]) -> List<Schedule> {
-  options = priced_options(plan, known_paintings(plan, found))
-  drafts = groupings().map(leaders => draft_for(plan, options, leaders))
-  Kind.all.map(kind => choose(plan, drafts, kind))
+  claim result.size == 3
+  claim result[0].kind == :once and result[1].kind == :twice and result[2].kind == :freely
+  claim every each in result { is_cheapest(plan, known_paintings(plan, found), each) }
+
+  // Allowing more changes never costs more.
+  claim result[0].pennies >= result[1].pennies >= result[2].pennies
+
+  known = known_paintings(plan, found)
+  drafts = all_drafts(plan, known)
+  [
+    choose(plan, known, drafts, :once),
+    choose(plan, known, drafts, :twice),
+    choose(plan, known, drafts, :freely),
+  ]
 }
 
-// A painting that fits, and the part of the twelve months' total that it would be in each season.
-data Option { painting: Painting, parts: [Int; max_seasons] }
+// A season's proposal is known and fits, given that `found` has what the season's search found.
+pub proof fn proposal_can_be_used(plan: Plan, found: [Painting], place: Place, search: [Painting]) {
+  require place < plan.seasons.size and every each in search { found.has(each) }
 
-fn priced_options(plan: Plan, known: [Painting]) -> List<Option> {
-  var options = List<Option>()
-  for painting in known {
-    if options.any(option => option.painting == painting) or not fits(plan.timer, painting) {
-      continue
-    }
-
-    parts = [
-      part(plan, painting, 0),
-      part(plan, painting, 1),
-      part(plan, painting, 2),
-      part(plan, painting, 3),
-    ]
-    options.push(Option { painting, parts })
-  }
-
-  options
-}
-
-fn part(plan: Plan, painting: Painting, place: Place) -> Int {
-  if place >= plan.seasons.size { return 0 }
-  weekly = weekly_pennies(plan.home(place), painting)
-  plan.calendar.sum(owner => if owner == place { weekly } else { 0 })
-}
-
-// For each season, the place of the first season in its group.
-type Leaders = [Place; max_seasons]
-
-fn groupings() -> List<Leaders> {
-  List.filled_by(24, index => [0, index % 2, index / 2 % 3, index / 6])
-}
-
-data Draft { paintings: List<Painting>, total: Int }
-
-fn draft_for(plan: Plan, options: [Option], leaders: Leaders) -> Draft {
-  picks =
-    List.filled_by(max_seasons, place => best_for_group(plan, options, leaders, leaders[place]))
-  Draft {
-    paintings: List.filled_by(plan.seasons.size, place => options[picks[place]].painting),
-    total: options[picks[0]].parts[0]
-      + options[picks[1]].parts[1]
-      + options[picks[2]].parts[2]
-      + options[picks[3]].parts[3],
+  spec own = plan.seasons[place].painting
+  claim if propose(plan.home(place), plan.timer, own, search) returns proposed {
+    fits(plan.timer, proposed.painting)
+      and if known_paintings(plan, found) returns known { known.has(proposed.painting) }
   }
 }
 
-// Of paintings that cost the same, the group keeps the leader's own.
-fn best_for_group(plan: Plan, options: [Option], leaders: Leaders, leader: Place) -> Size {
-  var best =
-    options.find_where(option => plan.seasons.get(leader)?.painting == option.painting) else 0
-  for index, option in options {
-    if option.for_group(leaders, leader) < options[best].for_group(leaders, leader) { best = index }
+// She can't do better by mixing her own paintings and the proposals, or any others that are known.
+pub proof fn no_mix_by_hand_is_cheaper(plan: Plan, found: [Painting], mix: List<Painting>) {
+  require mix.size == plan.seasons.size
+  require every each in mix {
+    known_paintings(plan, found).has(each) and fits(plan.timer, each)
   }
 
-  best
+  claim every schedule in cheapest_schedules(plan, found) {
+    changes_in(plan.calendar, mix) > schedule.kind.most_changes
+      or total_of_months(plan, schedule.paintings) <= total_of_months(plan, mix)
+  }
+
+  prove is_made_from(plan, known_paintings(plan, found), mix)
 }
 
-fn Option.for_group(self, leaders: Leaders, leader: Place) -> Int {
-  (if leaders[0] == leader { @parts[0] } else { 0 })
-    + (if leaders[1] == leader { @parts[1] } else { 0 })
-    + (if leaders[2] == leader { @parts[2] } else { 0 })
-    + (if leaders[3] == leader { @parts[3] } else { 0 })
-}
+fn choose(plan: Plan, known: [Painting], drafts: [Draft], kind: Kind) -> Schedule {
+  proved require are_enough(plan, known, drafts)
+  proved require every each in plan.paintings() { known.has(each) }
+  claim result.kind == kind and is_cheapest(plan, known, result)
 
-fn choose(plan: Plan, drafts: [Draft], kind: Kind) -> Schedule {
   best = drafts
-      .filter(draft => count_changes(plan.calendar, draft.paintings) <= kind.most_changes)
-      .min_by(draft => (draft.total, count_changes(plan.calendar, draft.paintings)))
+      .filter(draft => draft.changes <= kind.most_changes)
+      .min_by(draft => (draft.total, draft.changes))
     else panic("one group of all the seasons has no changes")
   pennies = year.yearly_pennies(best.total)
 

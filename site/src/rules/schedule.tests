@@ -1,5 +1,6 @@
 import random
 import ./fixtures { add_sunny_season, over, search_year, stroke, two_seasons }
+import ./proposal { weekly_pennies }
 
 // Each kind's cost and number of changes.
 fn summary(plan: Plan) -> List<(Int, Int)> {

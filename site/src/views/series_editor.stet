@@ -20,7 +20,8 @@ pub view SeriesEditor(series: Series, on.done) {
   live cells = sheet(series)
   live hours = entry("hours")
   live total = entry("total")
-  live is_shared = saved.plan.homes().all(home => series.amounts(home) == series.amounts(saved.home))
+  live is_shared =
+    saved.plan.homes().all(home => series.amounts(home) == series.amounts(saved.home))
 
   // Takes her to the first amount that's waiting, and says whether there is one.
   fn stop_for_waiting() -> Bool {
