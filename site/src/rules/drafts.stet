@@ -122,6 +122,8 @@ fn draft_for(plan: Plan, options: [Option], leaders: Leaders) -> Draft {
     is_best_for_group(plan, options, leaders, other, 0, by_group[0])
     is_best_for_group(plan, options, leaders, other, 1, by_group[1])
     is_best_for_group(plan, options, leaders, other, 2, by_group[2])
+
+    // The prover doesn't need this one, but the argument is the same for all four groups.
     is_best_for_group(plan, options, leaders, other, 3, by_group[3])
     year.sharing_adds_no_changes(plan.calendar, other, paintings)
   }
@@ -212,14 +214,10 @@ fn priced_options(plan: Plan, known: [Painting]) -> List<Option> {
   }
 
   var options = List<Option>()
-  for at, painting in known {
+  for painting in known {
     invariant are_priced(plan, options)
     invariant every option in options {
       known.has(option.painting) and fits(plan.timer, option.painting)
-    }
-
-    invariant every past in 0..at {
-      not fits(plan.timer, known[past]) or any option in options { option.painting == known[past] }
     }
 
     if options.any(option => option.painting == painting) { continue }
@@ -270,11 +268,6 @@ proof fn total_is_its_parts(plan: Plan, paintings: [Painting]) {
     weekly_in(plan, paintings, 2),
     weekly_in(plan, paintings, 3),
   ]
-  sum_same(
-    plan.calendar,
-    place => weekly_pennies(plan.home(place), paintings[place]),
-    place => weekly[place],
-  )
   splits_by_season(plan.calendar, weekly)
 }
 

@@ -253,16 +253,10 @@ pub fn Plan.remove_season(edit self, place: Place, heir: Place) {
 
   var seasons = copy @seasons, calendar = @calendar
   _ = seasons.remove(place)
-  for month in 0..12 {
-    invariant every past in 0..month { calendar[past] == handed_on(@calendar[past], place, heir) }
-
-    calendar[month] = handed_on(@calendar[month], place, heir)
-  }
+  for month in 0..12 { calendar[month] = handed_on(@calendar[month], place, heir) }
 
   prove every kept in 0..seasons.size {
     any month in 0..12 { calendar[month] == kept }
-  } by {
-    prove @calendar.has(if kept < place { kept } else { kept + 1 })
   }
 
   self = Plan { ..self, seasons, calendar }

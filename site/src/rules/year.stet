@@ -80,10 +80,6 @@ pub proof fn sharing_adds_no_changes(calendar: Calendar, before: [Painting], aft
   }
 
   claim changes_in(calendar, after) <= changes_in(calendar, before)
-
-  prove every month in all_months {
-    is_change(calendar, before, month) or not is_change(calendar, after, month)
-  }
 }
 
 expect [0, 1, 2, -1, -2].map(yearly_pennies) == [0, 4, 9, -4, -9]
