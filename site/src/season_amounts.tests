@@ -2,7 +2,8 @@
 import json
 import test_tabs { css }
 import ./helpers {
-  begin_cell, messages, open_plan, pick_season, saved_year, season_on_show, set_hours, week_costs,
+  begin_cell, messages, open_plan, paint_by_times, pick_season, saved_year, season_on_show,
+  set_hours, week_costs,
 }
 import ./rules/fixtures { add_sunny_season, one_season, two_seasons }
 import ./rules/presets { Preset }
@@ -84,4 +85,16 @@ test "a cell that's open when another tab removes its season isn't set in any ot
   plan.remove_season(0, 1)
   tab.store(:local, "home-battery-hours", json.encode(plan))
   expect not tab.is_visible(css("dialog")) and saved_year(tab) == plan
+}
+
+test "an amount that's typed for one season doesn't follow an Undo into another" {
+  tab = open_plan(two_seasons())
+  paint_by_times(tab, "Hold", "Every day", "00:00", "04:00")
+  pick_season(tab, "Summer")
+  tab.click("Edit Prices")
+  tab.type("pence per kWh", "30")
+  tab.click(css("dialog [aria-label=Undo]"))
+  expect tab.texts(css("dialog h2")) == ["Prices in Winter"] and tab.value("pence per kWh") == ""
+  tab.click("Done")
+  expect not tab.is_visible(css("dialog")) and saved_year(tab) == two_seasons()
 }

@@ -3,7 +3,7 @@ import json
 import test_tabs { BrowserTab, css, open_tab }
 import ./helpers {
   add_season, make_summer, messages, rename_season, open_plan, paint_by_times, periods, pick_season,
-  saved_year, season_on_show, season_tabs, set_sun, wait_for_proposal, week_costs,
+  saved_year, season_on_show, season_tabs, set_sun, surface, wait_for_proposal, week_costs,
 }
 import ./rules/fixtures { add_sunny_season, one_season, two_seasons }
 import ./rules/plan { Plan }
@@ -186,4 +186,14 @@ test "another tab's removal of a season never turns her entry on a different one
   plan.add_season(0, "Easter", fixtures.months([4]))
   save_elsewhere(tab, plan)
   expect season_on_show(tab) == "Spring"
+}
+
+test "a stroke that's under way is dropped with its season" {
+  var plan = two_seasons()
+  tab = open_plan(plan)
+  tab.press_in(surface, "shift+right")
+  expect periods(tab, 0) == ["supply 0 35", "hold 35 37", "supply 37 48"]
+  plan.remove_season(0, 1)
+  save_elsewhere(tab, plan)
+  expect periods(tab, 0) == ["supply 0 48"]
 }

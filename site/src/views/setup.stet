@@ -54,7 +54,8 @@ pub view Setup() {
       is_wide={true}
       on.close={@open = none}
     >
-      <SeriesEditor series={series} on.done={@open = none}/>
+      // Undo may show another season, which mustn't get an amount that was typed for this one.
+      <SeriesEditor key={saved.season.id} series={series} on.done={@open = none}/>
     </SetupDialog>
     some(:battery) => <SetupDialog title="Battery" on.close={@open = none}>
       <BatteryForm battery={@battery} on.done={@open = none}/>
