@@ -60,6 +60,7 @@ test "each dialog names its season, changes only that, and copies only its own a
 
     expect saved_year(tab) == plan
     expect tab.is_visible("Every season has these amounts.") == (button != preset.label)
+    expect tab.is_visible("These amounts are for Summer.") == (button == preset.label)
   }
 }
 

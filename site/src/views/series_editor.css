@@ -7,7 +7,7 @@
 
 .ways { display: grid; grid-template-columns: minmax(0, 1fr); gap: 0.7rem; }
 
-.sharing { display: flex; align-items: center; gap: 0.6rem; }
+.sharing { display: flex; align-items: center; gap: 0.6rem; overflow-wrap: anywhere; }
 .sharing button { flex: none; }
 
 footer { display: flex; align-items: center; gap: 0.4rem; }

@@ -90,7 +90,11 @@ pub view SeriesEditor(series: Series, on.done) {
     <div class="sharing">
       <button on.click={copy_to_all()}>"Copy to all seasons"</button>
       <span class="note" aria-live="polite">
-        if @is_shared { "Every season has these amounts." } else { "The seasons’ amounts differ." }
+        if @is_shared {
+          "Every season has these amounts."
+        } else {
+          "These amounts are for {saved.season.name}."
+        }
       </span>
     </div>
   }
