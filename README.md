@@ -1,6 +1,6 @@
 # Home Battery Hours
 
-A web page for setting a home battery's timer. Paint the week's half hours as Charge, Hold or Supply. The page follows the stored energy, marks where the battery fills early or runs out, prices the week, and proposes a cheaper painting that fits your timer. It has no server, and keeps your plan in the browser.
+A web page for setting a home battery's timer. Paint the week's half hours as Charge, Hold or Supply. The page follows the stored energy, marks where the battery fills early or runs out, prices the week, and proposes a cheaper painting that fits your timer. With several seasons, it prices the year and says when it pays to change the timer. It has no server, and keeps your plan in the browser.
 
 It's written in Stet, whose pages are experimental. It has only been tried in Chromium.
 
@@ -14,6 +14,7 @@ It's written in Stet, whose pages are experimental. It has only been tried in Ch
 1. Open each card along the top. Prices, use and solar can be taken from an example, drawn, set by the hour, or pasted from a spreadsheet. The examples are made up.
 2. Pick a brush and drag across the week. The keyboard works too, and **By times** suits a phone or a period that crosses midnight.
 3. Compare your painting with the proposal, and copy the windows of the one that you like into your timer.
+4. To plan the year, **Add a season** and give it its own amounts. The year's panel then offers three schedules. Choose one to see its dates and windows, and copy it or use it.
 
 The last 100 changes can be undone, until you reload or another tab changes the plan. The **⋯** menu saves the plan to a file.
 
@@ -59,15 +60,23 @@ These are proved for every battery, week, timer and painting, in site/src/rules.
 - **A half hour only counts as empty or full if it begins so,** and the painting asks for what the battery then can't do (`limit_at`).
 - **Scaling a week reaches its total exactly,** and gives each half hour its share to within a watt-hour. It's only refused if the week is all zeros or a half hour couldn't hold its share, and then it changes nothing (`Series.scale`).
 - **An amount's digits are rounded to the nearest thousandth,** however many there are, and a half goes up (`nearest_whole`). They're only refused if the answer is too large for an Int. Finding the digits and the sign in what you typed is only tested.
+- **Every month belongs to exactly one season, and every season has a month** (`Plan`). Adding, renaming and moving months are refused exactly when they'd break a rule, and then change nothing. A removed season's months go to the one that you chose. That names differ is also checked whenever a plan is read or changed. Trimming a name, counting its characters and ignoring its case are only tested.
+- **Setting one season's amounts or painting leaves the others as they were** (`set_week`, `set_painting`), and a copy to all seasons changes only its own series (`copy_to_all`). That the page names the right season is only tested.
+- **An older plan becomes one season, "All year",** with the same home, timer, painting and currency (`Plan.all_year`). Reading its text is only tested.
+- **A year costs its twelve months' weeks times 52/12,** to the nearest penny (year.stet).
+- **Every schedule fits the timer in every month, and never changes more often than it says** (`Schedule`). Its list has an entry for each change, in order, with windows that the timer accepts and that give that month's painting (`settings`).
+- **Each schedule is the cheapest of its kind** that could be made from your fitting paintings and those that the searches found, and its figure is its true cost. So allowing more changes never costs more. Your paintings win a tie if they qualify, and otherwise fewer changes do (`cheapest_schedules`). That covers a season's proposal, given that the year's searches include that season's own (`proposal_can_be_used`), which is only tested.
 
 These are only tested.
 
 - **That the proposal is a good one.** The search may miss the cheapest painting. For two daily windows, it's set beside a full search on all 144 mixes of the examples, with the example's battery, on timers that supply or hold between windows and do or don't pass midnight. It's within 2p a week in 575 of those 576 cases, and 3p out in the other. It's also set beside every single daily window, for some of the examples on a timer that supplies. For three to five daily windows, on generated batteries and tariffs of six rates, it's within a penny a window of every setting that changes only when the price does. Otherwise it's only tested on a few cases that were worked out by hand, and never to lose to setting nothing. Where days differ, it has been seen to miss by 50p a week. Its quick pricing is compared with the ledger on generated weeks.
+- **That a painting for several seasons is a good one.** It comes from the same search, run for each group of seasons. On 12 drawn mixes of the examples, no single daily window is 2p a week better. In one trial of 120 such mixes against a full search for two daily windows, 115 were within a penny a week, and the worst was 10p out.
+- **Which season an Undo shows,** and that four seasons' schedules come in under 10 seconds on the example's timer. That took 2.4 seconds on four cores, and about 10 with 8 windows for any days.
 - **That each window which the search suggests saves a penny a week.**
 - **The windows that are listed for a painting that no 8 windows could give.** They give it back, but may not be the fewest, so the page gives no figure for them.
 - **That a repeated painting settles into the week that's priced,** starting from empty.
 - **Joining empty and full half hours into marks and findings,** and which hours are the dearest.
-- **All that the page shows and does,** including that it hands the rules the right values. Page tests read back its figures, its drawings and what a refused entry is told, and try interrupted drags, damaged files, misplaced pastes, and a stray click or a second tab's save during an entry. They also check, on drawn cases, that Done loses no amount, that a save leaves other figures alone, and that the overlap warning matches the rows. test/built_page.py tries two refusals, a rounded paste and the search in the built site.
+- **All that the page shows and does,** including that it hands the rules the right values. Page tests read back its figures, its drawings and what a refused entry is told, and try interrupted drags, damaged files, misplaced pastes, and a stray click or a second tab's save during an entry. They also check, on drawn cases, that Done loses no amount, that a save leaves other figures alone, and that the overlap warning matches the rows. test/built_page.py tries two refusals, a rounded paste, the search and the year's schedules in the built site.
 
 The full search is slow/full_search.stet, which the gate doesn't run. Its answers are kept in site/src/rules/cheapest_weeks.txt, so run it again if the examples or the battery's rules change.
 
@@ -89,10 +98,16 @@ The full search is slow/full_search.stet, which the gate doesn't run. Its answer
 - The battery's form shows and takes two decimal places. A finer capacity or power from a file stays exactly as it is until you type in its field.
 - A click outside a dialog doesn't close it.
 - Each day's cost is rounded by itself, so the days may add up to a few pence more or less than the week.
+- A name's characters are counted as you'd see them, so an accented letter or an emoji is one.
+- Each tab has its own season on show, and keeps it through a reload. Removing a season shows the one that gets its months. If the season on show goes by an Undo or in another tab, the first is shown, and a dialog that was open on it closes.
+- When an Undo or a Redo shows another season in an open dialog, any amount that was waiting is dropped.
+- **Copy to all seasons** stops for a waiting amount, as Done does.
+- The year's panel follows a stroke once it's finished. The schedules are worked out again when the amounts, the battery, the timer or the seasons' numbers of months change.
+- The note about the example home stays until the battery or some season's amounts are changed.
 - Choosing a currency changes the symbols, and converts nothing.
 
 ## The code
 
 site/src/rules has the arithmetic, with no vars or views. site/src/state has what the page remembers, and site/src/views draws it. The page tests are in site/src. The script in test/ needs Python 3.10 and Chromium.
 
-It uses Stet's look, icons, data table and grid, undo, uploads, dialog, tabs, menus, toasts, tooltips and shortcuts. The charts are its own SVG, since Stet has no part for them here. It leaves out widgets/range_slider, whose two thumbs can't describe a period that passes midnight, and extra/gestures, which pans and zooms where the board needs the half hour under the pointer.
+It uses Stet's look, icons, data table and grid, undo, uploads, dialog, tabs, menus, toasts, tooltips and shortcuts. The charts are its own SVG, since Stet has no part for them here. It leaves out widgets/range_slider, whose two thumbs can't describe a period that passes midnight, the combobox's MultiSelect, since twelve months are quicker to tick than to search, and extra/gestures, which pans and zooms where the board needs the half hour under the pointer.
