@@ -43,6 +43,21 @@ A plan has one to four seasons. Each has a name, some months, which needn't be a
 - A schedule gives each season one painting. A change is a month whose painting differs from the month before's, and December comes before January. **Set it once** has no changes, **Twice a year** has two at most, and **As often as it pays** has any number.
 - Of schedules that cost the same, your own paintings win if they all fit and change seldom enough. Otherwise the one with fewer changes does.
 
+## Standby
+
+These must always hold.
+
+- With a standby of 0, every answer is as it was before there was one.
+- "No battery" is the same whatever your standby is.
+
+Standby is the power that the battery's own electronics use, a whole number from 0 to 200 W that all seasons share. The example, and a plan from before there was a standby, have 0.
+
+- It's used in every half hour, whatever the mode, and a half hour's share is rounded up to a whole watt-hour. It counts as Losses, and not as Supplied.
+- It comes from the store first, ahead of the house, and doesn't count against the power that the battery can supply.
+- Charging, or storing sun, can make up for the same half hour's standby, with the usual loss and within the usual charging power. So a full battery on Charge stays full.
+- **Standby never takes the battery below its reserve.** What the store can't give comes from spare sun and then the grid, in any mode. That's paid for like the house's own use, with no charging loss, and stores nothing.
+- Sinking to the reserve on Hold isn't marked Empty. A full battery is only marked for spare sun if it could have stored more than its standby.
+
 ## The rules that it keeps
 
 These are proved for every battery, week, timer and painting, in site/src/rules. A proof is about the answer that a function gives. That it gives one at all, and quickly, is only tested.
