@@ -34,7 +34,8 @@ pub fn Ledger.day_cost(self, home: Home, day: Day) -> Int {
 pub fn cost_of(flow: Flow, now: Conditions) -> Int {
   // She pays for what the house and the battery take from the grid, and is paid for what's sold.
   claim result
-    == (flow.grid_to_house + flow.grid_to_battery) * now.price - flow.sold * now.export_price
+    == (flow.grid_to_house + flow.grid_to_battery + flow.grid_to_standby) * now.price
+      - flow.sold * now.export_price
 
   flow.bought() * now.price - flow.sold * now.export_price
 }
@@ -75,6 +76,10 @@ pub fn follow(home: Home, painting: Painting) -> Ledger {
   // Over the week, the house gets no more from the battery than went in, less the losses.
   claim result.flows.sum(flow => flow.battery_to_house) * 100
     <= result.flows.sum(flow => flow.drawn()) * home.battery.efficiency_percent
+
+  // Nor is standby ever free. The battery takes in a whole week's, on top of what it supplies.
+  claim result.flows.sum(flow => flow.taken())
+    >= result.flows.sum(flow => flow.battery_to_house) + week_size * home.battery.standby()
   claim result.cost
     == range_list(0, week_size).sum(slot => cost_of(result.flows[slot], home.week[slot]))
 
@@ -91,6 +96,11 @@ pub fn follow(home: Home, painting: Painting) -> Ledger {
 
     invariant (level - start_level + flows.sum(flow => flow.battery_to_house)) * 100
       <= flows.sum(flow => flow.drawn()) * home.battery.efficiency_percent
+    invariant flows.sum(flow => flow.taken())
+      >= level
+        - start_level
+        + flows.sum(flow => flow.battery_to_house)
+        + slot * home.battery.standby()
     invariant cost.abs() <= slot * max_half_hour_cost
     invariant cost == range_list(0, slot).sum(past => cost_of(flows[past], home.week[past]))
 
@@ -103,15 +113,15 @@ pub fn follow(home: Home, painting: Painting) -> Ledger {
   Ledger { start_level, flows, cost }
 }
 
-// A battery that holds all week, and leaves the sun alone, is the same as none.
+// A battery that holds all week, leaves the sun alone and has no standby is the same as none.
 pub fn without_battery(home: Home) -> Ledger {
   claim never panics
   claim result.cost.abs() <= week_size * max_half_hour_cost
-  claim every flow in result.flows { flow.drawn() == 0 and flow.battery_to_house == 0 }
+  claim every flow in result.flows { flow.taken() == 0 and flow.battery_to_house == 0 }
   claim result.cost == range_list(0, week_size)
     .sum(slot => metered(home.week[slot].use - home.week[slot].sun, home.week[slot]))
 
-  battery = Battery { ..home.battery, stores_sun_on_hold: false }
+  battery = Battery { ..home.battery, stores_sun_on_hold: false, standby_watts: 0 }
   follow(Home { ..home, battery }, painting.filled(:hold))
 }
 

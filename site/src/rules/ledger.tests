@@ -2,6 +2,7 @@ import ./battery { Battery }
 import ./fixtures { over, plain_home, stroke }
 import ./painting { Stroke }
 import ./plan
+import ./timer
 import ./week
 
 test "a battery that holds all week costs the same as none" {
@@ -60,4 +61,23 @@ test "the days' costs add up to the week's, before they're rounded" (strokes: Li
   home = plan.example().home(0)
   ledger = follow(home, over(:supply, strokes))
   expect List.filled_by(7, day => ledger.day_cost(home, day)).sum() == ledger.cost
+}
+
+test "no battery is the same whatever the standby" (standby_watts: battery.StandbyWatts) {
+  var home = plan.example().home(0)
+  bare = without_battery(home)
+  home.battery.standby_watts = standby_watts
+  expect without_battery(home) == bare
+}
+
+test "a battery that's never charged sits at its reserve, and buys its standby" (
+  mode: timer.IdleMode,
+) {
+  var home = plain_home()
+  home.battery.standby_watts = 40
+  ledger = follow(home, over(mode, []))
+  expect ledger.flows.all(flow => (flow.level, flow.bought(), flow.lost) == (1000, 520, 20))
+
+  // That's 4% on top of the house's £36.40.
+  expect pennies(ledger.cost) == 3786
 }

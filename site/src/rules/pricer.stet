@@ -10,6 +10,7 @@ pub type Pricer {
   reserve: F64,
   capacity: F64,
   efficiency_percent: F64,
+  standby: F64,
   // A week of wanted changes for each mode, one after another.
   changes: List<F64>,
   shortfalls: List<F64>,
@@ -23,6 +24,7 @@ pub fn Pricer.new(home: Home) -> Pricer {
     reserve: F64(battery.reserve()),
     capacity: F64(battery.capacity),
     efficiency_percent: F64(battery.efficiency_percent),
+    standby: F64(battery.standby()),
     changes: Mode.all.flat_map(
       mode => home.week.map(now => F64(battery.wanted_change(mode, now.use, now.sun)))
     ),
@@ -36,10 +38,14 @@ pub fn Pricer.cost(self, painting: Painting) -> Int {
   var (slot, level) = @foothold(painting)
   var total = 0.0
   for _ in 0..week_size {
-    next = @within_limits(level + @changes[Int(painting[slot]) * week_size + slot])
-    gain = next - level
-    drawn = if gain > 0.0 { (gain * 100.0 / @efficiency_percent).ceil() } else { gain }
-    bought = @shortfalls[slot] + drawn
+    change = @changes[Int(painting[slot]) * week_size + slot]
+    next = @within_limits(level + change)
+    needed = next - level + @standby
+
+    // Standby that the reserve keeps the store from giving isn't charging, and has no loss.
+    gain = if next - level > change { change + @standby } else { needed }
+    loss = if gain > 0.0 { (gain * 100.0 / @efficiency_percent).ceil() - gain } else { 0.0 }
+    bought = @shortfalls[slot] + needed + loss
     total += bought * if bought > 0.0 { @prices[slot] } else { @export_prices[slot] }
     level = next
     slot = if slot == week_size - 1 { 0 } else { slot + 1 }

@@ -51,7 +51,7 @@ fn limit_at(home: Home, painting: Painting, ledger: Ledger, slot: Slot) -> Limit
   claim if is_spilling and spare > 1 { result == :sun_spilled }
 
   (now, level) = (home.week[slot], ledger.level_before(slot))
-  change = home.battery.wanted_change(painting[slot], now.use, now.sun)
+  change = home.battery.wanted_gain(painting[slot], now.use, now.sun)
   if change < 0 and level == home.battery.reserve() { return :empty }
   if change <= 0 or level < home.battery.capacity { return none }
   if painting[slot] == :charge { :charged } else { :sun_spilled }
