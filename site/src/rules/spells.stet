@@ -44,17 +44,18 @@ fn limit_at(home: Home, painting: Painting, ledger: Ledger, slot: Slot) -> Limit
   claim (result == :empty) == (mode == :supply and spare < 0 and before == home.battery.reserve())
   claim (result == :charged) == (mode == :charge and before >= home.battery.capacity)
 
-  // A single spare watt-hour may be too little to store, once the loss is taken.
+  // Sun is only spilled if there's more to store, once the loss is taken, than the standby uses.
   spec is_spilling = before >= home.battery.capacity
     and (mode == :supply or (mode == :hold and home.battery.stores_sun_on_hold))
-  claim if result == :sun_spilled { is_spilling and spare > 0 }
-  claim if is_spilling and spare > 1 { result == :sun_spilled }
+  spec storable = min(spare, home.battery.charge_watts / 2) * home.battery.efficiency_percent / 100
+  claim (result == :sun_spilled) == (is_spilling and storable > home.battery.standby())
 
   (now, level) = (home.week[slot], ledger.level_before(slot))
-  change = home.battery.wanted_gain(painting[slot], now.use, now.sun)
-  if change < 0 and level == home.battery.reserve() { return :empty }
-  if change <= 0 or level < home.battery.capacity { return none }
-  if painting[slot] == :charge { :charged } else { :sun_spilled }
+  gain = home.battery.wanted_gain(painting[slot], now.use, now.sun)
+  if gain < 0 and level == home.battery.reserve() { return :empty }
+  if level < home.battery.capacity { return none }
+  if painting[slot] == :charge { return :charged }
+  if gain > home.battery.standby() { :sun_spilled } else { none }
 }
 
 // A dear half hour is in the top quarter of its day's range of prices. A flat day has none.

@@ -97,3 +97,49 @@ test "dear hours that run on past midnight don't make an evening's spell begin a
   followed = ledger.follow(home, painting)
   expect findings(home, followed, find_spells(home, painting, followed))[0].earliest == 40
 }
+
+fn home_with_standby(watts: battery.StandbyWatts) -> Home {
+  var home = plain_home()
+  home.battery.standby_watts = watts
+  home
+}
+
+test "standby fills it later and empties it sooner, but sinking on Hold isn't running out" {
+  home = home_with_standby(200)
+  expect monday(home, over(:supply, [stroke(:charge, 0, 8)]))
+    == [(:charged, 6, 2), (:empty, 15, 33)]
+  expect monday(home, over(:hold, [stroke(:charge, 0, 1)])).is_empty()
+}
+
+test "sun that only makes up for standby isn't sun to spare" {
+  sun = each(0..40)
+  var home = home_with_standby(40)
+  home.battery.stores_sun_on_hold = true
+  Series.sun.set_period(edit home, week.between(week.every_day, 20, 21), 500 + sun)
+
+  // It's full at 10:00. Of 27 spare watt-hours it could store 21, which is one more than it uses.
+  found = monday(home, over(:hold, [stroke(:charge, 0, 20)]))
+  expect found.has((:sun_spilled, 20, 1)) == (sun >= 27)
+}
+
+test "whatever the standby, a mark is only made where the battery lets her down" (
+  watts: battery.StandbyWatts,
+  presets: List<Preset>,
+  background: battery.Mode,
+  strokes: List<Stroke>,
+) {
+  var home = plan.example().home(0)
+  home.battery.standby_watts = watts
+  for preset in presets { preset.apply(edit home) }
+  painting = over(background, strokes)
+  followed = ledger.follow(home, painting)
+  for spell in find_spells(home, painting, followed) {
+    for flow in spell.slots().map(slot => followed.flows[slot]) {
+      expect match spell.limit {
+        :empty => flow.battery_to_house == 0 and flow.grid_to_house > 0
+        :charged => flow.level == home.battery.capacity
+        :sun_spilled => flow.level == home.battery.capacity and flow.sold > 0
+      }
+    }
+  }
+}
