@@ -48,6 +48,7 @@ fn other_plan() -> PlanV1 {
     supply_watts: 4000,
     efficiency_percent: 95,
     stores_sun_on_hold: true,
+    standby_watts: 25,
   }
 
   plan.timer = Timer {
@@ -67,6 +68,7 @@ table Entry  | card: Str | label: Str                  | text: Str {
   charge     | "Battery" | "Charges at (kW)"           | "7"
   supply     | "Battery" | "Supplies up to (kW)"       | "7"
   efficiency | "Battery" | "Round-trip efficiency (%)" | "70"
+  standby    | "Battery" | "Standby (W)"               | "7"
   windows    | "Timer"   | "Windows it holds"          | "3"
   days       | "Timer"   | "A window can be set for"   | "Weekdays or weekend"
   idle_mode  | "Timer"   | "Outside its windows"       | "It holds"
@@ -95,6 +97,7 @@ fn Entry.apply(self, edit plan: PlanV1) {
     :charge => plan.home.battery.charge_watts = 7000
     :supply => plan.home.battery.supply_watts = 7000
     :efficiency => plan.home.battery.efficiency_percent = 70
+    :standby => plan.home.battery.standby_watts = 7
     :windows => plan.timer.window_count = 3
     :days => plan.timer.day_choice = :week_and_weekend
     :idle_mode => plan.timer.idle_mode = :hold

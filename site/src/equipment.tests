@@ -65,6 +65,7 @@ test "each of the battery's fields takes its limits, and gives its range just pa
       ["0", "49", "101"],
       "Enter a whole number from 50 to 100.",
     ),
+    ("Standby (W)", ["200", "0"], ["-1", "201"], "Enter a whole number from 0 to 200."),
   ] {
     tab.click("Edit Battery")
     for entry in refused {

@@ -8,6 +8,7 @@ type Kwh = Hundredths where 0.5 <= it <= 100, "Enter from 0.5 to 100 kWh."
 type Kw = Hundredths where 0.1 <= it <= 30, "Enter from 0.1 to 30 kW."
 type Reserve = Int where 0 <= it <= 100, "Enter a whole number from 0 to 100."
 type Efficiency = Int where 50 <= it <= 100, "Enter a whole number from 50 to 100."
+type Standby = Int where 0 <= it <= 200, "Enter a whole number from 0 to 200."
 
 // The fields are named, and not tied to vars, since only then is a refused entry shown its message.
 pub view BatteryForm(battery: Battery, on.done) {
@@ -22,6 +23,7 @@ pub view BatteryForm(battery: Battery, on.done) {
     charge: Kw,
     supply: Kw,
     efficiency: Efficiency,
+    standby: Standby,
     stores_sun_on_hold: Bool,
   ) {
     chosen = Battery {
@@ -31,6 +33,7 @@ pub view BatteryForm(battery: Battery, on.done) {
       supply_watts: if @is_supply_edited { supply.units * 10 } else { battery.supply_watts },
       efficiency_percent: efficiency,
       stores_sun_on_hold,
+      standby_watts: standby,
     }
 
     saved.change(plan => plan.battery = chosen)
@@ -88,6 +91,11 @@ pub view BatteryForm(battery: Battery, on.done) {
     <p class="note hint">
       "How much of what goes in comes back out. Most batteries manage 85 to 92."
     </p>
+    <label>
+      "Standby (W)"
+      <input name="standby" required inputmode="numeric" value={battery.standby_watts}/>
+    </label>
+    <p class="note hint">"What its own electronics use, day and night."</p>
     <label>
       <input name="stores_sun_on_hold" type="checkbox" checked={battery.stores_sun_on_hold}/>
       "Spare sun still charges it on Hold"

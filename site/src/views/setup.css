@@ -5,6 +5,7 @@
 .setup-card {
   display: grid;
   grid-template: auto auto 1.6rem / minmax(0, 1fr);
+  align-content: start;
   place-items: center stretch;
   gap: 0.05rem;
   height: auto;
