@@ -2,7 +2,8 @@
 import json
 import test_tabs { BrowserTab, css, open_tab, role }
 import ./helpers {
-  choose_from_menu, open_file, open_plan, saved_year, wait_for_proposal, week_costs,
+  choose_from_menu, paint_by_times, set_sun, open_file, open_plan, saved_year, wait_for_proposal,
+  week_costs,
 }
 import ./rules/fixtures { one_season, over, plain_timer, stroke }
 import ./rules/plan { Plan }
@@ -128,4 +129,50 @@ test "standby doesn't count against the power that it can supply" {
   tab = open_plan(evenings(40))
   set_battery(tab, "Supplies up to (kW)", "1")
   expect tab.is_visible("Nothing is bought in the dearest hours") and week_costs(tab)[1] == "£29.54"
+}
+
+// The height of each half hour's bar for what goes into the battery, in watt-hours.
+fn intake(tab: BrowserTab) -> List<Text> {
+  List.filled_by(48, at => tab.attribute(css("rect.stored[data-at='{at}']"), "height") else "")
+}
+
+fn levels(tab: BrowserTab, day: Int) -> List<Text> {
+  helpers.points(tab, day, "level", List.filled_by(49, at => at))
+    .map(point => Text(point.cut(',').1 else ""))
+}
+
+test "a full battery on Charge stays full, and draws a little" {
+  tab = open_plan(evenings(40))
+  paint_by_times(tab, "Charge", "Every day", "00:00", "24:00")
+  for day in 0..7 { expect levels(tab, day).all(from_top => from_top == "0.0") }
+  expect intake(tab).all(height => height == "25")
+  expect readout(tab, 20)[3..5] == ["10 → 10 kWh", "0.525 kWh"]
+  expect week_costs(tab)[1] == "£38.22" and totals(tab)[2..] == ["0.0 kWh", "8.4 kWh"]
+}
+
+test "sun that's stored on Hold makes up for standby, so less is sold" {
+  set_time_limit(120s)
+  tab = open_plan(evenings(40))
+  set_sun(tab, "1.5")
+  tab.click("Edit Export prices")
+  tab.click("High")
+  tab.click("Done")
+  tab.click("Edit Battery")
+  tab.click("Spare sun still charges it on Hold")
+  tab.click("Save")
+  paint_by_times(tab, "Hold", "Every day", "00:00", "24:00")
+  expect week_costs(tab)[..2] == ["£18.90", "£20.16"]
+  expect [20, 21, 29, 30].map(at => readout(tab, at)[3])
+    == ["9.24 → 10 kWh", "10 → 10 kWh", "10 → 10 kWh", "10 → 9.98 kWh"]
+  expect totals(tab)[..2] == ["133.0 kWh", "61.6 kWh"]
+  expect tab.texts(css(".totals tbody td:nth-child(2)"))[..2] == ["133.0 kWh", "70.0 kWh"]
+}
+
+test "a battery at its reserve stays there, and its standby is bought and drawn on the day's chart" {
+  tab = open_plan(evenings(40))
+  paint_by_times(tab, "Hold", "Every day", "00:00", "24:00")
+  expect readout(tab, 20)[3..5] == ["2 → 2 kWh", "0.52 kWh"] and tab.count(css(".pin, .dry")) == 0
+  expect intake(tab).all(height => height == "20")
+  expect week_costs(tab)[..2] == ["£36.40", "£37.86"]
+  expect totals(tab) == ["174.7 kWh", "0.0 kWh", "0.0 kWh", "6.7 kWh"]
 }

@@ -30,8 +30,8 @@ fn Part.extent(self, flow: Flow) -> (Int, Int) {
     :from_sun => (0, flow.sun_to_house)
     :from_battery => (flow.sun_to_house, without_grid)
     :from_grid => (without_grid, without_grid + flow.grid_to_house)
-    :stored => (-flow.drawn(), 0)
-    :sold => (-flow.drawn() - flow.sold, -flow.drawn())
+    :stored => (-flow.taken(), 0)
+    :sold => (-flow.taken() - flow.sold, -flow.taken())
   }
 }
 
@@ -99,7 +99,7 @@ view PriceChart(day: Day) {
 
 view FlowChart(day: Day) {
   live top = max(saved.home.week.map(now => Int(now.use)).max() else 0, 100)
-  live depth = shown.ledger.flows.map(flow => flow.drawn() + flow.sold).max() else 0
+  live depth = shown.ledger.flows.map(flow => flow.taken() + flow.sold).max() else 0
 
   <div class="flow-chart">
     <span class="axis" style.top="0">{kilowatts(@top)}</span>

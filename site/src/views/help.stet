@@ -32,6 +32,9 @@ pub view Help() {
           "A timer repeats, so Monday starts with what Sunday left. You see the week that the battery settles into, which pays for all that it uses. Losses are taken as it charges, and “Empty” means that it’s down to your reserve."
         </p>
         <p>
+          "Standby comes out of the battery in every half hour, and counts as a loss. Once the battery is down to your reserve, it comes from spare sun and then the grid."
+        </p>
+        <p>
           "The dearest hours are those in the top quarter of a day’s range of prices. Standing charges and wear are left out, and the battery never sells to the grid."
         </p>
         <h3>"The proposal"</h3>

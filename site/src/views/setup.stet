@@ -38,7 +38,9 @@ pub view Setup() {
       <span class="note">
         "{@battery.reserve_percent}% reserve, {100 - @battery.efficiency_percent}% loss"
       </span>
-      if @battery.standby_watts > 0 { <span class="note">"{@battery.standby_watts} W standby"</span> }
+      if @battery.standby_watts > 0 {
+        <span class="note">"{@battery.standby_watts} W standby"</span>
+      }
     </Card>
     <Card
       title="Timer"
