@@ -2,8 +2,8 @@
 import json
 import test_tabs { BrowserTab, css, open_tab, role }
 import ./helpers {
-  choose_from_menu, paint_by_times, set_sun, open_file, open_plan, saved_year, wait_for_proposal,
-  week_costs,
+  add_season, set_hours, year_costs, choose_from_menu, paint_by_times, set_sun, open_file,
+  open_plan, saved_year, wait_for_proposal, week_costs,
 }
 import ./rules/fixtures { one_season, over, plain_timer, stroke }
 import ./rules/plan { Plan }
@@ -175,4 +175,45 @@ test "a battery at its reserve stays there, and its standby is bought and drawn 
   expect intake(tab).all(height => height == "20")
   expect week_costs(tab)[..2] == ["£36.40", "£37.86"]
   expect totals(tab) == ["174.7 kWh", "0.0 kWh", "0.0 kWh", "6.7 kWh"]
+}
+
+// One night's Charge can carry this battery through the day.
+fn large_battery() -> Plan {
+  var plan = evenings(40)
+  (plan.battery.capacity, plan.battery.charge_watts) = (30_000, 10_000)
+  (plan.timer.window_count, plan.timer.idle_mode) = (1, :supply)
+  plan
+}
+
+test "the proposal allows for standby" {
+  tab = open_plan(large_battery())
+  tab.click("Show me")
+  expect tab.texts(css(".window")) == ["Charge 00:00–04:00 Every day"]
+  expect week_costs(tab)[2] == "£21.14"
+  set_battery(tab, "Standby (W)", "0")
+  wait_for_proposal(tab)
+  expect week_costs(tab)[2] == "£20.30"
+}
+
+fn expect_all_schedules(tab: BrowserTab, cost: Str) {
+  expect test_tabs.becomes_true(30s, () => not tab.has_text(css(".year-status"), "Working out"))
+  expect tab.texts(css(".schedule strong")) == [cost, cost, cost]
+  expect tab.texts(css(".schedule")).all(text => text.ends_with("No changes"))
+}
+
+test "the seasons share the standby, and the schedules are worked out again when it changes" {
+  set_time_limit(120s)
+  tab = open_plan(large_battery())
+  add_season(tab, "Summer", [5, 6, 7, 8, 9])
+  tab.click("Edit Household use")
+  set_hours(tab, "Every day", "00:00", "24:00", "kWh per half hour", "0.25")
+  tab.click("Done")
+  wait_for_proposal(tab)
+  expect week_costs(tab)[2] == "£10.99" and year_costs(tab)[0] == "£1,498.47"
+  expect_all_schedules(tab, "£879.36")
+
+  set_battery(tab, "Standby (W)", "0")
+  expect tab.has_text(css(".year-status"), "Working out")
+  expect_all_schedules(tab, "£835.68")
+  expect year_costs(tab)[0] == "£1,498.47"
 }
