@@ -105,6 +105,7 @@ pub fn follow(home: Home, painting: Painting) -> Ledger {
     invariant cost == range_list(0, slot).sum(past => cost_of(flows[past], home.week[past]))
 
     flow = run(home, painting, slot, level)
+    prove cost_of(flow, home.week[slot]).abs() <= max_half_hour_cost
     level = flow.level
     cost += cost_of(flow, home.week[slot])
     flows.push(flow)
