@@ -85,6 +85,8 @@ def check(page):
 
     page.do("click('Edit Battery')", "enter('Capacity', '0.2')", "click('Save')")
     page.expect("messages()", ["Enter from 0.5 to 100 kWh."])
+    page.do("enter('Capacity', '6.5')", "enter('Standby', '201')", "click('Save')")
+    page.expect("messages()", ["Enter a whole number from 0 to 200."])
 
     page.do("click('Cancel')", "click('Edit Prices')", "click('Type or paste')", r"paste('1000\t2')")
     page.expect("messages()", ["Nothing was changed. In 00:00, Enter a price from -999 to 999."])
@@ -107,9 +109,10 @@ def add_season(page, name, months, **examples):
         page.do(f"click('Edit {card}')", f"click('{example}')", "click('Done')")
 
 
-def check_year(page):
+def check_year(page, standby):
     """Four seasons on the example's timer. A market's prices give the search the most to do."""
     page.do("click('More')", "click('Start again from the example')")
+    page.do("click('Edit Battery')", f"enter('Standby', '{standby}')", "click('Save')")
     page.do("click('Edit Prices')", "click('Half-hourly market')", "click('Done')")
     add_season(page, "Winter", "December January February", Solar="Winter")
     add_season(page, "Spring", "March April May", Solar="Autumn", Prices="Cheap night")
@@ -144,7 +147,8 @@ def main():
         try:
             page.open(f"http://127.0.0.1:{server.server_port}/")
             check(page)
-            check_year(page)
+            for standby in (0, 200):
+                check_year(page, standby)
         finally:
             page.close()
 

@@ -226,3 +226,40 @@ test "in any summer of the examples, every window that it finds saves a penny a 
     expect pointless_windows(home, timer, painting) == []
   }
 }
+
+test "with no window left to supply in, it still charges at night to pay for its standby" {
+  var home = plain_home()
+  home.battery.standby_watts = 200
+  timer = Timer { ..plain_timer, window_count: 1, idle_mode: :hold }
+
+  // A day's 4.8 kWh would be bought for £1.04. At 10p, it buys an hour's as it's used, and draws
+  // 5.75 kWh for the rest.
+  expect costs_found(home, timer) == [7 * 520 + 417]
+  expect timer.stretches(cheapest_paintings(home, timer)[0]) == [stroke(:charge, 2, 8)]
+}
+
+test "with a standby, it seldom misses the best single daily window" {
+  timer = Timer { ..plain_timer, window_count: 1 }
+  periods = List.filled_by(
+    day_size * day_size,
+    at => week.between(week.every_day, at / day_size, at % day_size),
+  )
+  var misses = List<(Int, Preset, Int)>()
+  for watts in [40, 200] {
+    for preset in Preset.all.filter(it => it.series == :price) {
+      var home = plan.example().home(0)
+      preset.apply(edit home)
+      home.battery.standby_watts = watts
+      pricer = Pricer(home)
+      costs = [Mode.charge, :hold].flat_map(
+        mode => periods.map(period => pricer.cost(over(:supply, [Stroke { mode, period }])))
+      )
+      excess = pricer.cost(cheapest_paintings(home, timer)[0])
+        - (costs.min() else panic("there are periods"))
+      if excess > window_worth { misses.push((watts, preset, ledger.pennies(excess))) }
+    }
+  }
+
+  // It settles on one long Charge, where a short one does better. It can do so with no standby too.
+  expect misses == [(40, :three_rates, 11)]
+}
