@@ -54,7 +54,7 @@ Standby is the power that the battery's own electronics use, a whole number from
 
 - It's used in every half hour, whatever the mode, and a half hour's share is rounded up to a whole watt-hour. It counts as Losses, and not as Supplied.
 - It comes from the store first, ahead of the house, and doesn't count against the power that the battery can supply.
-- Charging, or storing sun, can make up for the same half hour's standby, with the usual loss and within the usual charging power. So a full battery on Charge stays full.
+- Charging, or storing sun, can make up for the same half hour's standby, with the usual loss and within the usual charging power. So a full battery on Charge stays full, if that power is enough.
 - **Standby never takes the battery below its reserve.** What the store can't give comes from spare sun and then the grid, in any mode. That's paid for like the house's own use, with no charging loss, and stores nothing.
 - Sinking to the reserve on Hold isn't marked Empty. A full battery is only marked for spare sun if it could have stored more than its standby.
 
@@ -63,16 +63,17 @@ Standby is the power that the battery's own electronics use, a whole number from
 These are proved for every battery, week, timer and painting, in site/src/rules. A proof is about the answer that a function gives. That it gives one at all, and quickly, is only tested.
 
 - **Stored energy stays between the reserve and the capacity** (`follow`).
-- **Losses are counted.** Each half hour's energy adds up exactly, and the battery loses its stated share of what it draws, to within a watt-hour and never less (`Battery.run`).
-- **Each mode does what it says.** Charge runs at full power until the battery is full, and only Charge draws from the grid. Only Supply feeds the house, which then buys only at the reserve or beyond the battery's power. Spare sun is stored as far as there's room and power, except on a Hold that's set to leave it. Sun is never sold while anything is bought (`Battery.run`).
-- **All the energy is paid for.** A half hour costs what a meter would charge for the house's use, the losses and the change in the battery, less the sun. A day and a week cost the sum of their half hours, and are rounded to the nearest penny. "No battery" is the meter's charge for the use less the sun (ledger.stet).
+- **Losses are counted.** Each half hour's energy adds up exactly, and the battery loses its standby and its stated share of what it draws to charge, to within a watt-hour and never less (`Battery.run`).
+- **Standby is never free, and turns to the store first.** It only takes sun or grid power directly in a half hour that ends at the reserve with nothing supplied, and then no more than it needs (`Battery.run`). Over a week, the battery takes in at least all of its standby and all that it supplies (`follow`).
+- **Each mode does what it says.** Charge runs at full power until the battery is full, and only Charge fills it from the grid. Only Supply feeds the house, which then buys only at the reserve or beyond the battery's power. Spare sun is stored as far as there's room and power, except on a Hold that's set to leave it. Sun is never sold while anything is bought (`Battery.run`).
+- **All the energy is paid for.** A half hour costs what a meter would charge for the house's use, the losses and the change in the battery, less the sun. A day and a week cost the sum of their half hours, and are rounded to the nearest penny. "No battery" is the meter's charge for the use less the sun, whatever the standby (ledger.stet).
 - **Draining the battery can't pass as a saving.** Every week that's priced ends with the charge that it started with, and the house gets no more from the battery than went in, less the losses (`follow`).
 - **A proposal never uses more windows than the timer holds,** nor days or a midnight that it can't be set to, and those windows give exactly the proposed painting (`Proposal`). The search isn't proved. Each painting that it suggests is checked on every call, and it's proved that only one which passes can be proposed.
 - **Your painting is read as fitting exactly when the timer can be set to it,** by any choice of windows (`fits`, `Timer.accepts`). If it needs more than the timer holds, but no more than 8, the count is the fewest that would do (`windows_for`). You're only told "More than 8" if no 8 windows give it (`count_is_never_overstated`).
 - **An overlap is found exactly when two of the windows share a half hour** (overlap.stet). So is each window that has one, and the times are those of the week's first. Putting them on the page and in the copied text is only tested.
 - **If your painting fits, the proposal is either that painting or cheaper,** to the penny. It's never dearer than a fitting painting that the search found (`propose`). Likewise, each "cheapest week found" fits its number of windows, and neither your painting nor the search's does better with so few (`by_count`).
 - **The verdict is true.** A saving is announced whenever there is one, with the right amount. Otherwise you're told rightly whether your painting fits, and if not, what the proposal costs beyond it (`judge`).
-- **A half hour only counts as empty or full if it begins so,** and the painting asks for what the battery then can't do (`limit_at`).
+- **A half hour only counts as empty or full if it begins so,** and the painting asks for what the battery then can't do (`limit_at`). On Charge, one that begins full always counts.
 - **Scaling a week reaches its total exactly,** and gives each half hour its share to within a watt-hour. It's only refused if the week is all zeros or a half hour couldn't hold its share, and then it changes nothing (`Series.scale`).
 - **An amount's digits are rounded to the nearest thousandth,** however many there are, and a half goes up (`nearest_whole`). They're only refused if the answer is too large for an Int. Finding the digits and the sign in what you typed is only tested.
 - **Every month belongs to exactly one season, and every season has a month** (`Plan`). Adding, renaming and moving months are refused exactly when they'd break a rule, and then change nothing. A removed season's months go to the one that you chose. That names differ is also checked whenever a plan is read or changed. Trimming a name, counting its characters and ignoring its case are only tested.
@@ -85,19 +86,22 @@ These are proved for every battery, week, timer and painting, in site/src/rules.
 These are only tested.
 
 - **That the proposal is a good one.** The search may miss the cheapest painting. For two daily windows, it's set beside a full search on all 144 mixes of the examples, with the example's battery, on timers that supply or hold between windows and do or don't pass midnight. It's within 2p a week in 575 of those 576 cases, and 3p out in the other. It's also set beside every single daily window, for some of the examples on a timer that supplies. For three to five daily windows, on generated batteries and tariffs of six rates, it's within a penny a window of every setting that changes only when the price does. Otherwise it's only tested on a few cases that were worked out by hand, and never to lose to setting nothing. Where days differ, it has been seen to miss by 50p a week. Its quick pricing is compared with the ledger on generated weeks.
+- **That the proposal is as good with a standby.** The search is the same, and prices the standby. In one trial of those 576 cases, all but one were within 2p at 40 W, and that one was 3p out. At 200 W, the one miss was 19p. With a single window and other capacities, it missed by over a penny in fewer than 1 case in 100, with or without a standby, and by up to 41p.
+- **That a standby of 0 changes no answer,** and that an older plan opens with 0. The tests from before there was a standby give the same figures, and so does the full search. Each half hour is also compared with a step-by-step model.
 - **That a painting for several seasons is a good one.** It comes from the same search, run for each group of seasons. On 12 drawn mixes of the examples, no single daily window is 2p a week better. In one trial of 120 such mixes against a full search for two daily windows, 115 were within a penny a week, and the worst was 10p out.
-- **Which season an Undo shows,** and that four seasons' schedules come in under 10 seconds on the example's timer. That took 2.4 seconds on four cores, and about 10 with 8 windows for any days.
+- **Which season an Undo shows,** and that four seasons' schedules come in under 10 seconds on the example's timer. That took 2.4 seconds on four cores, and about 10 with 8 windows for any days, or 8 to 12 with a standby.
 - **That each window which the search suggests saves a penny a week.**
 - **The windows that are listed for a painting that no 8 windows could give.** They give it back, but may not be the fewest, so the page gives no figure for them.
 - **That a repeated painting settles into the week that's priced,** starting from empty.
 - **Joining empty and full half hours into marks and findings,** and which hours are the dearest.
-- **All that the page shows and does,** including that it hands the rules the right values. Page tests read back its figures, its drawings and what a refused entry is told, and try interrupted drags, damaged files, misplaced pastes, and a stray click or a second tab's save during an entry. They also check, on drawn cases, that Done loses no amount, that a save leaves other figures alone, and that the overlap warning matches the rows. test/built_page.py tries two refusals, a rounded paste, the search and the year's schedules in the built site.
+- **All that the page shows and does,** including that it hands the rules the right values. Page tests read back its figures, its drawings and what a refused entry is told, and try interrupted drags, damaged files, misplaced pastes, and a stray click or a second tab's save during an entry. They also check, on drawn cases, that Done loses no amount, that a save leaves other figures alone, and that the overlap warning matches the rows. test/built_page.py tries three refusals, a rounded paste, the search and the year's schedules in the built site.
 
 The full search is slow/full_search.stet, which the gate doesn't run. Its answers are kept in site/src/rules/cheapest_weeks.txt, so run it again if the examples or the battery's rules change.
 
 ## Smaller rules
 
 - The sun serves the house first. Charge and Supply both store what's spare, and Hold does if the battery is set to.
+- In a day's chart, "Into the battery" includes any standby that comes straight from the sun or the grid. What's bought in the dearest hours includes it too.
 - The whole round trip's loss is taken while charging. Standing charges, wear, export limits and clock changes are left out.
 - Stretches with the same mode and times share a window. If the timer can't take those, they're split or overlapped where that helps. A window that passes midnight belongs to the day on which it starts.
 - In your list and the proposal's, each window that overlaps is marked, and a warning gives the week's first overlap. The copied text has both. Windows that only touch don't overlap.
