@@ -60,7 +60,9 @@ Standby is the power that the battery's own electronics use, a whole number from
 
 ## The rules that it keeps
 
-These are proved for every battery, week, timer and painting, in site/src/rules. A proof is about the answer that a function gives. That it gives one at all, and quickly, is only tested.
+These are proved for every battery, week, timer and painting, in site/src/rules. A proof is about the answer that a function gives. That it gives one at all, and quickly, is only tested. So is handing it the right season's figures, and showing its answer.
+
+No proof says that a proposal or a schedule is the cheapest possible. Each is only proved to be the best choice from the paintings that fit, among yours and those that the search found. "Fits" assumes that a window lasts a day at most, and that windows of one mode may overlap.
 
 - **Stored energy stays between the reserve and the capacity** (`follow`).
 - **Losses are counted.** Each half hour's energy adds up exactly, and the battery loses its standby and its stated share of what it draws to charge, to within a watt-hour and never less (`Battery.run`).
@@ -69,29 +71,29 @@ These are proved for every battery, week, timer and painting, in site/src/rules.
 - **All the energy is paid for.** A half hour costs what a meter would charge for the house's use, the losses and the change in the battery, less the sun. A day and a week cost the sum of their half hours, and are rounded to the nearest penny. "No battery" is the meter's charge for the use less the sun, whatever the standby (ledger.stet).
 - **Draining the battery can't pass as a saving.** Every week that's priced ends with the charge that it started with, and the house gets no more from the battery than went in, less the losses (`follow`).
 - **A proposal never uses more windows than the timer holds,** nor days or a midnight that it can't be set to, and those windows give exactly the proposed painting (`Proposal`). The search isn't proved. Each painting that it suggests is checked on every call, and it's proved that only one which passes can be proposed.
-- **Your painting is read as fitting exactly when the timer can be set to it,** by any choice of windows (`fits`, `Timer.accepts`). If it needs more than the timer holds, but no more than 8, the count is the fewest that would do (`windows_for`). You're only told "More than 8" if no 8 windows give it (`count_is_never_overstated`).
-- **An overlap is found exactly when two of the windows share a half hour** (overlap.stet). So is each window that has one, and the times are those of the week's first. Putting them on the page and in the copied text is only tested.
+- **Your painting is read as fitting exactly when the timer can be set to it,** by any choice of windows (`fits`, `Timer.accepts`). If a timer like yours could run it with more windows, up to 8, you're told the fewest that would do (`windows_for`). You're only told "More than 8" if no 8 windows give it (`count_is_never_overstated`). If your timer can't pick out its days, the count is just of the rows that are listed, and more windows wouldn't help.
+- **An overlap is found exactly when two of the windows share a half hour** (overlap.stet). Every window that overlaps is found, and the times given are those of the week's first overlap.
 - **If your painting fits, the proposal is either that painting or cheaper,** to the penny. It's never dearer than a fitting painting that the search found (`propose`). Likewise, each "cheapest week found" fits its number of windows, and neither your painting nor the search's does better with so few (`by_count`).
-- **The verdict is true.** A saving is announced whenever there is one, with the right amount. Otherwise you're told rightly whether your painting fits, and if not, what the proposal costs beyond it (`judge`).
-- **A half hour only counts as empty or full if it begins so,** and the painting asks for what the battery then can't do (`limit_at`). On Charge, one that begins full always counts.
+- **The verdict compares your painting with the proposal truly.** Whenever the proposal is cheaper, you're told by how much. Otherwise you're told whether your painting fits, and if it doesn't, how much more the proposal costs (`judge`).
+- **A half hour only counts as empty or full if it begins so** (`limit_at`). It's empty when the battery is at its reserve, on Supply, and the house needs more than the sun gives. It's full when the battery is at its capacity, and is either on Charge or would have stored more sun than its standby uses.
 - **Scaling a week reaches its total exactly,** and gives each half hour its share to within a watt-hour. It's only refused if the week is all zeros or a half hour couldn't hold its share, and then it changes nothing (`Series.scale`).
-- **An amount's digits are rounded to the nearest thousandth,** however many there are, and a half goes up (`nearest_whole`). They're only refused if the answer is too large for an Int. Finding the digits and the sign in what you typed is only tested.
+- **A price or an amount of energy is rounded to the nearest thousandth,** however many digits it has, with a half going away from zero. Just the rounding of the digits is proved (`nearest_whole`). Finding the digits, the point and the sign in what you typed or pasted is only tested, and so is checking its range.
 - **Every month belongs to exactly one season, and every season has a month** (`Plan`). Adding, renaming and moving months are refused exactly when they'd break a rule, and then change nothing. A removed season's months go to the one that you chose. That names differ is also checked whenever a plan is read or changed. Trimming a name, counting its characters and ignoring its case are only tested.
-- **Setting one season's amounts or painting leaves the others as they were** (`set_week`, `set_painting`), and a copy to all seasons changes only its own series (`copy_to_all`). That the page names the right season is only tested.
+- **Setting one season's amounts or painting leaves the others as they were** (`set_week`, `set_painting`), and copying prices, say, to all seasons changes nothing but their prices (`copy_to_all`).
 - **An older plan becomes one season, "All year",** with the same home, timer, painting and currency (`Plan.all_year`). Reading its text is only tested.
-- **A year costs its twelve months' weeks times 52/12,** to the nearest penny (year.stet).
+- **A year costs its twelve months' weeks times 52/12,** to the nearest penny (year.stet). That the year's "No battery" adds up the right weekly figures is only tested.
 - **Every schedule fits the timer in every month, and never changes more often than it says** (`Schedule`). Its list has an entry for each change, in order, with windows that the timer accepts and that give that month's painting (`settings`).
-- **Each schedule is the cheapest of its kind** that could be made from your fitting paintings and those that the searches found, and its figure is its true cost. So allowing more changes never costs more. Your paintings win a tie if they qualify, and otherwise fewer changes do (`cheapest_schedules`). That covers a season's proposal, given that the year's searches include that season's own (`proposal_can_be_used`), which is only tested.
+- **Each schedule is the cheapest of its kind that the page knows of,** and its figure is its true cost. No mix of your fitting paintings and the search's beats it without more changes than it allows. So allowing more changes never costs more. In a tie, your paintings win if they fit and change seldom enough, and otherwise fewer changes do (`cheapest_schedules`). The page knows of each season's proposal too (`proposal_can_be_used`), so long as the year's searches repeat that season's own. That they do is only tested.
 
 These are only tested.
 
-- **That the proposal is a good one.** The search may miss the cheapest painting. For two daily windows, it's set beside a full search on all 144 mixes of the examples, with the example's battery, on timers that supply or hold between windows and do or don't pass midnight. It's within 2p a week in 575 of those 576 cases, and 3p out in the other. It's also set beside every single daily window, for some of the examples on a timer that supplies. For three to five daily windows, on generated batteries and tariffs of six rates, it's within a penny a window of every setting that changes only when the price does. Otherwise it's only tested on a few cases that were worked out by hand, and never to lose to setting nothing. Where days differ, it has been seen to miss by 50p a week. Its quick pricing is compared with the ledger on generated weeks.
+- **That the proposal is a good one.** The search may miss the cheapest painting. For two daily windows, it's set beside a full search on all 144 mixes of the examples, with the example's battery, on timers that supply or hold between windows and do or don't pass midnight. It's within 2p a week in 575 of those 576 cases, and 3p out in the other. It's also set beside every single daily window, for some of the examples on a timer that supplies. For three to five daily windows, on generated batteries and tariffs of six rates, it's within a penny a window of every setting that changes only when the price does. Otherwise it's only tested on a few cases that were worked out by hand, and never to lose to setting nothing. Where days differ, it has been seen to miss by £1.98 a week (REVIEWS.md). Its quick pricing is compared with the ledger on generated weeks.
 - **That the proposal is as good with a standby.** The search is the same, and prices the standby. In one trial of those 576 cases, all but one were within 2p at 40 W, and that one was 3p out. At 200 W, the one miss was 19p. With a single window and other capacities, it missed by over a penny in fewer than 1 case in 100, with or without a standby, and by up to 41p.
 - **That a standby of 0 changes no answer,** and that an older plan opens with 0. The tests from before there was a standby give the same figures, and so does the full search. Each half hour is also compared with a step-by-step model.
 - **That a painting for several seasons is a good one.** It comes from the same search, run for each group of seasons. On 12 drawn mixes of the examples, no single daily window is 2p a week better. In one trial of 120 such mixes against a full search for two daily windows, 115 were within a penny a week, and the worst was 10p out.
-- **Which season an Undo shows,** and that four seasons' schedules come in under 10 seconds on the example's timer. That took 2.4 seconds on four cores, and about 10 with 8 windows for any days, or 8 to 12 with a standby.
+- **Which season an Undo shows,** and that four seasons' schedules come in under 10 seconds on the example's timer. That took 2.4 seconds on four cores, and about 10 with 8 windows for any days, or 8 to 12 with a standby. With 8 windows and different amounts in every half hour, it took 25 to 44.
 - **That each window which the search suggests saves a penny a week.**
-- **The windows that are listed for a painting that no 8 windows could give.** They give it back, but may not be the fewest, so the page gives no figure for them.
+- **The windows that are listed for a painting that no 8 windows could give.** They match the painting, but may not be the fewest.
 - **That a repeated painting settles into the week that's priced,** starting from empty.
 - **Joining empty and full half hours into marks and findings,** and which hours are the dearest.
 - **All that the page shows and does,** including that it hands the rules the right values. Page tests read back its figures, its drawings and what a refused entry is told, and try interrupted drags, damaged files, misplaced pastes, and a stray click or a second tab's save during an entry. They also check, on drawn cases, that Done loses no amount, that a save leaves other figures alone, and that the overlap warning matches the rows. test/built_page.py tries three refusals, a rounded paste, the search and the year's schedules in the built site.
