@@ -33,3 +33,44 @@ Two bugs were found, both in pasting. Each was seen in the built site, in Chromi
 - Pastes that were too long, too wide, turned sideways, or had blanks or a heading. An open cell, followed by each way of leaving it.
 - Files that were cut short, from a later version, or broke a rule of the seasons, and a damaged save. Starting again twice and undoing it, a drag off the board, and two tabs editing the battery.
 - Counting the windows of 30,000 drawn paintings, as native code. None took over 20 ms.
+
+## 2027-01-09, of a58f375
+
+A second review of the same code, which looked where the first didn't. It found three more bugs, each seen in the built site, in Chromium.
+
+### Bugs
+
+**1. A double click on a dialog's Save or Cancel paints the week behind it.**
+
+- Input: on the example, in a window of 1440 by 900, open Timer, choose one window, and double-click Save.
+- Right answer: the timer is saved and the painting is left alone, so it's "1 of 1". She didn't ask to paint, and Cancel should change nothing at all.
+- What it did: with no message, it painted Hold 22:30–23:00 on every day, and then said "2 of 1" and "That's 1 more than your timer holds". Likewise, press Use the proposal on the example, open Battery and double-click Cancel. Her windows gain Hold 20:30–21:00 every day, and keep it through a reload. Undo takes it back, if she notices in time.
+- It also happens at 1366 by 768 and 1920 by 1080, and with a double tap at 390 by 844, where Done does it too. There, Battery's Save painted Hold 19:30–20:00, and her week went from £11.54 to £11.81.
+
+**2. A season says "Nothing cheaper was found" while the year's panel offers a cheaper painting for it.**
+
+- Input: on the example, choose Half-hourly market and Heat pump in winter. Set the timer to any days, and to hold outside its three windows. Add a season, Cold, for December to February, and give it the Winter sun. Wait for the schedules, and press Use the proposal.
+- Right answer: a proposal of £40.36 or less for Cold, or words that don't deny it. The page has found that painting, and it fits. README.md says that the proposal is "never dearer than a fitting painting that the search found", and the page calls it "The cheapest painting that was found for your timer".
+- What it did: Cold's proposal is £41.13, and the verdict is "Nothing cheaper was found". On the same page, Set it once lists Charge 02:00–05:00 and Supply 16:00–19:00 every day, with Charge 21:30–24:00 on Thu and Sun. Using it makes Cold's week £40.36, which is 77p less.
+- As native code, 37 of 648 three-season plans made from the examples had such a season, and in 10 the gap was over 10p a week.
+
+**3. On a narrow phone, the times beside "Set these hours" are cut off.**
+
+- Input: at a width of 360 pixels, open Prices or Household use.
+- Right answer: From and Until read 16:00 and 20:00, so that she can see which half hours she's about to set.
+- What it did: they read "16:…" and "20:…", so 16:00 looks like 16:30. At 320 they read "1…" and "2…". They fit from 375.
+
+### For the owner to decide
+
+- **A timer that can do more may get a dearer proposal.** On the example, choose Cheap night, Heat pump in winter, Summer sun and Unpaid, with three windows for any days that hold in between. The proposal is £26.47 if a window can pass midnight, and £26.15 if it can't. Across mixes of the examples, as native code, a stricter timer did better in 49 of 11,520 cases, by up to 34p a week.
+- **The last season's proposal can be copied as this one's.** With Proposal on show, pick another season and press Copy at once. Until the search ends, the old windows stay listed, and the copied text has no warning. The verdict does say "Working out a proposal…". With 8 windows for any days, that lasted 2 seconds, and the copied windows cost £22.25 against the proposal's £21.22.
+
+### Tried, with nothing wrong
+
+- The Empty and Full marks of 150 drawn plans, against a separate model. So too which findings appear, the energy that's bought once the battery runs out, and the hours for which Charge only holds.
+- About 11,000 random clicks, keys and drags, starting from three seasons. Nothing was thrown, and a reload after every 250 gave the same costs and schedules.
+- Storage that's full or blocked, which the page reports. A tab that was frozen, or left and brought back with Back, while another tab changed the plan. Losing the server after the page had loaded.
+- Saving a real file and opening it twice, then Undo and Redo. Files that were reformatted, or had a byte order mark.
+- Decimal commas in the forms of a German browser, and Ctrl+Z inside the dialogs, where it leaves the plan alone.
+- Typing 48 prices quickly while the searches restart, copying the whole grid into Export prices, and drawing off the chart's edge.
+- Dragging over a painting with a random mode in each half hour. Scrolling and painting by touch, and the year's panel on a phone with the longest names.
