@@ -1,6 +1,8 @@
 // Rows that are pasted over the grid's From column, which has to name each row's own half hour.
 import test_tabs { BrowserTab, css, open_tab }
-import ./helpers { messages, week_costs }
+import ./helpers { messages, saved_plan, week_costs }
+import ./rules/plan
+import ./rules/series { Series }
 import ./rules/week { day_size }
 import ./wording
 
@@ -63,6 +65,34 @@ test "a row may give its seconds, or the end of its half hour" {
   paste_at(tab, "16:00", "16:00:00\t60\n16:30–17:00\t60\n17:00 - 17:30\t60")
   expect week_costs(tab)[0] == "£23.96"
   paste_at(tab, "23:30", "23:30–00:00\t60")
-  prices = helpers.saved_plan(tab).home.week.map(now => now.price)
+  prices = saved_plan(tab).home.week.map(now => now.price)
   expect week.slots_of(0).filter(slot => prices[slot] == 60_000) == [32, 33, 34, 47]
+}
+
+// What may come between a row's time and its amount. Only the first two start a new cell.
+const joins: List<Text> = ["\t", "-20:30\t", ",", ";", " ", " AM\t", "-21:00\t", ":59\t", ",7\t"]
+
+test "in every grid, a paste sets the half hour that it names, or changes nothing and says why" {
+  set_time_limit(120s)
+  series = Series.all[each(0..Series.all.size)]
+  tab = open_grid(series.label)
+  var amounts = series.amounts(plan.example().home(0))
+  for index, join in joins {
+    paste_at(tab, "19:30", "19:30\t{index + 10}\n20:00{join}{index + 11}")
+    if index < 2 {
+      (amounts[39], amounts[40]) = ((index + 10) * 1000, (index + 11) * 1000)
+    } else {
+      expect messages(tab) == refusal("20:00")
+    }
+
+    expect series.amounts(saved_plan(tab).home) == amounts
+  }
+}
+
+test "a From that's typed over is held to the same rule" {
+  tab = open_grid("Solar")
+  tab.press("enter")
+  tab.type(css("{cells} input"), "00:00,2")
+  tab.press("enter")
+  expect messages(tab) == ["From can only be the row’s own time. Paste amounts under the days."]
 }
