@@ -114,7 +114,7 @@ The full search is slow/full_search.stet, which the gate doesn't run. Its answer
 - "As early as" goes by the clock, from 00:00. A battery that's been empty since the day before counts from when power next gets dear.
 - In the grid and the forms below it, an amount is rounded to three decimal places, with halves going away from zero, and its range is checked afterwards. If one cell of a paste is refused, so is all of it.
 - Where the browser's language writes a decimal comma, the grid takes a comma or a point, so 24,076 and 24.076 are the same amount there. Elsewhere it refuses a comma. The forms ask again about a number that could be two, such as 24,076.
-- Pasted rows may begin with their 24-hour times. A paste that would put anything else over the times is refused.
+- A paste puts every amount in the half hour that its row names, or changes nothing and says why. From takes just the row's own time on the 24-hour clock, as 04:00, 4:00 or 4:00:00. A hyphen or a dash and the end of that half hour may follow, and the day's last ends at 24:00 or 00:00. Spaces round a time are ignored. Anything else there is refused, including AM, PM and amounts that tabs don't divide from it.
 - An amount is waiting when its field isn't blank and you've changed it, or its days or times, since it was last set, even if you changed them back. A refused amount waits too, in a form or in a cell of the grid. Done then stays open, says so beside each, and puts the cursor in the first. Close and Escape drop it.
 - The battery's form shows and takes two decimal places. A finer capacity or power from a file stays exactly as it is until you type in its field.
 - A click outside a dialog doesn't close it.

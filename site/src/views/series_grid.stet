@@ -1,6 +1,7 @@
 // A series as a spreadsheet, with a row for each half hour and a column for each day.
 import decimal
 import fields
+import unicode
 import extra/data_table
 import extra/data_table/grid
 import ../rules/amount { nearest_thousandths }
@@ -44,7 +45,7 @@ pub data Row {
   sat: Amount,
   sun: Amount,
 }
-  where starts_with_time(from, at),
+  where names_half_hour(from, at),
     "From can only be the row’s own time. Paste amounts under the days.",
     takes_comma or not [mon, tue, wed, thu, fri, sat, sun].any(amount => amount.has_comma),
     "Write it with a decimal point, and no comma.",
@@ -53,10 +54,24 @@ pub data Row {
     series.is_price or are_allowed(series, [mon, tue, wed, thu, fri, sat, sun]),
     "Enter from 0 to 25 kWh per half hour."
 
-// A spreadsheet may write 00:30 as 0:30, 00:30:00 or 00:30–01:00.
-fn starts_with_time(text: Str, at: HalfHour) -> Bool {
-  time = wording.clock(at)
-  text.starts_with(time) or "0{text}".starts_with(time)
+// The hyphens and dashes, and the minus sign that looks like one.
+const dashes = "-\u{2010}\u{2011}\u{2012}–—\u{2015}−"
+
+// Only the amounts are kept, so anything in From besides the row's own half hour would be lost.
+fn names_half_hour(text: Str, at: HalfHour) -> Bool {
+  for dash in dashes.chars {
+    if text.cut_text("{dash}") is (start, some(end)) {
+      return is_time(start, at) and (is_time(end, at + 1) or is_time(end, (at + 1) % day_size))
+    }
+  }
+
+  is_time(text, at)
+}
+
+// A spreadsheet may write 04:00 as 4:00, and may add the seconds.
+fn is_time(text: Str, half_hours: Int) -> Bool {
+  (written, time) = (unicode.trim(text), wording.clock(half_hours))
+  [time, "{time}:00"].any(form => written == form or "0{written}" == form)
 }
 
 fn are_allowed(series: Series, amounts: [Amount]) -> Bool {

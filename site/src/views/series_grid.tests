@@ -7,26 +7,16 @@ fn spellings(half_hours: Int) -> List<Text> {
   ["{hour}:{minutes}", "{hour.zero_pad(2)}:{minutes}"].flat_map(time => [time, "{time}:00"])
 }
 
-const dashes: List<Text> = [
-  "-",
-  "–",
-  "—",
-  "\u{2011}",
-  " - ",
-  " –",
-  "— ",
-  "\u{a0}–\u{202f}",
-  "  -  ",
-]
+const joins: List<Text> = ["-", "–", "—", "\u{2011}", " - ", " –", "— ", "\u{a0}–\u{202f}", "  -  "]
 
 fn names_of(at: HalfHour) -> List<Text> {
   ends = spellings(at + 1) + if at == 47 { spellings(0) } else { [] }
   spellings(at)
-    .flat_map(start => [start] + dashes.flat_map(dash => ends.map(end => start + dash + end)))
+    .flat_map(start => [start] + joins.flat_map(dash => ends.map(end => start + dash + end)))
 }
 
 fn rows_that_take(text: Str) -> List<HalfHour> {
-  List.filled_by(day_size, at => HalfHour(at)).filter(at => starts_with_time(text, at))
+  List.filled_by(day_size, at => HalfHour(at)).filter(at => names_half_hour(text, at))
 }
 
 test "each way to write a half hour is taken by its own row, and by no other" (at: HalfHour) {
@@ -57,6 +47,6 @@ test "anything that's added to a half hour, or left out of it, gets it refused" 
   var texts = extras.flat_map(extra => [name + extra, extra + name])
   for cut in 0..name.size { texts.push(name.first_bytes(cut)) }
   for text in texts {
-    expect starts_with_time(text, at) == names.has(unicode.trim(text))
+    expect names_half_hour(text, at) == names.has(unicode.trim(text))
   }
 }
