@@ -1,6 +1,6 @@
 // A press that closes a dialog or a menu, and the one that follows it in a double click.
 import test_tabs { BrowserTab, css, wait }
-import ./helpers { surface, wait_for_proposal }
+import ./helpers { point_at, surface, wait_for_proposal }
 
 with test_tabs
 
@@ -72,4 +72,84 @@ test "a click on the board that closes By times paints nothing" {
   tab.click("By times")
   tab.click(surface)
   expect not tab.is_visible("Paint Hold") and windows(tab) == untouched
+}
+
+// What opens each dialog or menu, and a button that closes it.
+const closers: List<(Text, Text)> = [
+  ("Edit Prices", "Done"),
+  ("Edit Solar", "Close"),
+  ("Edit Battery", "Save"),
+  ("Edit Timer", "Cancel"),
+  ("Add a season", "Cancel"),
+  ("Rename", "Save"),
+  ("How it works", "Close"),
+  ("More", "Save to a file"),
+  ("More", "Start again from the example"),
+  ("By times", "Paint Hold"),
+]
+
+// The readout is left out, since it follows the pointer.
+fn state(tab: BrowserTab) -> (Text?, List<Text>) {
+  (
+    tab.stored(:local, "home-battery-hours"),
+    tab.texts(css(":focus, [aria-selected=true], [aria-pressed=true], [role=dialog], [role=menu]")),
+  )
+}
+
+test "whatever a press closes, a second one soon after and close by does nothing" {
+  set_time_limit(120s)
+  device = Device.all[each(0..2)]
+  tab = open_example(device)
+  for index, (opener, closer) in closers {
+    _ = press_on(tab, device, opener)
+    (x, y) = press_on(tab, device, closer)
+    after_one = state(tab)
+    wait([0ms, 200ms, 500ms][index % 3])
+    slip = if device == :phone { 15.0 } else { 3.0 }
+    press(tab, device, (x - slip, y + slip))
+    expect (closer, state(tab)) == (closer, after_one)
+    wait(1s)
+  }
+}
+
+test "neither one press on the board nor two paints it, when they close a menu" {
+  set_time_limit(120s)
+  device = Device.all[each(0..2)]
+  tab = open_example(device)
+  for opener in ["More", "By times"] {
+    _ = press_on(tab, device, opener)
+    board = tab.bounding_box(surface)
+    for _ in 0..2 {
+      press(tab, device, (board.x + 5.0, board.y + 5.0))
+      expect windows(tab) == untouched and tab.count(css("[role=dialog], [role=menu]")) == 0
+    }
+
+    wait(1s)
+  }
+}
+
+test "quick strokes and the keys paint, however soon after a dialog has closed" {
+  tab = open_example(:desktop)
+  tab.click("Edit Battery")
+  tab.click("Cancel")
+  for brush in ["h", "c"] {
+    tab.press(brush)
+    point_at(tab, 0, 20)
+    tab.pointer_down()
+    tab.pointer_up()
+    expect windows(tab)[2] == "{if brush == "h" { "Hold" } else { "Charge" }} 10:00–10:30 Every day"
+  }
+
+  for key in ["right", "space"] { tab.press(key) }
+  expect windows(tab)[2] == "Charge 10:00–11:00 Every day"
+}
+
+test "so does a click on the same spot, if it was a key that closed the dialog" {
+  tab = open_example(:desktop)
+  tab.click("Edit Battery")
+  tab.hover("Cancel")
+  tab.press_in("Cancel", "enter")
+  tab.pointer_down()
+  tab.pointer_up()
+  expect windows(tab)[0] == "2 of 3"
 }
