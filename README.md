@@ -118,6 +118,7 @@ The full search is slow/full_search.stet, which the gate doesn't run. Its answer
 - An amount is waiting when its field isn't blank and you've changed it, or its days or times, since it was last set, even if you changed them back. A refused amount waits too, in a form or in a cell of the grid. Done then stays open, says so beside each, and puts the cursor in the first. Close and Escape drop it.
 - The battery's form shows and takes two decimal places. A finer capacity or power from a file stays exactly as it is until you type in its field.
 - A click outside a dialog doesn't close it.
+- Closing a dialog or a menu never paints the week, even by a click on the board. After a click or a tap has closed one, another in about the same place does nothing for 0.7 seconds. After the list of **Paint on** closes, the whole board ignores the pointer for half a second, since the browser doesn't say where that click was.
 - Each day's cost is rounded by itself, so the days may add up to a few pence more or less than the week.
 - A name's characters are counted as you'd see them, so an accented letter or an emoji is one.
 - Each tab has its own season on show, and keeps it through a reload. Removing a season shows the one that gets its months. If the season on show goes by an Undo or in another tab, the first is shown, and a dialog that was open on it closes.

@@ -1,6 +1,7 @@
 #!/usr/bin/env python3
 """Drives the built site in Chromium, for what the page tests can't show: that the build keeps the
-refusals' messages, that the search runs in a real worker, and that the year's is quick enough."""
+refusals' messages, that the search runs in a real worker, that the year's is quick enough, and that
+closing one of the browser's own lists doesn't paint."""
 import functools, http.server, json, os, shutil, signal, subprocess, sys, tempfile, threading, time
 
 # These run in the page.
@@ -75,6 +76,13 @@ class Page:
         for step in steps:
             self.expect(f"{step}; true", True)
 
+    def press(self, css):
+        """Clicks the middle of the first match with the mouse."""
+        box = self.run(f"all('{css}')[0].getBoundingClientRect().toJSON()")["result"]["value"]
+        at = {"x": box["x"] + box["width"] / 2, "y": box["y"] + box["height"] / 2}
+        for kind in ("mousePressed", "mouseReleased"):
+            self.call("Input.dispatchMouseEvent", type=kind, button="left", clickCount=1, **at)
+
     def close(self):
         os.killpg(self.process.pid, signal.SIGKILL)
         self.process.wait()
@@ -99,6 +107,20 @@ def check(page):
     page.do("enter('Windows it holds', '2')", "enter('A window can be set', 'every_day')")
     page.do("click('Save')")
     page.expect("texts('.proposed[aria-busy=false] .amount')", ["£1.41"])
+
+
+def check_select(page):
+    """The click that closes the list of "Paint on" paints nothing, and a later one does."""
+    page.do("click('More')", "click('Start again from the example')")
+    page.do("all('.tools')[0].scrollIntoView()")
+    page.press(".tools select")
+    page.expect("all('select:open').length", 1)
+    time.sleep(0.5)
+    page.press(".surface")
+    time.sleep(1)
+    page.expect("texts('.window-count')", ["1 of 3"])
+    page.press(".surface")
+    page.expect("texts('.window-count')", ["2 of 3"])
 
 
 def add_season(page, name, months, **examples):
@@ -147,6 +169,7 @@ def main():
         try:
             page.open(f"http://127.0.0.1:{server.server_port}/")
             check(page)
+            check_select(page)
             for standby in (0, 200):
                 check_year(page, standby)
         finally:

@@ -64,7 +64,7 @@ test "a double click or tap on Cancel changes nothing, and a press a second late
   expect windows(tab) == untouched and tab.is_disabled("Undo")
   wait(850ms)
   press(tab, device, point)
-  expect windows(tab)[0] == "2 of 3"
+  expect windows(tab).count(window => window.starts_with("Hold")) == 1
 }
 
 test "a click on the board that closes By times paints nothing" {

@@ -3,6 +3,7 @@ import ../rules/reach { Cell, Reach }
 import ../rules/runs { runs }
 import ../rules/week { HalfHour, day_size }
 import ../state/brush
+import ../state/presses
 import ../state/shown
 import ../wording
 import ./track { across }
@@ -13,6 +14,9 @@ pub view Surface(children: view()) {
 
   fn press(event: PointerEvent) {
     if event.button != 0 or @painter is not none { return }
+
+    // This press is for closing the menu.
+    if presses.began_with_popup { return }
     @painter = event.id
     brush.cancel()
     brush.point_at(cell_under(event))
