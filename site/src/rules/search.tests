@@ -263,3 +263,33 @@ test "with a standby, it seldom misses the best single daily window" {
   // It settles on one long Charge, where a short one does better. It can do so with no standby too.
   expect misses == [(40, :three_rates, 11)]
 }
+
+fn example_with(presets: [Preset]) -> Home {
+  var home = plan.example().home(0)
+  for preset in presets { preset.apply(edit home) }
+  home
+}
+
+const holding_timer = Timer {
+  window_count: 2,
+  day_choice: :any_days,
+  can_cross_midnight: false,
+  idle_mode: :hold,
+}
+
+test "it charges in Sunday's free hours, though that leaves no window to supply on Sunday" {
+  var home = example_with([:flat_price, :home_by_day, :summer, :high_export])
+  Series.price.set_period(edit home, week.between(week.only(6), 22, 32), 0)
+  edit battery = home.battery
+  (battery.capacity, battery.standby_watts) = (27_000, 100)
+  (battery.charge_watts, battery.supply_watts) = (5000, 5000)
+  expect costs_found(home, holding_timer)[0] == 407
+  expect costs_found(home, holding_timer)[1] <= 209
+}
+
+test "with 40 W of standby and one daily window, it finds the short Charge that's best" {
+  var home = plan.example().home(0)
+  home.battery.standby_watts = 40
+  expect pennies(home, over(:supply, [stroke(:charge, 5, 15)])) == 1302
+  expect costs_found(home, Timer { ..plain_timer, window_count: 1 })[0] <= 1303
+}
