@@ -1,8 +1,10 @@
 // A home whose figures are easy to work out by hand.
+import random
 import ./battery { Battery, Mode }
 import ./home { Conditions, Home }
 import ./painting { Painting, Stroke }
 import ./plan { Plan, PlanV1 }
+import ./presets { Preset }
 import ./season { Months }
 import ./series { Series }
 import ./timer { Timer }
@@ -29,6 +31,20 @@ pub fn plain_home() -> Home {
   }
 
   Home { battery, week: half_hours }
+}
+
+// A mix of the examples, with a battery of an ordinary size.
+pub fn drawn_home(edit rng: random.Rng) -> Home {
+  var home = plan.example().home(0)
+  for series in Series.all {
+    choices = Preset.all.filter(preset => preset.series == series)
+    choices[rng.below(choices.size)].apply(edit home)
+  }
+
+  home.battery.capacity = 2000 + rng.below(25_000)
+  home.battery.charge_watts = 1000 + rng.below(4000)
+  home.battery.standby_watts = [0, 40, 100][rng.below(3)]
+  home
 }
 
 pub fn stroke(mode: Mode, start: HalfHour, end: HalfHour, days: Days = week.every_day) -> Stroke {

@@ -1,6 +1,6 @@
 import random
 import ./battery { Battery }
-import ./fixtures { over, plain_home, plain_timer, stroke }
+import ./fixtures { drawn_home, over, plain_home, plain_timer, stroke }
 import ./home { Conditions }
 import ./plan
 import ./presets { Preset }
@@ -238,32 +238,6 @@ test "with no window left to supply in, it still charges at night to pay for its
   expect timer.stretches(cheapest_paintings(home, timer)[0]) == [stroke(:charge, 2, 8)]
 }
 
-test "with a standby, it seldom misses the best single daily window" {
-  timer = Timer { ..plain_timer, window_count: 1 }
-  periods = List.filled_by(
-    day_size * day_size,
-    at => week.between(week.every_day, at / day_size, at % day_size),
-  )
-  var misses = List<(Int, Preset, Int)>()
-  for watts in [40, 200] {
-    for preset in Preset.all.filter(it => it.series == :price) {
-      var home = plan.example().home(0)
-      preset.apply(edit home)
-      home.battery.standby_watts = watts
-      pricer = Pricer(home)
-      costs = [Mode.charge, :hold].flat_map(
-        mode => periods.map(period => pricer.cost(over(:supply, [Stroke { mode, period }])))
-      )
-      excess = pricer.cost(cheapest_paintings(home, timer)[0])
-        - (costs.min() else panic("there are periods"))
-      if excess > window_worth { misses.push((watts, preset, ledger.pennies(excess))) }
-    }
-  }
-
-  // It settles on one long Charge, where a short one does better. It can do so with no standby too.
-  expect misses == [(40, :three_rates, 11)]
-}
-
 fn example_with(presets: [Preset]) -> Home {
   var home = plan.example().home(0)
   for preset in presets { preset.apply(edit home) }
@@ -292,4 +266,74 @@ test "with 40 W of standby and one daily window, it finds the short Charge that'
   home.battery.standby_watts = 40
   expect pennies(home, over(:supply, [stroke(:charge, 5, 15)])) == 1302
   expect costs_found(home, Timer { ..plain_timer, window_count: 1 })[0] <= 1303
+}
+
+// What's saved by the best setting of one daily window, over what's found for that timer.
+fn single_window_miss(home: Home, idle_mode: timer.IdleMode, can_cross_midnight: Bool) -> Int {
+  timer = Timer { window_count: 1, day_choice: :every_day, can_cross_midnight, idle_mode }
+  pricer = Pricer(home)
+  found = pricer.cost(cheapest_paintings(home, timer)[0])
+  var least = found
+  for start in 0..day_size {
+    for end in 0..day_size {
+      if not can_cross_midnight and 0 < end <= start { continue }
+      for mode in Mode.all {
+        least = min(least, pricer.cost(over(idle_mode, [stroke(mode, start, end)])))
+      }
+    }
+  }
+
+  found - least
+}
+
+test "whatever the tariff, standby and capacity, one daily window is within a penny of the best" {
+  set_time_limit(120s)
+  for preset in Preset.all.filter(it => it.series == :price) {
+    var home = example_with([preset])
+    for watts in [0, 40, 200] {
+      for capacity in [3000, 6500, 13_500] {
+        (home.battery.standby_watts, home.battery.capacity) = (watts, capacity)
+        expect single_window_miss(home, :supply, true) <= penny
+      }
+    }
+  }
+}
+
+test "so it is for any battery and timer, when every half hour has its own amounts" (
+  battery: Battery,
+  seed: u32,
+  idle_mode: timer.IdleMode,
+  can_cross_midnight: Bool,
+) {
+  set_time_limit(120s)
+  var rng = random.new(seed), home = Home { ..plain_home(), battery }
+  for edit now in home.week {
+    (now.use, now.sun) = (rng.below(1500), rng.below(1000))
+    (now.price, now.export_price) = (rng.below(60_000) - 10_000, rng.below(15_000))
+  }
+
+  expect single_window_miss(home, idle_mode, can_cross_midnight) <= penny
+}
+
+// She could take the setting for one window fewer, and give the day over to charging.
+test "on any day with free hours, it does as well as keeping that day for a Charge in them" (
+  seed: u32,
+  idle_mode: timer.IdleMode,
+  can_cross_midnight: Bool,
+) {
+  set_time_limit(120s)
+  var rng = random.new(seed), home = drawn_home(edit rng)
+  free = Period { days: week.only(rng.below(7)), start: rng.below(36), length: 2 + rng.below(11) }
+  Series.price.set_period(edit home, free, 0)
+  timer = Timer { window_count: 3, day_choice: :any_days, can_cross_midnight, idle_mode }
+  found = cheapest_paintings(home, timer)
+  for fewer in 1..3 {
+    cleared = painted(found[fewer - 1], stroke(idle_mode, 0, 0, days: free.days))
+    by_hand = painted(cleared, Stroke { mode: :charge, period: free })
+
+    // Each window has to save a penny.
+    if timer.stretches(by_hand).size <= fewer + 1 {
+      expect pennies(home, found[fewer]) <= pennies(home, by_hand) + fewer + 1
+    }
+  }
 }
