@@ -13,6 +13,9 @@ pub type Pricer {
   standby: F64,
   // A week of wanted changes for each mode, one after another.
   changes: List<F64>,
+  // What each of those half hours costs if the level makes all of its change, or none of it.
+  moving_costs: List<F64> = [],
+  resting_costs: List<F64> = [],
   shortfalls: List<F64>,
   prices: List<F64>,
   export_prices: List<F64>,
@@ -20,7 +23,7 @@ pub type Pricer {
 
 pub fn Pricer.new(home: Home) -> Pricer {
   battery = home.battery
-  Pricer {
+  var pricer = Pricer {
     reserve: F64(battery.reserve()),
     capacity: F64(battery.capacity),
     efficiency_percent: F64(battery.efficiency_percent),
@@ -32,26 +35,46 @@ pub fn Pricer.new(home: Home) -> Pricer {
     prices: home.week.map(now => F64(now.price)),
     export_prices: home.week.map(now => F64(now.export_price)),
   }
+
+  for index, change in copy pricer.changes {
+    pricer.moving_costs.push(pricer.half_hour_cost(index % week_size, change, change))
+    pricer.resting_costs.push(pricer.half_hour_cost(index % week_size, change, 0.0))
+  }
+
+  pricer
 }
 
 pub fn Pricer.cost(self, painting: Painting) -> Int {
   var (slot, level) = @foothold(painting)
   var total = 0.0
   for _ in 0..week_size {
-    change = @changes[Int(painting[slot]) * week_size + slot]
+    index = Int(painting[slot]) * week_size + slot
+    change = @changes[index]
     next = @within_limits(level + change)
-    needed = next - level + @standby
+    total += if next == level + change {
+      @moving_costs[index]
+    } else if next == level {
+      @resting_costs[index]
+    } else {
+      @half_hour_cost(slot, change, next - level)
+    }
 
-    // Standby that the reserve keeps the store from giving isn't charging, and has no loss.
-    gain = if next - level > change { change + @standby } else { needed }
-    loss = if gain > 0.0 { (gain * 100.0 / @efficiency_percent).ceil() - gain } else { 0.0 }
-    bought = @shortfalls[slot] + needed + loss
-    total += bought * if bought > 0.0 { @prices[slot] } else { @export_prices[slot] }
     level = next
     slot = if slot == week_size - 1 { 0 } else { slot + 1 }
   }
 
   total.to_int() else panic("a week's cost is a whole number")
+}
+
+// The level makes `moved` of the `change` that's wanted, before it comes to a limit.
+fn Pricer.half_hour_cost(self, slot: Int, change: F64, moved: F64) -> F64 {
+  needed = moved + @standby
+
+  // Standby that the reserve keeps the store from giving isn't charging, and has no loss.
+  gain = if moved > change { change + @standby } else { needed }
+  loss = if gain > 0.0 { (gain * 100.0 / @efficiency_percent).ceil() - gain } else { 0.0 }
+  bought = @shortfalls[slot] + needed + loss
+  bought * if bought > 0.0 { @prices[slot] } else { @export_prices[slot] }
 }
 
 // Some half hour of the settled week, and the level at which it starts. Once an empty start and a
