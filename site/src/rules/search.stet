@@ -1,12 +1,14 @@
 // Looks for the cheapest painting that a timer accepts. It adds one window at a time, tries each of
-// them somewhere else, and also starts afresh from the best that bands.stet finds. It may miss the
-// very best, and nothing here is trusted: proposal.stet checks whatever it finds.
+// them somewhere else, and also starts afresh from the best that bands.stet finds. Then it tries
+// some leaps that small steps can't make. It may miss the very best, and nothing here is trusted:
+// proposal.stet checks whatever it finds.
 import ./bands { cheapest_in_bands }
 import ./battery { Mode }
 import ./home { Home }
 import ./ledger { penny }
 import ./painting { Painting, Stroke, painted }
 import ./pricer { Blend, Share }
+import ./runs { runs }
 import ./timer { Timer }
 import ./week { Days, HalfHour, Period, day_size, week_size }
 
@@ -31,6 +33,7 @@ data Search {
   jumps: List<HalfHour>,
   edges: List<HalfHour>,
   day_sets: List<Days>,
+  rates: List<Period>,
   // What's been tried with this number of windows. Many starts lead to the same place.
   bases: Set<Painting> = Set(),
   adjusted: Set<List<Stroke>> = Set(),
@@ -45,6 +48,7 @@ pub fn cheapest_paintings(home: Home, timer: Timer) -> List<Painting> {
 // timer to start from, such as each season's own.
 pub fn cheapest_shared(shares: [Share], timer: Timer, leads: [List<Painting>]) -> List<Painting> {
   jumps = largest_jumps(shares)
+  prices = List.filled_by(week_size, slot => shares.sum(it => it.home.week[slot].price * it.months))
   times = List.filled_by(day_size, at => HalfHour(at))
   var search = Search {
     pricer: Blend(shares),
@@ -52,7 +56,8 @@ pub fn cheapest_shared(shares: [Share], timer: Timer, leads: [List<Painting>]) -
     timer,
     jumps,
     edges: times.filter(at => at % edge_spacing == 0 or jumps.has(at)),
-    day_sets: likely_days(shares).filter(days => timer.allows_days(days)),
+    day_sets: likely_days(prices).filter(days => timer.allows_days(days)),
+    rates: periods_at_one_rate(prices, timer),
   }
 
   // Bands that begin at the jumps suit a tariff with a few rates, and even ones suit a market.
@@ -64,6 +69,9 @@ pub fn cheapest_shared(shares: [Share], timer: Timer, leads: [List<Painting>]) -
 
   idle = painting.filled(timer.idle_mode)
   var best = Candidate { painting: idle, windows: [], score: search.pricer.cost(idle) }
+
+  // What looks better now may lead somewhere worse, so `best` carries on without the leaps.
+  var with_leaps = copy best
   var found = List<Painting>()
   for window_count in 1..=timer.window_count {
     search.timer.window_count = window_count
@@ -72,21 +80,37 @@ pub fn cheapest_shared(shares: [Share], timer: Timer, leads: [List<Painting>]) -
     for paintings in openings { search.start_from(paintings[window_count - 1], edit best) }
     search.tidy(edit best)
     search.drop_needless(edit best)
-    found.push(best.painting)
+    search.leap(best, edit with_leaps)
+    found.push(with_leaps.painting)
   }
 
   found
 }
 
 // The usual groups of days, and the day with the lowest price, which may deserve its own window.
-fn likely_days(shares: [Share]) -> List<Days> {
-  prices = List.filled_by(week_size, slot => shares.sum(it => it.home.week[slot].price * it.months))
+fn likely_days(prices: [Int]) -> List<Days> {
   var cheapest = 0
   for slot, price in prices {
     if price < prices[cheapest] { cheapest = slot }
   }
 
   [week.every_day, week.weekdays, week.weekend, week.only(cheapest / day_size)]
+}
+
+// Each stretch of a day that has one price, with as few other days as the timer allows.
+fn periods_at_one_rate(prices: [Int], timer: Timer) -> List<Period> {
+  var periods = List<Period>()
+  for day in 0..7 {
+    days = [week.only(day), week.weekdays, week.weekend].first_where(
+      it => it[day] and timer.allows_days(it)
+    ) else week.every_day
+    for run in runs(prices[day * day_size..(day + 1) * day_size]) {
+      period = Period { days, start: run.start, length: run.length }
+      if not periods.has(period) { periods.push(period) }
+    }
+  }
+
+  periods
 }
 
 fn largest_jumps(shares: [Share]) -> List<HalfHour> {
@@ -139,6 +163,47 @@ fn Search.start_from(edit self, painting: Painting, edit best: Candidate) {
   @improve(edit best)
 }
 
+// Takes `best` from its answer for one window fewer to one that's at least as good as `rival`.
+fn Search.leap(edit self, rival: Candidate, edit best: Candidate) {
+  fewer = copy best.painting
+  if rival.score <= best.score { best = rival }
+  if @timer.window_count == 1 { @try_every_daily_window(edit best) }
+  @make_room_to_charge(fewer, edit best)
+  if best == rival { return }
+
+  // With many windows, improving both would double the wait for very little.
+  if @has_few_windows() { @improve(edit best) }
+  @tidy(edit best)
+  @drop_needless(edit best)
+}
+
+// There are few enough of these to be sure of the best.
+fn Search.try_every_daily_window(edit self, edit best: Candidate) {
+  times = List.filled_by(day_size, at => HalfHour(at))
+  for mode in Mode.all {
+    if mode == @timer.idle_mode { continue }
+    windows = strokes_between(times, mode, week.every_day).filter(it => @timer.allows(it.period))
+    @try_best_of(painting.filled(@timer.idle_mode), windows, best.score, edit best)
+  }
+}
+
+// A Charge in the middle of another window cuts it up, and the timer may not hold the pieces. So
+// this also tries each Charge with the rest of its days cleared, or all that's before or after it.
+fn Search.make_room_to_charge(edit self, base: Painting, edit best: Candidate) {
+  for period in copy @rates {
+    charge = Stroke { mode: :charge, period }
+    for room in [
+      period,
+      week.between(period.days, 0, 0),
+      week.between(week.every_day, 0, period.end() % day_size),
+      week.between(week.every_day, period.start, 0),
+    ] {
+      cleared = @erased(base, Stroke { ..charge, period: room })
+      @try_best_of(cleared, [charge], best.score, edit best)
+    }
+  }
+}
+
 fn Search.has_few_windows(self) -> Bool { @timer.window_count <= few_windows }
 
 // Tries the most promising stroke of each kind on `base`, and keeps the result if it beats `best`.
@@ -148,7 +213,7 @@ fn Search.add_stroke(edit self, base: Painting, edit best: Candidate) {
   base_cost = @pricer.cost(base)
   for days in copy @day_sets {
     for mode in Mode.all {
-      @try_best_of(base, @strokes(mode, days), base_cost, edit best)
+      @try_best_of(base, strokes_between(@edges, mode, days), base_cost, edit best)
 
       // An hour of Charge can pay where three would leave no room for the sun.
       if @has_few_windows() {
@@ -201,11 +266,8 @@ fn Search.until_first_jump(self, window: Stroke) -> Stroke? {
   retimed(window, start, start + length)
 }
 
-fn Search.strokes(self, mode: Mode, days: Days) -> List<Stroke> {
-  @edges.flat_map(start => @edges.map(end => Stroke {
-    mode,
-    period: week.between(days, start, end),
-  }))
+fn strokes_between(edges: [HalfHour], mode: Mode, days: Days) -> List<Stroke> {
+  edges.flat_map(start => edges.map(end => Stroke { mode, period: week.between(days, start, end) }))
 }
 
 fn short_strokes(mode: Mode, days: Days) -> List<Stroke> {
