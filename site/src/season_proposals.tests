@@ -1,0 +1,86 @@
+// A season's proposal, beside the year's schedules and the other seasons.
+import test_tabs { BrowserTab, css, role }
+import ./helpers { open_plan, pick_season, saved_year, verdict, wait_for_proposal, week_costs }
+import ./rules/fixtures { months, over, stroke }
+import ./rules/plan { Plan }
+import ./rules/presets { Preset }
+
+with test_tabs
+
+fn apply(edit year: Plan, place: Int, presets: [Preset]) {
+  var home = year.home(place)
+  for preset in presets { preset.apply(edit home) }
+  year.set_week(place, home.week)
+}
+
+fn wait_for_schedules(tab: BrowserTab) {
+  wait_for_proposal(tab)
+  expect test_tabs.becomes_true(30s, () => tab.count(css(".schedule")) == 3)
+}
+
+fn pennies(money: Str) -> Int {
+  money.replace("£", "").replace(".", "").replace("−", "-").to_int() else panic("it isn't money")
+}
+
+const kinds: List<Text> = ["Set it once", "Twice a year", "As often as it pays"]
+
+// Checks that Cold's proposal costs no more than this, and that no schedule beats it once it's
+// used.
+fn expect_cold_at_most(year: Plan, most: Int) {
+  tab = open_plan(year)
+  pick_season(tab, "Cold")
+  wait_for_schedules(tab)
+  proposed = week_costs(tab)[2]
+  expect pennies(proposed) <= most and saved_year(tab) == year
+
+  tab.click(role(:tab, "Proposal"))
+  expect tab.texts(css(".by-count li"))[2] == "3 windows {proposed}"
+  windows = tab.texts(css("[aria-labelledby=windows-title] .window"))
+  tab.click("Use the proposal")
+  wait_for_schedules(tab)
+  expect week_costs(tab)[1] == proposed and verdict(tab)[0] == "Nothing cheaper was found."
+  expect tab.texts(css("[aria-labelledby=windows-title] .window")) == windows
+  for kind in kinds {
+    tab.click(css(".kind", text: kind))
+    tab.click("Use the schedule")
+    expect pennies(week_costs(tab)[1]) >= pennies(proposed)
+    tab.click("Undo")
+    pick_season(tab, "Cold")
+  }
+}
+
+// The example on a market's prices, with a timer that holds, and a second season for the winter.
+fn with_cold_season(use: Preset, sun: Preset) -> Plan {
+  var year = plan.example()
+  apply(edit year, 0, [:half_hourly, use])
+  year.timer.idle_mode = :hold
+  year.add_season(0, "Cold", months([12, 1, 2]))
+  apply(edit year, 1, [sun])
+  year
+}
+
+test "a heat pump's winter is proposed a painting as cheap as Set it once" {
+  set_time_limit(120s)
+  var year = with_cold_season(:heat_pump, :winter)
+  year.timer.day_choice = :any_days
+  expect_cold_at_most(year, 4036)
+}
+
+test "a painting that only the year's search finds is proposed" {
+  set_time_limit(120s)
+
+  // Cold's own search gives £16.72.
+  expect_cold_at_most(with_cold_season(:home_by_day, :no_panels), 1661)
+}
+
+test "so is one that she has painted for another season" {
+  set_time_limit(120s)
+  var year = with_cold_season(:heat_pump, :summer)
+  (year.timer.day_choice, year.timer.can_cross_midnight) = (:any_days, false)
+  (year.battery.capacity, year.battery.stores_sun_on_hold) = (3000, false)
+  daytime = stroke(:supply, 11, 30, days: [true, false, false, true, false, true, true])
+  year.set_painting(0, over(:hold, [stroke(:charge, 6, 11), daytime, stroke(:supply, 34, 46)]))
+
+  // Cold's own search gives £29.27.
+  expect_cold_at_most(year, 2853)
+}
