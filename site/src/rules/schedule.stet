@@ -1,8 +1,9 @@
 // Picks the cheapest schedule of each kind from the paintings that are known.
 import ./drafts { Draft, all_drafts, are_enough, is_made_from }
+import ./home { Home }
 import ./painting { Painting, Stroke }
 import ./plan { Plan }
-import ./proposal { fits, propose }
+import ./proposal { fits, propose, weekly_pennies }
 import ./season { Calendar, Month, Place }
 import ./setting { windows_for }
 import ./timer { Timer }
@@ -103,6 +104,25 @@ pub fn cheapest_schedules(plan: Plan, found: [Painting]) -> List<Schedule> {
     choose(plan, known, drafts, :twice),
     choose(plan, known, drafts, :freely),
   ]
+}
+
+// What a season's proposal is chosen from, besides her painting. `search` is that season's own.
+pub fn proposal_choices(search: [Painting], schedules: [Schedule]) -> List<Painting> { search }
+
+// Whichever season is on show, no painting that a schedule lists is cheaper than its proposal.
+pub proof fn no_listed_painting_is_cheaper(
+  home: Home,
+  own: Painting,
+  search: [Painting],
+  schedules: [Schedule],
+  schedule: Schedule,
+  month: Month,
+) {
+  require schedules.has(schedule)
+
+  spec proposed = propose(home, schedule.timer, own, proposal_choices(search, schedules))
+  claim weekly_pennies(home, proposed.painting)
+    <= weekly_pennies(home, schedule.paintings[schedule.calendar[month]])
 }
 
 // A season's proposal is known and fits, given that `found` has what the season's search found.

@@ -2,16 +2,19 @@
 import worker
 import ../rules/painting { Painting }
 import ../rules/proposal { propose }
+import ../rules/schedule { proposal_choices }
 import ../rules/search { cheapest_paintings }
 import ./brush
 import ./saved
+import ./scheduler
 
 // The best paintings of the last search, by their number of windows. While a new search runs they
 // may be out of date, which is safe, since `propose` checks and prices them afresh.
-pub var found: List<Painting> = []
+var found: List<Painting> = []
 pub var is_searching = true
 
-pub live proposal = propose(saved.home, saved.timer, brush.painting, @found)
+pub live choices = proposal_choices(@found, scheduler.schedules else [])
+pub live proposal = propose(saved.home, saved.timer, brush.painting, @choices)
 
 task keep_searching {
   restart on saved.home, saved.timer

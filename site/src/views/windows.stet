@@ -81,7 +81,7 @@ view WindowRow(window: Stroke, is_overlapping: Bool) {
 
 // This shows why a proposal may leave some of the timer's windows unused.
 view CostByCount() {
-  live proposals = by_count(saved.home, saved.timer, saved.painting, proposer.found)
+  live proposals = by_count(saved.home, saved.timer, saved.painting, proposer.choices)
 
   <h3>"Cheapest week found with"</h3>
   <ul class="by-count">
