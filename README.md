@@ -33,6 +33,7 @@ These must always hold.
 - Every month belongs to exactly one season, and every season has a month.
 - Every schedule fits the timer in every month, and never changes more often than it says.
 - Allowing more changes never costs more. No schedule is dearer than one of its kind that you could put together from your fitting paintings and the seasons' proposals.
+- A finished proposal is for the season on show, and is never dearer than a painting that the year's panel lists.
 - Changing one season's amounts or painting never alters another's, unless you ask for that.
 
 A plan has one to four seasons. Each has a name, some months, which needn't be adjacent, and its own prices, use, solar, export prices and painting. They share the battery, the timer and the currency. The example, and a plan from before there were seasons, open as one season, "All year".
@@ -41,6 +42,7 @@ A plan has one to four seasons. Each has a name, some months, which needn't be a
 - Each edit is one Undo step, and picking a season isn't. An Undo or a Redo that changes or brings back just one season's amounts or painting shows that season.
 - A year costs the sum of its twelve months' weekly costs, in pennies as shown, times 52/12, to the nearest penny. Each season's week settles by itself.
 - A schedule gives each season one painting. A change is a month whose painting differs from the month before's, and December comes before January. **Set it once** has no changes, **Twice a year** has two at most, and **As often as it pays** has any number.
+- Once the schedules are ready, each season's proposal is chosen from their paintings too. So it may improve when they arrive, and may depend on the other seasons. Your painting still wins a tie, and only changes when you ask.
 - Of schedules that cost the same, your own paintings win if they all fit and change seldom enough. Otherwise the one with fewer changes does.
 
 ## Standby
@@ -73,7 +75,7 @@ No proof says that a proposal or a schedule is the cheapest possible. Each is on
 - **A proposal never uses more windows than the timer holds,** nor days or a midnight that it can't be set to, and those windows give exactly the proposed painting (`Proposal`). The search isn't proved. Each painting that it suggests is checked on every call, and it's proved that only one which passes can be proposed.
 - **Your painting is read as fitting exactly when the timer can be set to it,** by any choice of windows (`fits`, `Timer.accepts`). If a timer like yours could run it with more windows, up to 8, you're told the fewest that would do (`windows_for`). You're only told "More than 8" if no 8 windows give it (`count_is_never_overstated`). If your timer can't pick out its days, the count is just of the rows that are listed, and more windows wouldn't help.
 - **An overlap is found exactly when two of the windows share a half hour** (overlap.stet). Every window that overlaps is found, and the times given are those of the week's first overlap.
-- **If your painting fits, the proposal is either that painting or cheaper,** to the penny. It's never dearer than a fitting painting that the search found (`propose`). Likewise, each "cheapest week found" fits its number of windows, and neither your painting nor the search's does better with so few (`by_count`).
+- **If your painting fits, the proposal is either that painting or cheaper,** to the penny. It's never dearer than a fitting painting that its season's search found (`propose`), or than one that a schedule lists for any month (`no_listed_painting_is_cheaper`). Likewise, each "cheapest week found" fits its number of windows, and none of those paintings, nor yours, does better with so few (`by_count`).
 - **The verdict compares your painting with the proposal truly.** Whenever the proposal is cheaper, you're told by how much. Otherwise you're told whether your painting fits, and if it doesn't, how much more the proposal costs (`judge`).
 - **A half hour only counts as empty or full if it begins so** (`limit_at`). It's empty when the battery is at its reserve, on Supply, and the house needs more than the sun gives. It's full when the battery is at its capacity, and is either on Charge or would have stored more sun than its standby uses.
 - **Scaling a week reaches its total exactly,** and gives each half hour its share to within a watt-hour. It's only refused if the week is all zeros or a half hour couldn't hold its share, and then it changes nothing (`Series.scale`).

@@ -107,7 +107,19 @@ pub fn cheapest_schedules(plan: Plan, found: [Painting]) -> List<Schedule> {
 }
 
 // What a season's proposal is chosen from, besides her painting. `search` is that season's own.
-pub fn proposal_choices(search: [Painting], schedules: [Schedule]) -> List<Painting> { search }
+pub fn proposal_choices(search: [Painting], schedules: [Schedule]) -> List<Painting> {
+  claim every each in search { result.has(each) }
+  claim every schedule in schedules {
+    every each in schedule.paintings { result.has(each) }
+  }
+
+  claim every each in result {
+    search.has(each) or any schedule in schedules { schedule.paintings.has(each) }
+  }
+
+  // Each choice is priced again at every move of a stroke, and the schedules share many.
+  Set.of(search + schedules.flat_map(schedule => schedule.paintings)).keys()
+}
 
 // Whichever season is on show, no painting that a schedule lists is cheaper than its proposal.
 pub proof fn no_listed_painting_is_cheaper(
@@ -120,19 +132,36 @@ pub proof fn no_listed_painting_is_cheaper(
 ) {
   require schedules.has(schedule)
 
-  spec proposed = propose(home, schedule.timer, own, proposal_choices(search, schedules))
-  claim weekly_pennies(home, proposed.painting)
-    <= weekly_pennies(home, schedule.paintings[schedule.calendar[month]])
+  spec listed = schedule.paintings[schedule.calendar[month]]
+  claim if proposal_choices(search, schedules) returns choices {
+    if propose(home, schedule.timer, own, choices) returns proposed {
+      weekly_pennies(home, proposed.painting) <= weekly_pennies(home, listed)
+    }
+  }
+
+  prove fits(schedule.timer, listed)
 }
 
 // A season's proposal is known and fits, given that `found` has what the season's search found.
-pub proof fn proposal_can_be_used(plan: Plan, found: [Painting], place: Place, search: [Painting]) {
+// That holds before the schedules have come, and after.
+pub proof fn proposal_can_be_used(
+  plan: Plan,
+  found: [Painting],
+  place: Place,
+  search: [Painting],
+  schedules: [Schedule],
+) {
   require place < plan.seasons.size and every each in search { found.has(each) }
+  require every each in schedules {
+    is_made_from(plan, known_paintings(plan, found), each.paintings)
+  }
 
   spec own = plan.seasons[place].painting
-  claim if propose(plan.home(place), plan.timer, own, search) returns proposed {
-    fits(plan.timer, proposed.painting)
-      and if known_paintings(plan, found) returns known { known.has(proposed.painting) }
+  claim if proposal_choices(search, schedules) returns choices {
+    if propose(plan.home(place), plan.timer, own, choices) returns proposed {
+      fits(plan.timer, proposed.painting)
+        and if known_paintings(plan, found) returns known { known.has(proposed.painting) }
+    }
   }
 }
 

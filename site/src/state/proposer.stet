@@ -1,4 +1,4 @@
-// Keeps the proposal up to date with the home, the timer and the owner's painting.
+// Keeps the proposal up to date with the home, the timer, the owner's painting and the schedules.
 import worker
 import ../rules/painting { Painting }
 import ../rules/proposal { propose }
