@@ -22,6 +22,7 @@ fn pennies(money: Str) -> Int {
   money.replace("£", "").replace(".", "").replace("−", "-").to_int() else panic("it isn't money")
 }
 
+const panel = "[aria-labelledby=windows-title]"
 const kinds: List<Text> = ["Set it once", "Twice a year", "As often as it pays"]
 
 // Checks that Cold's proposal costs no more than this, and that no schedule beats it once it's
@@ -35,11 +36,11 @@ fn expect_cold_at_most(year: Plan, most: Int) {
 
   tab.click(role(:tab, "Proposal"))
   expect tab.texts(css(".by-count li"))[2] == "3 windows {proposed}"
-  windows = tab.texts(css("[aria-labelledby=windows-title] .window"))
+  windows = tab.texts(css("{panel} .window"))
   tab.click("Use the proposal")
   wait_for_schedules(tab)
   expect week_costs(tab)[1] == proposed and verdict(tab)[0] == "Nothing cheaper was found."
-  expect tab.texts(css("[aria-labelledby=windows-title] .window")) == windows
+  expect tab.texts(css("{panel} .window")) == windows
   for kind in kinds {
     tab.click(css(".kind", text: kind))
     tab.click("Use the schedule")
@@ -83,4 +84,40 @@ test "so is one that she has painted for another season" {
 
   // Cold's own search gives £29.27.
   expect_cold_at_most(year, 2853)
+}
+
+fn is_working(tab: BrowserTab) -> Bool { tab.has_text(css(".verdict"), "Working out a proposal…") }
+
+// Whether Proposed windows says that it's working, and offers nothing else.
+fn withholds_windows(tab: BrowserTab) -> Bool {
+  tab.texts(css("{panel} :is(h2, h3, li, p, .window-count)"))
+      == ["Proposed windows", "Working out a proposal…"]
+    and tab.is_disabled("Copy the windows")
+}
+
+test "the last season's windows can't be copied as this one's proposal" {
+  set_time_limit(120s)
+  var year = plan.example()
+  apply(edit year, 0, [:half_hourly, :heat_pump, :winter])
+  (year.timer.window_count, year.timer.day_choice) = (8, :any_days)
+  year.add_season(0, "Summer", months([5, 6, 7, 8, 9]))
+  apply(edit year, 1, [:out_by_day, :summer])
+  tab = open_plan(year)
+  pick_season(tab, "Summer")
+  wait_for_proposal(tab)
+  tab.click(role(:tab, "Proposal"))
+
+  pick_season(tab, "All year")
+  expect is_working(tab) and withholds_windows(tab)
+  tab.click(role(:tab, "Your painting"))
+  tab.click("Copy the windows")
+  expect is_working(tab)
+  expect tab.copied() == "Charge 00:30–05:30, Every day\nSupply at all other times."
+
+  tab.click(role(:tab, "Proposal"))
+  wait_for_schedules(tab)
+  expect pennies(week_costs(tab)[2]) <= 3739
+  tab.click("Copy the windows")
+  expect (tab.copied() else "").replace(",", "")
+    == tab.texts(css("{panel} :is(.window, .idle)")).join("\n").replace(",", "")
 }
