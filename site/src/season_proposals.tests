@@ -1,7 +1,11 @@
 // A season's proposal, beside the year's schedules and the other seasons.
+import json
 import test_tabs { BrowserTab, css, role }
-import ./helpers { open_plan, pick_season, saved_year, verdict, wait_for_proposal, week_costs }
-import ./rules/fixtures { months, over, stroke }
+import ./helpers {
+  choose_from_menu, open_plan, pick_season, saved_year, set_sun, verdict, wait_for_proposal,
+  week_costs,
+}
+import ./rules/fixtures { months, over, stroke, two_seasons }
 import ./rules/plan { Plan }
 import ./rules/presets { Preset }
 
@@ -120,4 +124,54 @@ test "the last season's windows can't be copied as this one's proposal" {
   tab.click("Copy the windows")
   expect (tab.copied() else "").replace(",", "")
     == tab.texts(css("{panel} :is(.window, .idle)")).join("\n").replace(",", "")
+}
+
+// Each of the things that the search depends on, and the ways to change it.
+type Change = season | amounts | battery | timer | undo | other_tab | start_again
+
+fn make(tab: BrowserTab, change: Change) {
+  match change {
+    :season => pick_season(tab, "Summer")
+    :amounts => set_sun(tab, "0.8")
+    :battery => {
+      tab.click("Edit Battery")
+      tab.type("Standby", "200")
+      tab.click("Save")
+    }
+    :timer => {
+      tab.click("Edit Timer")
+      tab.type("Windows it holds", "2")
+      tab.click("Save")
+    }
+    :undo => {
+      set_sun(tab, "0.8")
+      wait_for_schedules(tab)
+      tab.click("Undo")
+    }
+    :other_tab => tab.store(:local, "home-battery-hours", json.encode(plan.example()))
+    :start_again => choose_from_menu(tab, "Start again from the example")
+  }
+}
+
+test "after any change, Proposed windows is withheld for just as long as the verdict is" {
+  set_time_limit(120s)
+  change = Change.all[each(0..Change.all.size)]
+  tab = open_plan(two_seasons())
+  wait_for_schedules(tab)
+  tab.click(role(:tab, "Proposal"))
+  always(
+    () => is_working(tab) == withholds_windows(tab),
+    () => {
+      make(tab, change)
+      expect is_working(tab)
+      wait_for_proposal(tab)
+    },
+  )
+
+  // What it then lists is what a page that has only seen this plan and season lists.
+  listed = tab.texts(css("{panel} .window"))
+  tab.reload()
+  wait_for_proposal(tab)
+  tab.click(role(:tab, "Proposal"))
+  expect tab.texts(css("{panel} .window")) == listed and not listed.is_empty()
 }
