@@ -126,6 +126,7 @@ The full search is slow/full_search.stet, which the gate doesn't run. Its answer
 - Each tab has its own season on show, and keeps it through a reload. Removing a season shows the one that gets its months. If the season on show goes by an Undo or in another tab, the first is shown, and a dialog that was open on it closes.
 - When an Undo or a Redo shows another season in an open dialog, any amount that was waiting is dropped.
 - **Copy to all seasons** stops for a waiting amount, as Done does.
+- While a proposal is being worked out, Proposed windows says so, and has nothing to list, count or copy. Your own windows can always be copied.
 - The year's panel follows a stroke once it's finished. The schedules are worked out again when the amounts, the battery, the timer or the seasons' numbers of months change.
 - The note about the example home stays until the battery or some season's amounts are changed.
 - Choosing a currency changes the symbols, and converts nothing.

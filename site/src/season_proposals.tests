@@ -135,7 +135,7 @@ fn make(tab: BrowserTab, change: Change) {
     :amounts => set_sun(tab, "0.8")
     :battery => {
       tab.click("Edit Battery")
-      tab.type("Standby", "200")
+      tab.type("Standby (W)", "200")
       tab.click("Save")
     }
     :timer => {

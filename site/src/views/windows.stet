@@ -13,41 +13,47 @@ import ../wording
 import ./brushes { ModeIcon }
 
 pub view Windows() {
-  live has_too_many = shown.windows.size > saved.timer.window_count
-  live count = stated_count(shown.windows)
-
   <section class="panel" aria-labelledby="windows-title">
     <header>
       <h2 id="windows-title">
         if shown.side == :own { "Your windows" } else { "Proposed windows" }
       </h2>
-      <span class="badge window-count" class.danger={@has_too_many}>
-        match @count {
-          some(count) => "{count} of {saved.timer.window_count}"
-          none => "More than {max_windows}"
-        }
-      </span>
+      if shown.windows is some(windows) {
+        <span class="badge window-count" class.danger={are_too_many(windows)}>
+          match stated_count(windows) {
+            some(count) => "{count} of {saved.timer.window_count}"
+            none => "More than {max_windows}"
+          }
+        </span>
+      }
       <button
         class="ghost icon small"
         aria-label="Copy the windows"
         data-tip="Copy"
-        on.click={copy_windows(windows_text(shown.windows))}
+        disabled={shown.windows is none}
+        on.click={if shown.windows is some(windows) { copy_windows(windows_text(windows)) }}
       >
         <Icon name={icons.clipboard_copy}/>
       </button>
     </header>
-    <WindowList windows={shown.windows}/>
-    if @has_too_many {
-      <p class="misfit">
-        match @count {
-          some(count) => "That’s {count - saved.timer.window_count} more than your timer holds."
-          none => "That’s more than your timer holds."
-        }
-      </p>
+    if shown.windows is some(windows) {
+      <WindowList windows={windows}/>
+      if are_too_many(windows) {
+        <p class="misfit">
+          match stated_count(windows) {
+            some(count) => "That’s {count - saved.timer.window_count} more than your timer holds."
+            none => "That’s more than your timer holds."
+          }
+        </p>
+      }
+      if shown.side == :proposed { <CostByCount/> }
+    } else {
+      <p class="note">"Working out a proposal…"</p>
     }
-    if shown.side == :proposed and not proposer.is_searching { <CostByCount/> }
   </section>
 }
+
+fn are_too_many(windows: [Stroke]) -> Bool { windows.size > saved.timer.window_count }
 
 pub view WindowList(windows: [Stroke]) {
   if not windows.is_empty() {
