@@ -188,13 +188,15 @@ fn Search.try_every_daily_window(edit self, edit best: Candidate) {
 }
 
 // A Charge in the middle of another window cuts it up, and the timer may not hold the pieces. So
-// this also tries each Charge with the rest of its days cleared, or all that's before or after it.
+// this also tries each Charge with more cleared: its whole days, its times on every day, or all
+// that's before or after it.
 fn Search.make_room_to_charge(edit self, base: Painting, edit best: Candidate) {
   for period in copy @rates {
     charge = Stroke { mode: :charge, period }
     for room in [
       period,
       week.between(period.days, 0, 0),
+      Period { ..period, days: week.every_day },
       week.between(week.every_day, 0, period.end() % day_size),
       week.between(week.every_day, period.start, 0),
     ] {

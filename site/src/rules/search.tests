@@ -261,6 +261,15 @@ test "it charges in Sunday's free hours, though that leaves no window to supply 
   expect costs_found(home, holding_timer)[1] <= 209
 }
 
+test "it leaves a gap in every day's Supply, to charge in Tuesday's free hours" {
+  var home = example_with([:flat_price, :summer, :unpaid])
+  Series.price.set_period(edit home, week.between(week.only(1), 22, 26), 0)
+  home.battery.capacity = 13_500
+  by_hand = over(:hold, [stroke(:charge, 22, 26, days: week.only(1)), stroke(:supply, 26, 22)])
+  timer = Timer { ..holding_timer, can_cross_midnight: true }
+  expect pennies(home, by_hand) == 91 and costs_found(home, timer)[1] <= 91
+}
+
 test "with 40 W of standby and one daily window, it finds the short Charge that's best" {
   var home = plan.example().home(0)
   home.battery.standby_watts = 40
