@@ -201,7 +201,7 @@ fn Search.make_room_to_charge(edit self, base: Painting, edit best: Candidate) {
       week.between(week.every_day, period.start, 0),
     ] {
       cleared = @erased(base, Stroke { ..charge, period: room })
-      @try_best_of(cleared, [charge], best.score, edit best)
+      @try_best_of(cleared, [charge], best.score - best.windows.size * @worth, edit best)
     }
   }
 }
