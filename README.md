@@ -49,7 +49,7 @@ A plan has one to four seasons. Each has a name, some months, which needn't be a
 
 These must always hold.
 
-- With a standby of 0, every answer is as it was before there was one.
+- With a standby of 0, any painting's figures are as they were before there was one. A better search may still make proposals and schedules cheaper.
 - "No battery" is the same whatever your standby is.
 
 Standby is the power that the battery's own electronics use, a whole number from 0 to 200 W that all seasons share. The example, and a plan from before there was a standby, have 0.
@@ -89,18 +89,25 @@ No proof says that a proposal or a schedule is the cheapest possible. Each is on
 
 These are only tested.
 
-- **That the proposal is a good one.** The search may miss the cheapest painting. For two daily windows, it's set beside a full search on all 144 mixes of the examples, with the example's battery, on timers that supply or hold between windows and do or don't pass midnight. It's within 2p a week in 575 of those 576 cases, and 3p out in the other. It's also set beside every single daily window, for some of the examples on a timer that supplies. For three to five daily windows, on generated batteries and tariffs of six rates, it's within a penny a window of every setting that changes only when the price does. Otherwise it's only tested on a few cases that were worked out by hand, and never to lose to setting nothing. Where days differ, it has been seen to miss by £1.98 a week (REVIEWS.md). Its quick pricing is compared with the ledger on generated weeks.
-- **That the proposal is as good with a standby.** The search is the same, and prices the standby. In one trial of those 576 cases, all but one were within 2p at 40 W, and that one was 3p out. At 200 W, the one miss was 19p. With a single window and other capacities, it missed by over a penny in fewer than 1 case in 100, with or without a standby, and by up to 41p.
-- **That a standby of 0 changes no answer,** and that an older plan opens with 0. The tests from before there was a standby give the same figures, and so does the full search. Each half hour is also compared with a step-by-step model.
-- **That a painting for several seasons is a good one.** It comes from the same search, run for each group of seasons. On 12 drawn mixes of the examples, no single daily window is 2p a week better. In one trial of 120 such mixes against a full search for two daily windows, 115 were within a penny a week, and the worst was 10p out.
-- **Which season an Undo shows,** and that four seasons' schedules come in under 10 seconds on the example's timer. That took 2.4 seconds on four cores, and about 10 with 8 windows for any days, or 8 to 12 with a standby. With 8 windows and different amounts in every half hour, it took 25 to 44.
+- **That with one window and every day alike, no setting beats the proposal by over a penny a week.** The search tries them all, and tests check that on drawn batteries and amounts. Its quick pricing is compared with the ledger on generated weeks.
+- **That the proposal is a good one with other timers.** There the search may miss the cheapest painting, and **the worst miss that's known is 78p a week**.
+  - That's £12.76 where £11.98 is possible, on Half-hourly market, Out on weekdays, No panels and Unpaid. The battery has 27 kWh and 40 W of standby, and leaves the sun alone on Hold. The timer has six windows for weekdays or weekend, can't pass midnight, and holds between them.
+  - It was the worst of 5,000 drawn homes and timers, where a much slower search did over 10p better in 72, and over 50p better in 9. They were mixes of the examples, with standbys up to 100 W, and half had some free hours. Other homes may be missed by more.
+  - For two daily windows, it's set beside a full search on all 144 mixes of the examples, with the example's battery, on timers that supply or hold between windows and do or don't pass midnight. It's within 2p a week in 575 of those 576 cases, and 3p out in the other.
+  - For three to five daily windows, on generated batteries and tariffs of six rates, it's within a penny a window of every setting that changes only when the price does.
+  - With two or three windows for any days, and free hours on a drawn day, it's within a penny a window of giving that day over to a Charge in them.
+  - Otherwise it's only tested on a few cases that were worked out by hand, and never to lose to setting nothing.
+- **That a standby of 0 changes no painting's figures,** and that an older plan opens with 0. The tests from before there was a standby give the same figures, and so does the full search. Each half hour is also compared with a step-by-step model.
+- **Which texts From takes.** Tests build them from their parts, for every half hour and range, and paste into all four grids.
+- **That a painting for several seasons is a good one.** It comes from the same search, run for each group of seasons. On 12 drawn mixes of the examples, no single daily window is 2p a week better. In one trial of an earlier search, on 120 such mixes against a full search for two daily windows, 115 were within a penny a week, and the worst was 10p out.
+- **Which season an Undo shows,** and that four seasons' schedules come in under 10 seconds on the example's timer. That took about 2 seconds on four cores, and about 8 with 8 windows for any days. With 8 windows and different amounts in every half hour, it has taken from 13 to 44.
 - **That each window which the search suggests saves a penny a week.**
 - **The windows that are listed for a painting that no 8 windows could give.** They match the painting, but may not be the fewest.
 - **That a repeated painting settles into the week that's priced,** starting from empty.
 - **Joining empty and full half hours into marks and findings,** and which hours are the dearest.
-- **All that the page shows and does,** including that it hands the rules the right values. Page tests read back its figures, its drawings and what a refused entry is told, and try interrupted drags, damaged files, misplaced pastes, and a stray click or a second tab's save during an entry. They also check, on drawn cases, that Done loses no amount, that a save leaves other figures alone, and that the overlap warning matches the rows. test/built_page.py tries three refusals, a rounded paste, the search and the year's schedules in the built site.
+- **All that the page shows and does,** including that it hands the rules the right values. Page tests read back its figures, its drawings and what a refused entry is told, and try interrupted drags, damaged files, misplaced pastes, double clicks and taps that close a dialog or a menu, and a stray click or a second tab's save during an entry. They also check, on drawn cases, that Done loses no amount, that a save leaves other figures alone, that the overlap warning matches the rows, and that no proposed window shows while the search runs. test/built_page.py tries three refusals, a rounded paste, closing the list of Paint on, the search and the year's schedules in the built site.
 
-The full search is slow/full_search.stet, which the gate doesn't run. Its answers are kept in site/src/rules/cheapest_weeks.txt, so run it again if the examples or the battery's rules change.
+The full search is slow/full_search.stet, which the gate doesn't run. Its answers are kept in site/src/rules/cheapest_weeks.txt, so run it again if the examples or the battery's rules change. The trial of 5,000 homes is slow/drawn_homes.stet, which prints its worst misses with their windows. Run that again if the search changes.
 
 ## Smaller rules
 
