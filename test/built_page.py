@@ -1,7 +1,7 @@
 #!/usr/bin/env python3
 """Drives the built site in Chromium, for what the page tests can't show: that the build keeps the
-refusals' messages, that the search runs in a real worker, that the year's is quick enough, and that
-closing one of the browser's own lists doesn't paint."""
+refusals' messages, that the search runs in a real worker and without one, that the year's is quick
+enough, and that closing one of the browser's own lists doesn't paint."""
 import functools, http.server, json, os, shutil, signal, subprocess, sys, tempfile, threading, time
 
 # These run in the page.
@@ -27,6 +27,18 @@ const messages = () => texts("dialog :is([role=status], [role=alert], .field-err
 
 
 class Files(http.server.SimpleHTTPRequestHandler):
+    refuses_workers, workers_refused = False, 0
+
+    def do_GET(self):
+        if Files.refuses_workers and self.headers["Sec-Fetch-Dest"] == "worker":
+            Files.workers_refused += 1
+            return self.send_error(404)
+        super().do_GET()
+
+    def end_headers(self):
+        self.send_header("Cache-Control", "no-store")  # So a reload asks for the worker's script.
+        super().end_headers()
+
     def log_message(self, *_):
         pass
 
@@ -152,6 +164,22 @@ def check_year(page, standby):
         sys.exit(f"The schedules took {seconds:.1f} seconds.")
 
 
+def check_without_worker(page):
+    """A page that can't load the worker's script comes to the same proposal and schedules."""
+    page.do("click('More')", "click('Start again from the example')")
+    add_season(page, "Summer", "May June July August September", Solar="Summer")
+    figures = "texts('.proposed[aria-busy=false] .amount, .schedule strong')"
+    page.expect(figures, ["£358.63", "£343.24", "£343.24", "£1.10"])
+
+    Files.refuses_workers = True
+    page.do("window.isOld = true")
+    page.call("Page.reload")
+    page.expect("'isOld' in window", False)
+    page.expect(figures, ["£358.63", "£343.24", "£343.24", "£1.10"])
+    if not Files.workers_refused:
+        sys.exit("The page never asked for the worker's script.")
+
+
 def main():
     chromium = os.environ.get("CHROME_PATH") or shutil.which("chromium")
     if not chromium:
@@ -172,6 +200,7 @@ def main():
             check_select(page)
             for standby in (0, 200):
                 check_year(page, standby)
+            check_without_worker(page)
         finally:
             page.close()
 

@@ -16,6 +16,10 @@ const total_field = "kWh in an average day"
 
 fn is_open(tab: BrowserTab) -> Bool { tab.is_visible(css("dialog")) }
 
+fn reminders(tab: BrowserTab) -> List<Text> {
+  messages(tab).filter(text => text.contains("isn’t set"))
+}
+
 test "Done waits for a day's total to be set, and Escape drops it" {
   tab = open_plan(plain_plan([]))
   tab.click("Edit Household use")
@@ -115,7 +119,7 @@ fn play(tab: BrowserTab, series: Series, steps: [Step]) {
         before = saved_plan(tab)
         tab.click("Done")
         expect saved_plan(tab) == before and is_open(tab) == not waiting.is_empty()
-        expect messages(tab).filter(text => text.contains("isn’t set"))
+        expect reminders(tab)
           == waiting.map(form => Text(if form == :hours { hours_reminder } else { total_reminder }))
         if waiting.first() is some(form) { expect tab.is_focused(field_of(form, series)) }
       }
@@ -188,4 +192,46 @@ test "a total that was set waits again if it's then refused" {
   tab.click("Scale the week")
   tab.click("Done")
   expect is_open(tab) and messages(tab).last() == total_reminder
+}
+
+test "with all three amounts waiting, Done goes to each in turn" {
+  tab = test_tabs.open_tab("/")
+  tab.click("Edit Household use")
+  tab.click("Type or paste")
+  tab.press_in(css("[role=grid]"), "right")
+  tab.press("enter")
+  tab.type(css("[role=grid] input"), "26")
+  tab.type("kWh per half hour", "1")
+  tab.type(total_field, "10")
+  tab.click("Done")
+  expect reminders(tab) == [cell_reminder, hours_reminder, total_reminder]
+  expect tab.is_focused(css("[role=grid] input"))
+
+  tab.type(css("[role=grid] input"), "")
+  tab.click("Done")
+  expect reminders(tab) == [hours_reminder, total_reminder] and tab.is_focused("kWh per half hour")
+
+  tab.click("Set these hours")
+  tab.click("Done")
+  expect reminders(tab) == [total_reminder] and tab.is_focused(total_field)
+  expect tab.texts(css(".setup-card strong"))[1] == "17.8 kWh a day"
+
+  tab.click("Scale the week")
+  tab.click("Done")
+  expect not is_open(tab) and week_costs(tab)[0] == "£17.10"
+  expect tab.texts(css(".setup-card strong"))[1] == "10.0 kWh a day"
+}
+
+test "an amount that begins to wait again has no reminder until the next Done" {
+  tab = open_plan(plain_plan([]))
+  begin_cell(tab, "1100")
+  tab.type("pence per kWh", "30")
+  tab.click("Done")
+  tab.type("pence per kWh", "31")
+  expect reminders(tab) == [cell_reminder, hours_reminder]
+  tab.click("Set these hours")
+  tab.type("From", "15:00")
+  expect reminders(tab) == [cell_reminder]
+  for text in ["", "1200"] { tab.type(css("[role=grid] input"), text) }
+  expect reminders(tab).is_empty()
 }

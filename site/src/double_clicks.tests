@@ -1,6 +1,8 @@
 // A press that closes a dialog or a menu, and the one that follows it in a double click.
 import test_tabs { BrowserTab, css, wait }
-import ./helpers { point_at, surface, wait_for_proposal }
+import ./helpers {
+  add_season, choose_example, point_at, saved_year, season_tabs, surface, wait_for_proposal,
+}
 
 with test_tabs
 
@@ -65,6 +67,26 @@ test "a double click or tap on Cancel changes nothing, and a press a second late
   wait(850ms)
   press(tab, device, point)
   expect windows(tab).count(window => window.starts_with("Hold")) == 1
+}
+
+test "a double click or tap on Remove the season only removes it" {
+  set_time_limit(120s)
+  device = Device.all[each(0..2)]
+  tab = open_example(device)
+  add_season(tab, "Summer", [5, 6, 7, 8, 9])
+  wait(1s)
+  choose_example(tab, "Solar", "Summer")
+  wait(1s)
+  before = saved_year(tab)
+  _ = press_on(tab, device, "Remove")
+  point = press_on(tab, device, "Remove the season")
+  wait(150ms)
+  press(tab, device, point)
+  expect season_tabs(tab) == ["All year Jan–Dec"] and windows(tab) == untouched
+  expect not tab.is_visible(css("dialog"))
+  wait(1s)
+  tab.click("Undo")
+  expect saved_year(tab) == before
 }
 
 test "a click on the board that closes By times paints nothing" {

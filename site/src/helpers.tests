@@ -103,6 +103,12 @@ pub fn set_hours(tab: BrowserTab, days: Str, from: Str, until: Str, unit: Str, a
   tab.click("Set these hours")
 }
 
+pub fn choose_example(tab: BrowserTab, card: Str, example: Str) {
+  tab.click("Edit {card}")
+  tab.click(css(".presets button", text: example))
+  tab.click("Done")
+}
+
 pub fn saved_year(tab: BrowserTab) -> Plan {
   json.decode<Plan>(tab.stored(:local, "home-battery-hours") else "")
 }
