@@ -12,16 +12,16 @@ const max_bands = 8
 
 // The cheapest daily painting for one window, for two, and so on up to the number that the timer
 // holds. `starts` has the time at which each band begins, in order from midnight.
-pub fn cheapest_in_bands(pricer: Blend, timer: Timer, starts: [HalfHour]) -> List<Painting> {
+pub fn cheapest_in_bands(blend: Blend, timer: Timer, starts: [HalfHour]) -> List<Painting> {
   require starts.size <= max_bands and starts.first() == 0
 
   idle = painting.filled(timer.idle_mode)
-  var best = List.filled(timer.window_count, (pricer.cost(idle), idle))
+  var best = List.filled(timer.window_count, (blend.cost(idle), idle))
   for modes in every_choice(starts.size) {
     needed = windows_needed(timer, modes)
     if not 1 <= needed <= timer.window_count { continue }
     painting = daily(starts, modes)
-    cost = pricer.cost(painting)
+    cost = blend.cost(painting)
     for edit kept in best[needed - 1..] {
       if cost < kept.0 { kept = (cost, painting) }
     }

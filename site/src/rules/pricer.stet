@@ -109,3 +109,5 @@ pub fn Blend.new(shares: [Share]) -> Blend {
 pub fn Blend.cost(self, painting: Painting) -> Int {
   @parts.sum(((pricer, months)) => pricer.cost(painting) * months)
 }
+
+pub fn Blend.months(self) -> Int { @parts.sum(((_, months)) => months) }

@@ -1,12 +1,15 @@
 import random
-import ./battery { Battery }
+import ./battery { Battery, Mode }
 import ./fixtures { drawn_home, over, plain_home, plain_timer, stroke }
 import ./home { Conditions }
+import ./ledger { penny }
+import ./painting { Stroke, painted }
 import ./plan
 import ./presets { Preset }
 import ./pricer { Pricer }
 import ./proposal
 import ./series { Series }
+import ./week { HalfHour, Period, day_size, week_size }
 
 fn pennies(home: Home, painting: Painting) -> Int {
   ledger.pennies(ledger.follow(home, painting).cost)
@@ -46,7 +49,7 @@ test "no single daily window beats the one that it finds" {
     for start in 0..day_size {
       for end in 0..day_size {
         for mode in [Mode.charge, :hold] {
-          expect pricer.cost(over(:supply, [stroke(mode, start, end)])) >= found - window_worth
+          expect pricer.cost(over(:supply, [stroke(mode, start, end)])) >= found - penny
         }
       }
     }

@@ -11,6 +11,8 @@ pub type Length = Int where 1 <= it <= day_size
 // Which days are meant, from Monday to Sunday.
 pub type Days = [Bool; 7]
 
+pub const times_of_day: List<HalfHour> = List.filled_by(day_size, at => at)
+
 pub const every_day: Days = [true; 7]
 pub const weekdays: Days = [true, true, true, true, true, false, false]
 pub const weekend: Days = [false, false, false, false, false, true, true]
