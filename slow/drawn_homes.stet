@@ -51,13 +51,13 @@ fn drawn_home(edit rng: random.Rng) -> (Home, Text) {
   for series in Series.all {
     choices = Preset.all.filter(preset => preset.series == series)
     preset = choices[rng.below(choices.size)]
-    preset.apply(edit home)
+    preset.apply(edit home.week)
     story += "{preset.label}, "
   }
 
   if rng.below(2) == 0 {
     free = Period { days: week.only(rng.below(7)), start: rng.below(36), length: 2 + rng.below(11) }
-    Series.price.set_period(edit home, free, 0)
+    Series.price.set_period(edit home.week, free, 0)
     story += "free in {free}, "
   }
 

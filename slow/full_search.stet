@@ -30,7 +30,7 @@ fn main() {
 
 fn report(mix: [Preset], idle_mode: Mode) -> Text {
   var home = plan.example().home(0)
-  for preset in mix { preset.apply(edit home) }
+  for preset in mix { preset.apply(edit home.week) }
   (crossing, within_day) = cheapest(home, idle_mode)
   names = mix.map(preset => Text(preset.name)).join(" ")
   "{names} {idle_mode.name} {pennies(crossing)} {pennies(within_day)}"

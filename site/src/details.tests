@@ -11,7 +11,7 @@ with test_tabs
 // noon. The house takes 0.5, the battery draws 1 and stores 0.8, and 0.5 is sold.
 fn sunny_thursday() -> PlanV1 {
   var plan = plain_plan([stroke(:charge, 0, 8)])
-  Series.sun.set(edit plan.home, week.slot_at(3, 24), 2000)
+  Series.sun.set(edit plan.home.week, week.slot_at(3, 24), 2000)
   plan
 }
 

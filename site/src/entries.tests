@@ -40,7 +40,10 @@ test "typing over Monday's price keeps the Tuesday price that another tab has se
 // It differs from the plain plan in each field of the battery and the timer, and in every series.
 fn other_plan() -> PlanV1 {
   var plan = plain_plan([stroke(:charge, 0, 8)])
-  for preset in [Preset.flat_price, :home_by_day, :winter, :unpaid] { preset.apply(edit plan.home) }
+  for preset in [Preset.flat_price, :home_by_day, :winter, :unpaid] {
+    preset.apply(edit plan.home.week)
+  }
+
   plan.home.battery = Battery {
     capacity: 8000,
     reserve_percent: 5,

@@ -71,9 +71,9 @@ test "the proposal's list has its own warning, or none" {
   tab.close()
 
   (plan.home.battery.capacity, plan.home.battery.charge_watts) = (20_000, 1000)
-  Series.price.set_period(edit plan.home, week.between(week.every_day, 0, 0), 40_000)
+  Series.price.set_period(edit plan.home.week, week.between(week.every_day, 0, 0), 40_000)
   for window in cheap {
-    Series.price.set_period(edit plan.home, window.period, 10_000)
+    Series.price.set_period(edit plan.home.week, window.period, 10_000)
   }
 
   other = open_plan(plan)

@@ -76,7 +76,7 @@ test "in every grid, a paste sets the half hour that it names, or changes nothin
   set_time_limit(120s)
   series = Series.all[each(0..Series.all.size)]
   tab = open_grid(series.label)
-  var amounts = series.amounts(plan.example().home(0))
+  var amounts = series.amounts(plan.example().home(0).week)
   for index, join in joins {
     paste_at(tab, "19:30", "19:30\t{index + 10}\n20:00{join}{index + 11}")
     if index < 2 {
@@ -85,7 +85,7 @@ test "in every grid, a paste sets the half hour that it names, or changes nothin
       expect messages(tab) == refusal("20:00")
     }
 
-    expect series.amounts(saved_plan(tab).home) == amounts
+    expect series.amounts(saved_plan(tab).home.week) == amounts
   }
 }
 

@@ -116,9 +116,12 @@ test "a schedule's overlaps are marked, and copied with its dates" {
   (plan.timer.day_choice, plan.timer.window_count) = (:week_and_weekend, 2)
   (plan.battery.capacity, plan.battery.charge_watts) = (20_000, 1000)
   var winter = plan.home(0), summer = plan.home(1)
-  Series.price.set_period(edit winter, week.between(week.every_day, 0, 0), 40_000)
-  for window in cheap { Series.price.set_period(edit winter, window.period, 10_000) }
-  Series.price.set_period(edit summer, week.between(week.every_day, 0, 0), 20_000)
+  Series.price.set_period(edit winter.week, week.between(week.every_day, 0, 0), 40_000)
+  for window in cheap {
+    Series.price.set_period(edit winter.week, window.period, 10_000)
+  }
+
+  Series.price.set_period(edit summer.week, week.between(week.every_day, 0, 0), 20_000)
   plan.set_week(0, winter.week)
   plan.set_week(1, summer.week)
   plan.set_painting(0, over(:supply, cheap))

@@ -54,7 +54,7 @@ test "each dialog names its season, changes only that, and copies only its own a
     tab.click(button)
     for place in places {
       var home = plan.home(place)
-      preset.apply(edit home)
+      preset.apply(edit home.week)
       plan.set_week(place, home.week)
     }
 

@@ -13,7 +13,7 @@ with test_tabs
 
 fn apply(edit year: Plan, place: Int, presets: [Preset]) {
   var home = year.home(place)
-  for preset in presets { preset.apply(edit home) }
+  for preset in presets { preset.apply(edit home.week) }
   year.set_week(place, home.week)
 }
 

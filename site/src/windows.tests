@@ -46,9 +46,9 @@ test "the cheapest week found with two windows is hers, when it beats the search
   cheap = [stroke(:charge, 47, 11), stroke(:charge, 11, 16, days: week.weekend)]
   var plan = plain_plan(cheap)
   (plan.timer.day_choice, plan.home.battery.capacity) = (:week_and_weekend, 20_000)
-  Series.price.set_period(edit plan.home, week.between(week.every_day, 0, 0), 40_000)
+  Series.price.set_period(edit plan.home.week, week.between(week.every_day, 0, 0), 40_000)
   for window in cheap {
-    Series.price.set_period(edit plan.home, window.period, 10_000)
+    Series.price.set_period(edit plan.home.week, window.period, 10_000)
   }
 
   tab = open_plan(plan)

@@ -38,7 +38,7 @@ pub fn drawn_home(edit rng: random.Rng) -> Home {
   var home = plan.example().home(0)
   for series in Series.all {
     choices = Preset.all.filter(preset => preset.series == series)
-    choices[rng.below(choices.size)].apply(edit home)
+    choices[rng.below(choices.size)].apply(edit home.week)
   }
 
   home.battery.capacity = 2000 + rng.below(25_000)
@@ -83,7 +83,7 @@ pub fn one_season() -> PlanV1 {
 pub fn add_sunny_season(edit plan: Plan, name: Str, numbers: [Int], sun: Int) {
   plan.add_season(0, name, months(numbers))
   var home = plan.home(0)
-  Series.sun.set_period(edit home, week.between(week.every_day, 20, 30), sun)
+  Series.sun.set_period(edit home.week, week.between(week.every_day, 20, 30), sun)
   plan.set_week(plan.seasons.size - 1, home.week)
 }
 

@@ -11,4 +11,6 @@ pub type Price = Int where -max_price <= it <= max_price
 // One half hour of a typical week.
 pub data Conditions is Json { use: Energy, sun: Energy, price: Price, export_price: Price }
 
-pub data Home is Json { battery: Battery, week: [Conditions; week_size] }
+pub type TypicalWeek = [Conditions; week_size]
+
+pub data Home is Json { battery: Battery, week: TypicalWeek }

@@ -2,7 +2,7 @@
 import json { Json }
 import unicode
 import ./battery { Battery }
-import ./home { Conditions, Home }
+import ./home { Conditions, Home, TypicalWeek }
 import ./painting { Painting, Stroke }
 import ./presets { Preset }
 import ./season {
@@ -81,12 +81,12 @@ spec fn Plan.only_differs_at(self, place: Place, before: Plan) -> Bool {
 }
 
 // allow(slow-guard): there are four names at most to compare.
-pub fn Plan.set_week(edit self, place: Place, half_hours: [Conditions; week_size]) {
+pub fn Plan.set_week(edit self, place: Place, typical: TypicalWeek) {
   require place < @seasons.size
-  claim @seasons[place] == Season { ..(old @seasons)[place], week: half_hours }
+  claim @seasons[place] == Season { ..(old @seasons)[place], week: typical }
   claim @only_differs_at(place, old self)
 
-  @seasons[place].week = half_hours
+  @seasons[place].week = typical
 }
 
 // allow(slow-guard): there are four names at most to compare.
@@ -128,12 +128,8 @@ pub fn Plan.copy_to_all(edit self, series: Series, source: Place) {
     }
   }
 
-  from = @home(source)
-  seasons = @seasons.map(each => Season {
-    ..each,
-    week: series.copied(from, Home { ..from, week: each.week }).week,
-  })
-
+  from = @seasons[source].week
+  seasons = @seasons.map(each => Season { ..each, week: series.copied(from, each.week) })
   self = Plan { ..self, seasons }
 }
 
@@ -293,7 +289,10 @@ pub fn example() -> Plan {
 
   nothing = Conditions { use: 0, sun: 0, price: 0, export_price: 0 }
   var home = Home { battery, week: [nothing; week_size] }
-  for preset in [Preset.three_rates, :out_by_day, :autumn, :low_export] { preset.apply(edit home) }
+  for preset in [Preset.three_rates, :out_by_day, :autumn, :low_export] {
+    preset.apply(edit home.week)
+  }
+
   night = Stroke { mode: :charge, period: week.between(week.every_day, 1, 11) }
   Plan.all_year(PlanV1 {
     home,
@@ -310,10 +309,10 @@ pub fn example() -> Plan {
 
 test "a preset replaces the one before it, and leaves the other series alone" (preset: Preset) {
   var home = example().home(0)
-  preset.apply(edit home)
-  expect Preset.all.filter(other => other.series == preset.series and other.is_applied(home))
+  preset.apply(edit home.week)
+  expect Preset.all.filter(other => other.series == preset.series and other.is_applied(home.week))
     == [preset]
-  expect Preset.all.count(other => other.is_applied(home)) == 4
+  expect Preset.all.count(other => other.is_applied(home.week)) == 4
 }
 
 expect json.try_decode<Plan>(json.encode(example())) == example()

@@ -1,6 +1,6 @@
 // Made-up but lifelike weeks to start from.
 import math { pi }
-import ./home { Home }
+import ./home { TypicalWeek }
 import ./series { Series }
 import ./week { Day, HalfHour, day_size }
 
@@ -48,18 +48,18 @@ const market_shifts = [20, 45, 0, -60, 10, -40, -140]
 // The percentage of a clear day's sun that gets through the clouds.
 const clearness = [70, 35, 25, 85, 45, 100, 60]
 
-pub fn Preset.apply(self, edit home: Home) {
+pub fn Preset.apply(self, edit typical: TypicalWeek) {
   for day in 0..7 {
     for half_hour in 0..day_size {
-      @series.set(edit home, week.slot_at(day, half_hour), @amount(day, half_hour))
+      @series.set(edit typical, week.slot_at(day, half_hour), @amount(day, half_hour))
     }
   }
 }
 
-pub fn Preset.is_applied(self, home: Home) -> Bool {
-  var applied = home
+pub fn Preset.is_applied(self, typical: TypicalWeek) -> Bool {
+  var applied = typical
   @apply(edit applied)
-  applied == home
+  applied == typical
 }
 
 fn Preset.amount(self, day: Day, at: HalfHour) -> Int {

@@ -26,13 +26,13 @@ test "it charges at night and keeps the charge for the evening" (idle_mode: time
 
 test "with flat prices and no sun, it sets no window" {
   var home = plain_home()
-  Preset.flat_price.apply(edit home)
+  Preset.flat_price.apply(edit home.week)
   expect cheapest_paintings(home, plain_timer).last() == over(:supply, [])
 }
 
 test "it gives a single free half hour a window, if the timer can name the day" {
   var home = plain_home()
-  Preset.flat_price.apply(edit home)
+  Preset.flat_price.apply(edit home.week)
   home.week[week.slot_at(2, 27)].price = 0
   timer = Timer { ..plain_timer, day_choice: :any_days }
   expect cheapest_paintings(home, timer).last()
@@ -43,7 +43,7 @@ test "no single daily window beats the one that it finds" {
   timer = Timer { ..plain_timer, window_count: 1 }
   for preset in Preset.all {
     var home = plan.example().home(0)
-    preset.apply(edit home)
+    preset.apply(edit home.week)
     pricer = Pricer(home)
     found = pricer.cost(cheapest_paintings(home, timer)[0])
     for start in 0..day_size {
@@ -58,7 +58,7 @@ test "no single daily window beats the one that it finds" {
 
 test "with a market's prices in summer, it charges briefly at night and again after noon" {
   var home = plan.example().home(0)
-  for preset in [Preset.half_hourly, :summer] { preset.apply(edit home) }
+  for preset in [Preset.half_hourly, :summer] { preset.apply(edit home.week) }
   best = cheapest_paintings(home, plain_timer)[1]
   expect plain_timer.stretches(best) == [stroke(:charge, 6, 8), stroke(:charge, 26, 29)]
   expect pennies(home, best) == 141
@@ -74,7 +74,7 @@ test "for every mix of the examples, two daily windows do as well as a full sear
     words = line.words().list()
     var home = plan.example().home(0)
     for name in words[..4] {
-      (Preset.from_name(name) else panic("no such example")).apply(edit home)
+      (Preset.from_name(name) else panic("no such example")).apply(edit home.week)
     }
 
     idle_mode = Mode.from_name(words[4]) else panic("no such mode")
@@ -98,7 +98,7 @@ test "for every mix of the examples, two daily windows do as well as a full sear
 
 test "each painting fits its number of windows, and another window never costs more" {
   var home = plan.example().home(0)
-  Preset.half_hourly.apply(edit home)
+  Preset.half_hourly.apply(edit home.week)
   timer = Timer {
     window_count: 4,
     day_choice: :any_days,
@@ -140,10 +140,10 @@ test "for any battery and prices, what's found fits and is no dearer than settin
 
 test "on a heat pump's tariff, a timer that holds gets both of the night's cheap spells" {
   var home = plan.example().home(0)
-  for preset in [Preset.heat_pump, :no_panels] { preset.apply(edit home) }
+  for preset in [Preset.heat_pump, :no_panels] { preset.apply(edit home.week) }
   (home.battery.capacity, home.battery.charge_watts) = (27_000, 5000)
   for (from, until, price) in [(0, 0, 27), (8, 14, 13), (26, 32, 13), (32, 38, 40), (44, 0, 13)] {
-    Series.price.set_period(edit home, week.between(week.every_day, from, until), price * 1000)
+    Series.price.set_period(edit home.week, week.between(week.every_day, from, until), price * 1000)
   }
 
   timer = Timer { ..plain_timer, window_count: 3, idle_mode: :hold }
@@ -156,14 +156,14 @@ type Several = Int where 3 <= it <= 5
 // A day of six spells that are cheap and dear by turns, and a battery of an ordinary size.
 fn home_with_six_rates(seed: u32) -> Home {
   var rng = random.new(seed), home = plan.example().home(0)
-  Preset.heat_pump.apply(edit home)
+  Preset.heat_pump.apply(edit home.week)
   home.battery.capacity = 2000 + rng.below(25_000)
   home.battery.charge_watts = 1000 + rng.below(4000)
   starts = List.filled_by(6, index => HalfHour(index * 8 + rng.below(8)))
   for index, start in starts {
     period = week.between(week.every_day, start, starts[(index + 1) % 6])
     price = if index % 2 == 0 { 5000 + rng.below(10_000) } else { 20_000 + rng.below(25_000) }
-    Series.price.set_period(edit home, period, price)
+    Series.price.set_period(edit home.week, period, price)
   }
 
   home
@@ -211,7 +211,7 @@ fn pointless_windows(home: Home, timer: Timer, painting: Painting) -> List<Strok
 test "in a summer of unpaid exports, she isn't asked to set a window for half a penny" {
   example = plan.example()
   var home = example.home(0)
-  for preset in [Preset.summer, :unpaid] { preset.apply(edit home) }
+  for preset in [Preset.summer, :unpaid] { preset.apply(edit home.week) }
   found = cheapest_paintings(home, example.timer)
   proposed = proposal.propose(home, example.timer, example.seasons[0].painting, found)
   expect pointless_windows(home, example.timer, proposed.painting) == []
@@ -224,7 +224,7 @@ test "in any summer of the examples, every window that it finds saves a penny a 
 ) {
   set_time_limit(120s)
   var home = plan.example().home(0)
-  for preset in presets + [Preset.summer] { preset.apply(edit home) }
+  for preset in presets + [Preset.summer] { preset.apply(edit home.week) }
   for painting in cheapest_paintings(home, timer) {
     expect pointless_windows(home, timer, painting) == []
   }
@@ -243,7 +243,7 @@ test "with no window left to supply in, it still charges at night to pay for its
 
 fn example_with(presets: [Preset]) -> Home {
   var home = plan.example().home(0)
-  for preset in presets { preset.apply(edit home) }
+  for preset in presets { preset.apply(edit home.week) }
   home
 }
 
@@ -256,7 +256,7 @@ const holding_timer = Timer {
 
 test "it charges in Sunday's free hours, though that leaves no window to supply on Sunday" {
   var home = example_with([:flat_price, :home_by_day, :summer, :high_export])
-  Series.price.set_period(edit home, week.between(week.only(6), 22, 32), 0)
+  Series.price.set_period(edit home.week, week.between(week.only(6), 22, 32), 0)
   edit battery = home.battery
   (battery.capacity, battery.standby_watts) = (27_000, 100)
   (battery.charge_watts, battery.supply_watts) = (5000, 5000)
@@ -266,7 +266,7 @@ test "it charges in Sunday's free hours, though that leaves no window to supply 
 
 test "it leaves a gap in every day's Supply, to charge in Tuesday's free hours" {
   var home = example_with([:flat_price, :summer, :unpaid])
-  Series.price.set_period(edit home, week.between(week.only(1), 22, 26), 0)
+  Series.price.set_period(edit home.week, week.between(week.only(1), 22, 26), 0)
   home.battery.capacity = 13_500
   by_hand = over(:hold, [stroke(:charge, 22, 26, days: week.only(1)), stroke(:supply, 26, 22)])
   timer = Timer { ..holding_timer, can_cross_midnight: true }
@@ -336,7 +336,7 @@ test "on any day with free hours, it does as well as keeping that day for a Char
   set_time_limit(120s)
   var rng = random.new(seed), home = drawn_home(edit rng)
   free = Period { days: week.only(rng.below(7)), start: rng.below(36), length: 2 + rng.below(11) }
-  Series.price.set_period(edit home, free, 0)
+  Series.price.set_period(edit home.week, free, 0)
   timer = Timer { window_count: 3, day_choice: :any_days, can_cross_midnight, idle_mode }
   found = cheapest_paintings(home, timer)
   for fewer in 1..3 {

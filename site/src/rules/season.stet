@@ -1,9 +1,8 @@
 // A part of the year that has a typical week of its own.
 import json { Json }
 import unicode
-import ./home { Conditions }
+import ./home { TypicalWeek }
 import ./painting { Painting }
-import ./week { week_size }
 
 pub const max_seasons = 4
 pub const max_name_length = 20
@@ -23,12 +22,7 @@ pub type Calendar = [Place; 12]
 pub type Name = Text where is_name(it)
 
 // The id stays with a season when it's renamed, or when one before it is removed.
-pub data Season is Json {
-  key id: Int,
-  name: Name,
-  week: [Conditions; week_size],
-  painting: Painting,
-}
+pub data Season is Json { key id: Int, name: Name, week: TypicalWeek, painting: Painting }
 
 // Why an edit to the seasons wasn't made. The text is the name of the season that's in the way.
 pub type Refusal =

@@ -1,6 +1,6 @@
 // The four things that vary through the week, and the ways to change one of them.
 import ./battery { max_half_hour_energy }
-import ./home { Conditions, Home, max_price }
+import ./home { Conditions, TypicalWeek, max_price }
 import ./week { Period, Slot, week_size }
 
 // Each is counted in thousandths: of a kilowatt-hour, or of a penny for one.
@@ -30,59 +30,58 @@ pub fn Series.at(self, now: Conditions) -> Int {
   }
 }
 
-pub fn Series.amounts(self, home: Home) -> List<Int> { home.week.map(now => @at(now)) }
+pub fn Series.amounts(self, typical: TypicalWeek) -> List<Int> { typical.map(now => @at(now)) }
 
-pub fn Series.set(self, edit home: Home, slot: Slot, amount: Int) {
+pub fn Series.set(self, edit typical: TypicalWeek, slot: Slot, amount: Int) {
   require @allows(amount)
-  claim @at(home.week[slot]) == amount and home.battery == old home.battery
+  claim @at(typical[slot]) == amount
   claim every other: Series {
     every at in 0..week_size {
-      (other == self and at == slot) or other.at(home.week[at]) == other.at((old home).week[at])
+      (other == self and at == slot) or other.at(typical[at]) == other.at((old typical)[at])
     }
   }
 
   match self {
-    :price => home.week[slot].price = amount
-    :use => home.week[slot].use = amount
-    :sun => home.week[slot].sun = amount
-    :export_price => home.week[slot].export_price = amount
+    :price => typical[slot].price = amount
+    :use => typical[slot].use = amount
+    :sun => typical[slot].sun = amount
+    :export_price => typical[slot].export_price = amount
   }
 }
 
-pub fn Series.set_period(self, edit home: Home, period: Period, amount: Int) {
+pub fn Series.set_period(self, edit typical: TypicalWeek, period: Period, amount: Int) {
   require @allows(amount)
 
   for slot in 0..week_size {
-    if period.covers(slot) { @set(edit home, slot, amount) }
+    if period.covers(slot) { @set(edit typical, slot, amount) }
   }
 }
 
-// `onto`, with this series' amounts taken from another home.
-pub fn Series.copied(self, from: Home, onto: Home) -> Home {
+// `onto`, with this series' amounts taken from another week.
+pub fn Series.copied(self, from: TypicalWeek, onto: TypicalWeek) -> TypicalWeek {
   claim every other: Series {
     every slot in 0..week_size {
-      other.at(result.week[slot])
-        == other.at(if other == self { from.week[slot] } else { onto.week[slot] })
+      other.at(result[slot]) == other.at(if other == self { from[slot] } else { onto[slot] })
     }
   }
 
-  var home = copy onto
-  for slot in 0..week_size { @set(edit home, slot, @at(from.week[slot])) }
-  home
+  var typical = copy onto
+  for slot in 0..week_size { @set(edit typical, slot, @at(from[slot])) }
+  typical
 }
 
 pub type ScaleRefusal = no_shape | too_large
 
 // Stretches the week's shape until it adds up to exactly `total`. A refusal changes nothing.
-pub fn Series.scale(self, edit home: Home, total: Int) {
+pub fn Series.scale(self, edit typical: TypicalWeek, total: Int) {
   require not @is_price and total >= 0
-  spec before = @amounts(old home)
-  claim if fails { identical(home, old home) } else { @amounts(home).sum() == total }
+  spec before = @amounts(old typical)
+  claim if fails { identical(typical, old typical) } else { @amounts(typical).sum() == total }
 
   // Each half hour gets its share of the total, to within a watt-hour.
   claim if succeeds and total > 0 {
     every slot in 0..week_size {
-      (@at(home.week[slot]) * before.sum() - before[slot] * total).abs() < before.sum()
+      (@at(typical[slot]) * before.sum() - before[slot] * total).abs() < before.sum()
     }
   }
 
@@ -93,7 +92,7 @@ pub fn Series.scale(self, edit home: Home, total: Int) {
       or any amount in before { amount * total > @highest() * before.sum() }
   }
 
-  amounts = @amounts(home)
+  amounts = @amounts(typical)
   old_total = amounts.sum()
   if old_total == 0 and total > 0 { fail ScaleRefusal.no_shape }
   if total > week_size * @highest() { fail ScaleRefusal.too_large }
@@ -115,10 +114,10 @@ pub fn Series.scale(self, edit home: Home, total: Int) {
 
   if not scaled.all(amount => @allows(amount)) { fail ScaleRefusal.too_large }
   for slot, amount in scaled {
-    invariant every past in 0..slot { @at(home.week[past]) == scaled[past] }
+    invariant every past in 0..slot { @at(typical[past]) == scaled[past] }
 
-    @set(edit home, slot, amount)
+    @set(edit typical, slot, amount)
   }
 
-  prove @amounts(home) == scaled
+  prove @amounts(typical) == scaled
 }

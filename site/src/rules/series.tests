@@ -3,7 +3,7 @@ import ./week
 
 test "setting a period changes only that series in those half hours" (series: Series) {
   var home = plain_home()
-  series.set_period(edit home, week.between(week.weekend, 47, 1), 777)
+  series.set_period(edit home.week, week.between(week.weekend, 47, 1), 777)
   changed = List
     .filled_by(week_size, slot => slot)
     .filter(slot => home.week[slot] != plain_home().week[slot])
@@ -14,17 +14,17 @@ test "setting a period changes only that series in those half hours" (series: Se
 test "scaling reaches the total exactly, and keeps the shape" (total: u16) {
   var home = plain_home()
   home.week[5].use = 0
-  Series.use.scale(edit home, total)
-  expect Series.use.amounts(home).sum() == total
+  Series.use.scale(edit home.week, total)
+  expect Series.use.amounts(home.week).sum() == total
   expect home.week[5].use == 0
 }
 
 test "a week of nothing can't be scaled up, and nor can a half hour pass its limit" {
   var home = plain_home()
-  expect Series.sun.scale(edit home, 1000) fails :no_shape
-  Series.sun.scale(edit home, 0)
+  expect Series.sun.scale(edit home.week, 1000) fails :no_shape
+  Series.sun.scale(edit home.week, 0)
   home.week[24].sun = 1
-  expect Series.sun.scale(edit home, 25_001) fails :too_large
-  expect Series.sun.scale(edit home, Int.max_value()) fails :too_large
+  expect Series.sun.scale(edit home.week, 25_001) fails :too_large
+  expect Series.sun.scale(edit home.week, Int.max_value()) fails :too_large
   expect home.week[24].sun == 1
 }

@@ -1,5 +1,5 @@
 // A line that's being drawn over one day of a series.
-import ./home { Home }
+import ./home { TypicalWeek }
 import ./series { Series }
 import ./week { Days, HalfHour, day_size }
 
@@ -24,11 +24,11 @@ pub fn Sketch.draw_to(edit self, at: HalfHour, amount: Int) {
 
 pub fn Sketch.amount_at(self, at: HalfHour) -> Int? { @amounts[at] }
 
-pub fn Sketch.apply(self, edit home: Home, series: Series, days: Days) {
+pub fn Sketch.apply(self, edit typical: TypicalWeek, series: Series, days: Days) {
   for day in 0..7 {
     for at in 0..day_size {
       if days[day] and @amounts[at] is some(amount) {
-        series.set(edit home, week.slot_at(day, at), amount)
+        series.set(edit typical, week.slot_at(day, at), amount)
       }
     }
   }

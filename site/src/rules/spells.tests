@@ -24,7 +24,7 @@ test "holding an empty or a full battery is no spell, and nor is filling just in
 test "only the top of a day's prices is dear, and a flat day has no dear hours" {
   var home = plain_home()
   expect [0, 8, 31, 32, 39, 40].filter(slot => is_dear(home, slot)) == [32, 39]
-  Preset.flat_price.apply(edit home)
+  Preset.flat_price.apply(edit home.week)
   expect not is_dear(home, 32)
 }
 
@@ -40,7 +40,7 @@ test "the spells are just the half hours in which the battery stood still at a l
   strokes: List<Stroke>,
 ) {
   var home = plan.example().home(0)
-  for preset in presets { preset.apply(edit home) }
+  for preset in presets { preset.apply(edit home.week) }
   painting = over(background, strokes)
   followed = ledger.follow(home, painting)
   var marks: List<Limit?> = List.filled(week_size, none)
@@ -68,7 +68,7 @@ test "she never starts to buy dear power for an empty battery before the time th
   strokes: [Stroke; 3],
 ) {
   var home = plain_home()
-  for preset in presets { preset.apply(edit home) }
+  for preset in presets { preset.apply(edit home.week) }
   painting = over(:supply, strokes)
   followed = ledger.follow(home, painting)
   told = findings(home, followed, find_spells(home, painting, followed))
@@ -92,7 +92,7 @@ test "she never starts to buy dear power for an empty battery before the time th
 
 test "dear hours that run on past midnight don't make an evening's spell begin at 00:00" {
   var home = plain_home()
-  Series.price.set_period(edit home, week.between(week.every_day, 32, 1), 40_000)
+  Series.price.set_period(edit home.week, week.between(week.every_day, 32, 1), 40_000)
   painting = over(:supply, [stroke(:charge, 1, 32)])
   followed = ledger.follow(home, painting)
   expect findings(home, followed, find_spells(home, painting, followed))[0].earliest == 40
@@ -115,7 +115,7 @@ test "sun that only makes up for standby isn't sun to spare" {
   sun = each(0..40)
   var home = home_with_standby(40)
   home.battery.stores_sun_on_hold = true
-  Series.sun.set_period(edit home, week.between(week.every_day, 20, 21), 500 + sun)
+  Series.sun.set_period(edit home.week, week.between(week.every_day, 20, 21), 500 + sun)
 
   // It's full at 10:00. Of 27 spare watt-hours it could store 21, which is one more than it uses.
   found = monday(home, over(:hold, [stroke(:charge, 0, 20)]))
@@ -130,7 +130,7 @@ test "whatever the standby, a mark is only made where the battery lets her down"
 ) {
   var home = plan.example().home(0)
   home.battery.standby_watts = watts
-  for preset in presets { preset.apply(edit home) }
+  for preset in presets { preset.apply(edit home.week) }
   painting = over(background, strokes)
   followed = ledger.follow(home, painting)
   for spell in find_spells(home, painting, followed) {

@@ -27,7 +27,7 @@ fn mixed_shares(seed: Int) -> List<Share> {
     var home = plan.example().home(0)
     for series in Series.all {
       choices = Preset.all.filter(preset => preset.series == series)
-      choices[rng.below(choices.size)].apply(edit home)
+      choices[rng.below(choices.size)].apply(edit home.week)
     }
 
     Share { home, months: 1 + rng.below(3) }

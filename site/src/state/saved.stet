@@ -1,7 +1,7 @@
 // The owner's plan, which is kept in the browser, and the steps that can be undone.
 import storage
 import extra/undo { History }
-import ../rules/home { Home }
+import ../rules/home { TypicalWeek }
 import ../rules/painting { Painting }
 import ../rules/plan { Plan, example }
 import ../rules/season { Months, Place, Refusal }
@@ -54,11 +54,11 @@ pub fn change<E>(make_change: fn(edit Plan) fails E) fails E {
   @store.set(next)
 }
 
-// Changes the amounts of the season on show. The battery is the plan's, and isn't changed here.
-pub fn change_amounts<E>(make_change: fn(edit Home) fails E) fails E {
-  var next = copy @home
+// Changes the amounts of the season on show.
+pub fn change_amounts<E>(make_change: fn(edit TypicalWeek) fails E) fails E {
+  var next = copy @home.week
   make_change(edit next)
-  change(plan => plan.set_week(@place, next.week))
+  change(plan => plan.set_week(@place, next))
 }
 
 pub fn repaint(painting: Painting) { change(plan => plan.set_painting(@place, painting)) }

@@ -17,7 +17,7 @@ pub view SeriesChart(series: Series) {
 
   // The pointer that's drawing, and its line. The scale follows what's saved, so it keeps still.
   var drawing: (Int, Sketch)? = none
-  live amounts = series.amounts(saved.home)
+  live amounts = series.amounts(saved.home.week)
   live scale = scale_for(series, @amounts)
   live bars =
     List.filled_by(day_size, at => @drawing?.1.amount_at(at) else @amounts[week.slot_at(@day, at)])
@@ -38,7 +38,7 @@ pub view SeriesChart(series: Series) {
     if @drawing?.0 != event.id { return }
     (_, sketch) = @drawing.take() else return
     if is_finished {
-      saved.change_amounts(home => sketch.apply(edit home, series, @reach.days(@day, @day)))
+      saved.change_amounts(typical => sketch.apply(edit typical, series, @reach.days(@day, @day)))
     }
   }
 

@@ -21,7 +21,7 @@ pub view SeriesEditor(series: Series, on.done) {
   live hours = entry("hours")
   live total = entry("total")
   live is_shared =
-    saved.plan.homes().all(home => series.amounts(home) == series.amounts(saved.home))
+    saved.plan.seasons.all(each => series.amounts(each.week) == series.amounts(saved.home.week))
 
   // Takes her to the first amount that's waiting, and says whether there is one.
   fn stop_for_waiting() -> Bool {
@@ -60,8 +60,8 @@ pub view SeriesEditor(series: Series, on.done) {
     for preset in Preset.all if preset.series == series {
       <button
         class="small"
-        aria-pressed={preset.is_applied(saved.home)}
-        on.click={saved.change_amounts(home => preset.apply(edit home))}
+        aria-pressed={preset.is_applied(saved.home.week)}
+        on.click={saved.change_amounts(typical => preset.apply(edit typical))}
       >
         {preset.label}
       </button>

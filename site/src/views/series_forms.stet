@@ -19,7 +19,7 @@ pub view PeriodForm(series: Series, entry: entry) {
 
   fn submit(amount: F64?) {
     if entry.thousandths(amount) is some(entered) and series.allows(entered) {
-      saved.change_amounts(home => series.set_period(edit home, @choice.period(), entered))
+      saved.change_amounts(typical => series.set_period(edit typical, @choice.period(), entered))
       @problem = ""
       entry.mark_set()
     } else {
@@ -59,7 +59,7 @@ pub view ScaleForm(series: Series, entry: entry) {
 
     @problem = ""
     total = watt_hours.checked_mul(7) else Int.max_value()
-    saved.change_amounts(home => series.scale(edit home, total)) catch refusal {
+    saved.change_amounts(typical => series.scale(edit typical, total)) catch refusal {
       @problem = match refusal {
         :no_shape => "There’s nothing to scale yet. Start from an example, or set some hours."
         :too_large =>

@@ -119,7 +119,7 @@ fn columns() -> List<data_table.Column> {
 
 // The grid's state, which the dialog holds so that Done can see a cell that's still open.
 pub helper sheet(series: Series) {
-  live amounts = series.amounts(saved.home)
+  live amounts = series.amounts(saved.home.week)
   live rows = List.filled_by(day_size, at => Row(series, language.has_decimal_comma, @amounts, at))
   pub live table = data_table.table(@rows, row => "{row.at}", columns(), is_paged: false)
 
@@ -166,11 +166,11 @@ pub view SeriesGrid(series: Series, sheet: sheet) {
 
 // The rest of an edited row may be out of date, if another tab has changed it meanwhile.
 fn save(series: Series, changes: [grid.Edit<Row>]) {
-  saved.change_amounts(home => {
+  saved.change_amounts(typical => {
     for change in changes {
       for day, amount in change.after.amounts() {
         if change.fields.has(day_fields[day]) {
-          series.set(edit home, week.slot_at(day, change.after.at), amount)
+          series.set(edit typical, week.slot_at(day, change.after.at), amount)
         }
       }
     }

@@ -70,7 +70,7 @@ pub view Setup() {
 }
 
 fn summarize(series: Series) -> Text {
-  amounts = series.amounts(saved.home)
+  amounts = series.amounts(saved.home.week)
   if not series.is_price { return "{wording.kwh(amounts.sum() / 7)} a day" }
   (lowest, highest) = (amounts.min() else 0, amounts.max() else 0)
   if lowest == highest {
@@ -82,7 +82,7 @@ fn summarize(series: Series) -> Text {
 
 // The shape of an average day.
 view Sparkline(series: Series) {
-  live amounts = series.amounts(saved.home)
+  live amounts = series.amounts(saved.home.week)
   live totals = List.filled_by(day_size, at => @amounts.chunks(day_size).list().sum(day => day[at]))
   live top = max(@totals.max() else 0, 1)
   live steps = List.filled_by(day_size, at => "{at},{-@totals[at]} {at + 1},{-@totals[at]}")
