@@ -1,7 +1,8 @@
 // How an amount is read, in the grid and in the forms below it.
 import random
 import test_tabs { BrowserTab, css }
-import ./helpers { messages, open_plan, plain_plan, saved_plan, set_hours, week_costs }
+import ./helpers { messages, open_plan, saved_home, saved_plan, set_hours, week_costs }
+import ./rules/fixtures { plain_plan }
 
 with test_tabs
 
@@ -44,7 +45,7 @@ test "the forms round an amount, and then check its range" {
   for (daily, watt_hours) in [("12.0005", 12_001), ("-0.0004", 0)] {
     tab.type("kWh in an average day", daily)
     tab.click("Scale the week")
-    expect saved_plan(tab).home.week.sum(now => now.use) == 7 * watt_hours
+    expect saved_home(tab).week.sum(now => now.use) == 7 * watt_hours
   }
 }
 
@@ -87,11 +88,11 @@ fn Way.enter(self, tab: BrowserTab, text: Str) -> Int {
     :daily_total => {
       tab.type("kWh in an average day", text)
       tab.click("Scale the week")
-      return saved_plan(tab).home.week.sum(now => now.use) / 7
+      return saved_home(tab).week.sum(now => now.use) / 7
     }
   }
 
-  saved_plan(tab).home.week[0].use
+  saved_home(tab).week[0].use
 }
 
 test "however an amount is entered, and with however many places, the nearest is stored" {
@@ -120,7 +121,7 @@ test "the forms take other ways to write a number, but not one that could be two
     ("２５．５", 25_500), ("1e1", 10_000),
   ] {
     set_hours(tab, "Mon", "00:00", "00:30", "pence per kWh", text)
-    expect saved_plan(tab).home.week[0].price == price
+    expect saved_home(tab).week[0].price == price
   }
 
   set_hours(tab, "Mon", "00:00", "00:30", "pence per kWh", "24,076")

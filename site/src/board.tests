@@ -1,6 +1,6 @@
 import test_tabs { css }
-import ./helpers { day_costs, open_plan, periods, plain_plan, points }
-import ./rules/fixtures { stroke }
+import ./helpers { day_costs, open_plan, periods, points }
+import ./rules/fixtures { plain_plan, stroke }
 import ./rules/week
 
 with test_tabs

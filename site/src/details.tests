@@ -1,17 +1,16 @@
 import test_tabs { BrowserTab, css }
-import ./helpers { open_plan, plain_plan, surface }
-import ./rules/fixtures { stroke }
-import ./rules/plan { PlanV1 }
-import ./rules/series { Series }
+import ./helpers { open_plan, surface }
+import ./rules/fixtures { plain_plan, set_period, stroke }
+import ./rules/plan { Plan }
 import ./rules/week
 
 with test_tabs
 
 // It charges at night and is empty by 08:00. On Thursday the roof makes 2 kWh in the half hour from
 // noon. The house takes 0.5, the battery draws 1 and stores 0.8, and 0.5 is sold.
-fn sunny_thursday() -> PlanV1 {
+fn sunny_thursday() -> Plan {
   var plan = plain_plan([stroke(:charge, 0, 8)])
-  Series.sun.set(edit plan.home.week, week.slot_at(3, 24), 2000)
+  set_period(edit plan, 0, :sun, week.between(week.only(3), 24, 25), 2000)
   plan
 }
 

@@ -1,10 +1,10 @@
 // What Done does about an amount that's been typed, and isn't set yet.
 import random
 import test_tabs { BrowserTab, css }
-import ./helpers {
-  begin_cell, day_costs, messages, open_plan, plain_plan, saved_plan, set_hours, week_costs,
-}
+import ./helpers { begin_cell, day_costs, messages, open_plan, saved_plan, set_hours, week_costs }
+import ./rules/fixtures { plain_plan, set_period }
 import ./rules/series { Series }
+import ./rules/week
 
 with test_tabs
 
@@ -132,7 +132,7 @@ fn play(tab: BrowserTab, series: Series, steps: [Step]) {
 // It has some sun, so that Solar can be scaled.
 fn open_sunny_plan() -> BrowserTab {
   var plan = plain_plan([])
-  for edit now in plan.home.week { now.sun = 100 }
+  set_period(edit plan, 0, :sun, week.between(week.every_day, 0, 0), 100)
   open_plan(plan)
 }
 

@@ -1,7 +1,7 @@
 // A press that closes a dialog or a menu, and the one that follows it in a double click.
 import test_tabs { BrowserTab, css, wait }
 import ./helpers {
-  add_season, choose_example, point_at, saved_year, season_tabs, surface, wait_for_proposal,
+  add_season, choose_example, point_at, saved_plan, season_tabs, surface, wait_for_proposal,
 }
 
 with test_tabs
@@ -77,7 +77,7 @@ test "a double click or tap on Remove the season only removes it" {
   wait(1s)
   choose_example(tab, "Solar", "Summer")
   wait(1s)
-  before = saved_year(tab)
+  before = saved_plan(tab)
   _ = press_on(tab, device, "Remove")
   point = press_on(tab, device, "Remove the season")
   wait(150ms)
@@ -86,7 +86,7 @@ test "a double click or tap on Remove the season only removes it" {
   expect not tab.is_visible(css("dialog"))
   wait(1s)
   tab.click("Undo")
-  expect saved_year(tab) == before
+  expect saved_plan(tab) == before
 }
 
 test "a click on the board that closes By times paints nothing" {

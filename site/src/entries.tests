@@ -2,16 +2,15 @@
 import json
 import random
 import test_tabs { BrowserTab, css }
-import ./helpers { begin_cell, click_beside_dialog, day_costs, open_plan, plain_plan, saved_plan }
+import ./helpers { begin_cell, click_beside_dialog, day_costs, open_plan, saved_plan }
 import ./rules/battery { Battery }
-import ./rules/fixtures { stroke }
-import ./rules/plan { PlanV1 }
-import ./rules/presets { Preset }
+import ./rules/fixtures { apply_presets, change_week, plain_plan, stroke }
+import ./rules/plan { Plan }
 import ./rules/timer { Timer }
 
 with test_tabs
 
-fn save_elsewhere(tab: BrowserTab, plan: PlanV1) {
+fn save_elsewhere(tab: BrowserTab, plan: Plan) {
   tab.store(:local, "home-battery-hours", json.encode(plan))
 }
 
@@ -31,20 +30,17 @@ test "typing over Monday's price keeps the Tuesday price that another tab has se
   var plan = plain_plan([])
   tab = open_plan(plan)
   begin_cell(tab, "110")
-  plan.home.week[48].price = 50_000
+  change_week(edit plan, 0, typical => typical[48].price = 50_000)
   save_elsewhere(tab, plan)
   tab.press("enter")
   expect day_costs(tab)[..2] == ["£5.70", "£5.40"]
 }
 
 // It differs from the plain plan in each field of the battery and the timer, and in every series.
-fn other_plan() -> PlanV1 {
+fn other_plan() -> Plan {
   var plan = plain_plan([stroke(:charge, 0, 8)])
-  for preset in [Preset.flat_price, :home_by_day, :winter, :unpaid] {
-    preset.apply(edit plan.home.week)
-  }
-
-  plan.home.battery = Battery {
+  apply_presets(edit plan, 0, [:flat_price, :home_by_day, :winter, :unpaid])
+  plan.battery = Battery {
     capacity: 8000,
     reserve_percent: 5,
     charge_watts: 3000,
@@ -93,23 +89,23 @@ fn Entry.finish(self, tab: BrowserTab) {
   }
 }
 
-fn Entry.apply(self, edit plan: PlanV1) {
+fn Entry.apply(self, edit plan: Plan) {
   match self {
-    :capacity => plan.home.battery.capacity = 7000
-    :reserve => plan.home.battery.reserve_percent = 7
-    :charge => plan.home.battery.charge_watts = 7000
-    :supply => plan.home.battery.supply_watts = 7000
-    :efficiency => plan.home.battery.efficiency_percent = 70
-    :standby => plan.home.battery.standby_watts = 7
+    :capacity => plan.battery.capacity = 7000
+    :reserve => plan.battery.reserve_percent = 7
+    :charge => plan.battery.charge_watts = 7000
+    :supply => plan.battery.supply_watts = 7000
+    :efficiency => plan.battery.efficiency_percent = 70
+    :standby => plan.battery.standby_watts = 7
     :windows => plan.timer.window_count = 3
     :days => plan.timer.day_choice = :week_and_weekend
     :idle_mode => plan.timer.idle_mode = :hold
-    :some_hours => {
-      for slot, edit now in plan.home.week {
+    :some_hours => change_week(edit plan, 0, typical => {
+      for slot, edit now in typical {
         if 32 <= slot % 48 < 40 { now.price = 7000 }
       }
-    }
-    :cell => plan.home.week[0].price = 7000
+    })
+    :cell => change_week(edit plan, 0, typical => typical[0].price = 7000)
   }
 }
 
@@ -123,7 +119,7 @@ test "an entry changes only what she entered, whatever another tab has saved sin
   entry.finish(tab)
   entry.apply(edit plan)
   saved = saved_plan(tab)
-  expect (saved.timer, saved.home.battery) == (plan.timer, plan.home.battery)
+  expect (saved.timer, saved.battery) == (plan.timer, plan.battery)
   expect saved == plan
 }
 
@@ -146,12 +142,14 @@ test "an entry leaves every other figure exactly as it was, however fine" {
   set_time_limit(120s)
   entry = Entry.all[each(0..Entry.all.size)]
   var rng = random.new(Int(entry)), plan = plain_plan([])
-  edit battery = plan.home.battery
+  edit battery = plan.battery
   battery.capacity = 500 + rng.below(99_500)
   (battery.charge_watts, battery.supply_watts) = (100 + rng.below(29_900), 100 + rng.below(29_900))
-  for edit now in plan.home.week {
-    (now.price, now.use) = (rng.below(99_000) - 9000, rng.below(2000))
-  }
+  change_week(edit plan, 0, typical => {
+    for edit now in typical {
+      (now.price, now.use) = (rng.below(99_000) - 9000, rng.below(2000))
+    }
+  })
 
   // In German, a figure that went by way of a field might also be misread.
   tab = open_plan(plan, language: "de")
@@ -159,6 +157,6 @@ test "an entry leaves every other figure exactly as it was, however fine" {
   entry.finish(tab)
   entry.apply(edit plan)
   saved = saved_plan(tab)
-  expect saved.home.battery == plan.home.battery
+  expect saved.battery == plan.battery
   expect saved == plan
 }

@@ -1,8 +1,6 @@
 import test_tabs { css, role }
-import ./helpers {
-  click_beside_dialog, open_plan, plain_plan, points, verdict, wait_for_proposal, week_costs,
-}
-import ./rules/fixtures { stroke }
+import ./helpers { click_beside_dialog, open_plan, points, verdict, wait_for_proposal, week_costs }
+import ./rules/fixtures { change_week, plain_plan, stroke }
 import ./rules/timer { Timer }
 
 with test_tabs
@@ -149,7 +147,7 @@ test "a timer with another window gets a new search" {
 
 test "spare sun fills a battery on Hold only once that's ticked" {
   var plan = plain_plan([stroke(:hold, 0, 32)])
-  plan.home.week[24].sun = 1500
+  change_week(edit plan, 0, typical => typical[24].sun = 1500)
   tab = open_plan(plan)
   expect points(tab, 0, "level", [25]) == ["25,80.0"]
   tab.click("Edit Battery")
@@ -170,7 +168,7 @@ test "a stray click beside the dialog keeps the battery that she's typing in" {
 
 test "a finer capacity is kept until she types there, even if it's the figure that's shown" {
   var plan = evenings
-  plan.home.battery.capacity = 9984
+  plan.battery.capacity = 9984
   tab = open_plan(plan)
   tab.click("Edit Battery")
   tab.click("Capacity (kWh)")

@@ -1,9 +1,7 @@
 import json
 import test_tabs { css, open_tab, role }
-import ./helpers {
-  choose_from_menu, open_file, open_plan, plain_plan, wait_for_proposal, week_costs,
-}
-import ./rules/fixtures { stroke }
+import ./helpers { choose_from_menu, open_file, open_plan, wait_for_proposal, week_costs }
+import ./rules/fixtures { plain_plan, stroke }
 import ./rules/plan { Plan }
 
 with test_tabs
@@ -65,7 +63,7 @@ test "the help opens and closes" {
 
 test "changing the reserve of a battery from a file leaves its finer figures as they were" {
   var plan = plain_plan([])
-  edit battery = plan.home.battery
+  edit battery = plan.battery
   (battery.capacity, battery.charge_watts, battery.supply_watts) = (9984, 2496, 3333)
   tab = open_plan(plain_plan([]))
   choose_from_menu(tab, "Open a file…")
@@ -74,6 +72,6 @@ test "changing the reserve of a battery from a file leaves its finer figures as 
   tab.type("Reserve (%)", "35")
   tab.click("Save")
   choose_from_menu(tab, "Save to a file")
-  plan.home.battery.reserve_percent = 35
-  expect json.decode<Plan>(tab.downloads()[0].text()).battery == plan.home.battery
+  plan.battery.reserve_percent = 35
+  expect json.decode<Plan>(tab.downloads()[0].text()).battery == plan.battery
 }

@@ -1,7 +1,6 @@
 import test_tabs { css }
-import ./helpers { open_plan, plain_plan }
-import ./rules/fixtures { stroke }
-import ./rules/series { Series }
+import ./helpers { open_plan }
+import ./rules/fixtures { plain_plan, set_period, stroke }
 import ./rules/week
 
 with test_tabs
@@ -32,7 +31,7 @@ test "running out in the evening is marked, and priced for the dear hours alone"
 
 test "a battery that's full of night power has no room for the sun" {
   var plan = plain_plan([stroke(:charge, 0, 5), stroke(:hold, 5, 20)])
-  Series.sun.set_period(edit plan.home.week, week.between(week.only(3), 20, 32), 1500)
+  set_period(edit plan, 0, :sun, week.between(week.only(3), 20, 32), 1500)
   tab = open_plan(plan)
   expect tab.texts(css(".limit-sun_spilled p"))
     == ["Thu, as early as 10:00. Over the week, 12.0 kWh then goes to the grid, for £0.60."]

@@ -1,23 +1,11 @@
 // Steps and readings that the page tests share.
 import json
 import test_tabs { BrowserTab, css, open_blank_tab }
-import ./rules/fixtures { over, plain_home, plain_timer }
-import ./rules/painting { Stroke }
-import ./rules/plan { Plan, PlanV1 }
+import ./rules/home { Home }
+import ./rules/plan { Plan }
 import ./wording
 
-// The plain home of rules/fixtures.tests, with these strokes over a week of Supply. It's in the
-// form that was saved before there were seasons, which the page opens as one season.
-pub fn plain_plan(strokes: [Stroke]) -> PlanV1 {
-  PlanV1 {
-    home: plain_home(),
-    timer: plain_timer,
-    painting: over(:supply, strokes),
-    currency: :pound,
-  }
-}
-
-pub fn open_plan<T: json.Json>(plan: T, language: Str = "en-US") -> BrowserTab {
+pub fn open_plan(plan: Plan, language: Str = "en-US") -> BrowserTab {
   tab = open_blank_tab()
   tab.set_language(language)
   tab.visit("/")
@@ -109,20 +97,15 @@ pub fn choose_example(tab: BrowserTab, card: Str, example: Str) {
   tab.click("Done")
 }
 
-pub fn saved_year(tab: BrowserTab) -> Plan {
+pub fn saved_plan(tab: BrowserTab) -> Plan {
   json.decode<Plan>(tab.stored(:local, "home-battery-hours") else "")
 }
 
-// What's saved, when it's all one season.
-pub fn saved_plan(tab: BrowserTab) -> PlanV1 {
-  year = saved_year(tab)
-  expect year.seasons.map(each => each.name) == ["All year"]
-  PlanV1 {
-    home: year.home(0),
-    timer: year.timer,
-    painting: year.seasons[0].painting,
-    currency: year.currency,
-  }
+// The saved home, when the plan is all one season.
+pub fn saved_home(tab: BrowserTab) -> Home {
+  plan = saved_plan(tab)
+  expect plan.seasons.map(each => each.name) == ["All year"]
+  plan.home(0)
 }
 
 // Types a price over Monday's at 00:00, and leaves the cell open.

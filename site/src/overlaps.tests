@@ -2,9 +2,8 @@
 import json
 import random
 import test_tabs { BrowserTab, css, role }
-import ./helpers { open_plan, paint_by_times, plain_plan }
-import ./rules/fixtures { stroke }
-import ./rules/series { Series }
+import ./helpers { open_plan, paint_by_times }
+import ./rules/fixtures { make_cheap_only_in, plain_plan, stroke }
 import ./rules/week { Days, week_size }
 
 with test_tabs
@@ -70,12 +69,8 @@ test "the proposal's list has its own warning, or none" {
   expect tab.count(css(".overlap")) == 0 and not tab.has_text(css("main"), "Overlaps")
   tab.close()
 
-  (plan.home.battery.capacity, plan.home.battery.charge_watts) = (20_000, 1000)
-  Series.price.set_period(edit plan.home.week, week.between(week.every_day, 0, 0), 40_000)
-  for window in cheap {
-    Series.price.set_period(edit plan.home.week, window.period, 10_000)
-  }
-
+  (plan.battery.capacity, plan.battery.charge_watts) = (20_000, 1000)
+  make_cheap_only_in(edit plan, cheap)
   other = open_plan(plan)
   other.click(role(:tab, "Proposal"))
   expect other.texts(css("#windows-title, .overlap"))

@@ -1,8 +1,6 @@
 import test_tabs { BrowserTab, css, open_tab }
-import ./helpers {
-  day_costs, open_plan, paint_by_times, periods, plain_plan, point_at, position, surface,
-}
-import ./rules/fixtures { stroke }
+import ./helpers { day_costs, open_plan, paint_by_times, periods, point_at, position, surface }
+import ./rules/fixtures { plain_plan, stroke }
 
 with test_tabs
 

@@ -1,6 +1,6 @@
 // Rows that are pasted over the grid's From column, which has to name each row's own half hour.
 import test_tabs { BrowserTab, css, open_tab }
-import ./helpers { messages, saved_plan, week_costs }
+import ./helpers { messages, saved_home, week_costs }
 import ./rules/plan
 import ./rules/series { Series }
 import ./rules/week { day_size }
@@ -65,7 +65,7 @@ test "a row may give its seconds, or the end of its half hour" {
   paste_at(tab, "16:00", "16:00:00\t60\n16:30–17:00\t60\n17:00 - 17:30\t60")
   expect week_costs(tab)[0] == "£23.96"
   paste_at(tab, "23:30", "23:30–00:00\t60")
-  prices = saved_plan(tab).home.week.map(now => now.price)
+  prices = saved_home(tab).week.map(now => now.price)
   expect week.slots_of(0).filter(slot => prices[slot] == 60_000) == [32, 33, 34, 47]
 }
 
@@ -85,7 +85,7 @@ test "in every grid, a paste sets the half hour that it names, or changes nothin
       expect messages(tab) == refusal("20:00")
     }
 
-    expect series.amounts(saved_plan(tab).home.week) == amounts
+    expect series.amounts(saved_home(tab).week) == amounts
   }
 }
 

@@ -1,9 +1,8 @@
 import test_tabs { css, role }
 import ./helpers {
-  day_costs, open_plan, paint_by_times, periods, plain_plan, points, surface, verdict, week_costs,
+  day_costs, open_plan, paint_by_times, periods, points, surface, verdict, week_costs,
 }
-import ./rules/fixtures { stroke }
-import ./rules/series { Series }
+import ./rules/fixtures { plain_plan, set_period, stroke }
 import ./rules/week
 
 with test_tabs
@@ -64,7 +63,7 @@ test "a cheaper painting that needs too many windows is told what fitting would 
 test "a painting that treats days differently can beat all that a daily timer can do" {
   var plan = plain_plan([stroke(:charge, 0, 32), stroke(:charge, 40, 0, days: week.only(2))])
   plan.timer.window_count = 1
-  Series.price.set_period(edit plan.home.week, week.between(week.only(2), 40, 0), 0)
+  set_period(edit plan, 0, :price, week.between(week.only(2), 40, 0), 0)
   tab = open_plan(plan)
 
   // Wednesday night is free, which spares 80p, and 50p more if the battery charges then.

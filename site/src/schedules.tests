@@ -1,11 +1,10 @@
 // The schedules that the year's panel offers.
 import test_tabs { BrowserTab, css }
 import ./helpers {
-  add_season, make_summer, open_plan, paint_by_times, pick_season, rename_season, saved_year,
+  add_season, make_summer, open_plan, paint_by_times, pick_season, rename_season, saved_plan,
   set_sun, week_costs, year_costs,
 }
-import ./rules/fixtures { over, stroke, two_seasons }
-import ./rules/series { Series }
+import ./rules/fixtures { make_cheap_only_in, over, set_period, stroke, two_seasons }
 import ./rules/week
 
 with test_tabs
@@ -43,7 +42,7 @@ test "changing twice a year pays, and using that schedule is one step" {
   pick_season(tab, "Summer")
   expect week_costs(tab)[1] == "£17.50" and year_costs(tab)[1] == "£1,249.73"
   tab.click("Undo")
-  expect year_costs(tab)[1] == "£1,528.80" and saved_year(tab) == two_seasons()
+  expect year_costs(tab)[1] == "£1,528.80" and saved_plan(tab) == two_seasons()
 }
 
 test "with three seasons, the best for all year is no season's own proposal" {
@@ -115,15 +114,8 @@ test "a schedule's overlaps are marked, and copied with its dates" {
   var plan = two_seasons()
   (plan.timer.day_choice, plan.timer.window_count) = (:week_and_weekend, 2)
   (plan.battery.capacity, plan.battery.charge_watts) = (20_000, 1000)
-  var winter = plan.home(0), summer = plan.home(1)
-  Series.price.set_period(edit winter.week, week.between(week.every_day, 0, 0), 40_000)
-  for window in cheap {
-    Series.price.set_period(edit winter.week, window.period, 10_000)
-  }
-
-  Series.price.set_period(edit summer.week, week.between(week.every_day, 0, 0), 20_000)
-  plan.set_week(0, winter.week)
-  plan.set_week(1, summer.week)
+  make_cheap_only_in(edit plan, cheap)
+  set_period(edit plan, 1, :price, week.between(week.every_day, 0, 0), 20_000)
   plan.set_painting(0, over(:supply, cheap))
 
   tab = open_plan(plan)

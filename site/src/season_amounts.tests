@@ -2,10 +2,10 @@
 import json
 import test_tabs { css }
 import ./helpers {
-  begin_cell, messages, open_plan, paint_by_times, pick_season, saved_year, season_on_show,
+  begin_cell, messages, open_plan, paint_by_times, pick_season, saved_plan, season_on_show,
   set_hours, week_costs,
 }
-import ./rules/fixtures { add_sunny_season, one_season, two_seasons }
+import ./rules/fixtures { add_sunny_season, apply_presets, one_season, two_seasons }
 import ./rules/presets { Preset }
 import ./rules/series { Series }
 
@@ -52,13 +52,8 @@ test "each dialog names its season, changes only that, and copies only its own a
 
   for (button, places) in [(preset.label, [1, 1]), ("Copy to all seasons", [0, 2])] {
     tab.click(button)
-    for place in places {
-      var home = plan.home(place)
-      preset.apply(edit home.week)
-      plan.set_week(place, home.week)
-    }
-
-    expect saved_year(tab) == plan
+    for place in places { apply_presets(edit plan, place, [preset]) }
+    expect saved_plan(tab) == plan
     expect tab.is_visible("Every season has these amounts.") == (button != preset.label)
     expect tab.is_visible("These amounts are for Summer.") == (button == preset.label)
   }
@@ -71,12 +66,12 @@ test "a copy waits for an amount that isn't set, and takes a cell that's still o
   tab.click("Copy to all seasons")
   expect messages(tab)
     .has("This amount isn’t set yet. Press “Set these hours”, or clear it to drop it.")
-  expect saved_year(tab).homes().map(home => home.week[0].price) == [110_000, 10_000]
+  expect saved_plan(tab).homes().map(home => home.week[0].price) == [110_000, 10_000]
   tab.type("pence per kWh", "")
   tab.press_in(css("[role=grid]"), "enter")
   tab.type(css("[role=grid] input"), "120")
   tab.click("Copy to all seasons")
-  expect saved_year(tab).homes().map(home => home.week[0].price) == [120_000, 120_000]
+  expect saved_plan(tab).homes().map(home => home.week[0].price) == [120_000, 120_000]
 }
 
 test "a cell that's open when another tab removes its season isn't set in any other" {
@@ -85,7 +80,7 @@ test "a cell that's open when another tab removes its season isn't set in any ot
   begin_cell(tab, "110")
   plan.remove_season(0, 1)
   tab.store(:local, "home-battery-hours", json.encode(plan))
-  expect not tab.is_visible(css("dialog")) and saved_year(tab) == plan
+  expect not tab.is_visible(css("dialog")) and saved_plan(tab) == plan
 }
 
 test "an amount that's typed for one season doesn't follow an Undo into another" {
@@ -97,5 +92,5 @@ test "an amount that's typed for one season doesn't follow an Undo into another"
   tab.click(css("dialog [aria-label=Undo]"))
   expect tab.texts(css("dialog h2")) == ["Prices in Winter"] and tab.value("pence per kWh") == ""
   tab.click("Done")
-  expect not tab.is_visible(css("dialog")) and saved_year(tab) == two_seasons()
+  expect not tab.is_visible(css("dialog")) and saved_plan(tab) == two_seasons()
 }

@@ -2,20 +2,14 @@
 import json
 import test_tabs { BrowserTab, css, role }
 import ./helpers {
-  choose_from_menu, open_plan, pick_season, saved_year, set_sun, verdict, wait_for_proposal,
+  choose_from_menu, open_plan, pick_season, saved_plan, set_sun, verdict, wait_for_proposal,
   week_costs,
 }
-import ./rules/fixtures { months, over, stroke, two_seasons }
+import ./rules/fixtures { apply_presets, months, over, stroke, two_seasons }
 import ./rules/plan { Plan }
 import ./rules/presets { Preset }
 
 with test_tabs
-
-fn apply(edit year: Plan, place: Int, presets: [Preset]) {
-  var home = year.home(place)
-  for preset in presets { preset.apply(edit home.week) }
-  year.set_week(place, home.week)
-}
 
 fn wait_for_schedules(tab: BrowserTab) {
   wait_for_proposal(tab)
@@ -36,7 +30,7 @@ fn expect_cold_at_most(year: Plan, most: Int) {
   pick_season(tab, "Cold")
   wait_for_schedules(tab)
   proposed = week_costs(tab)[2]
-  expect pennies(proposed) <= most and saved_year(tab) == year
+  expect pennies(proposed) <= most and saved_plan(tab) == year
 
   tab.click(role(:tab, "Proposal"))
   expect tab.texts(css(".by-count li"))[2] == "3 windows {proposed}"
@@ -57,10 +51,10 @@ fn expect_cold_at_most(year: Plan, most: Int) {
 // The example on a market's prices, with a timer that holds, and a second season for the winter.
 fn with_cold_season(use: Preset, sun: Preset) -> Plan {
   var year = plan.example()
-  apply(edit year, 0, [:half_hourly, use])
+  apply_presets(edit year, 0, [:half_hourly, use])
   year.timer.idle_mode = :hold
   year.add_season(0, "Cold", months([12, 1, 2]))
-  apply(edit year, 1, [sun])
+  apply_presets(edit year, 1, [sun])
   year
 }
 
@@ -102,10 +96,10 @@ fn withholds_windows(tab: BrowserTab) -> Bool {
 test "the last season's windows can't be copied as this one's proposal" {
   set_time_limit(120s)
   var year = plan.example()
-  apply(edit year, 0, [:half_hourly, :heat_pump, :winter])
+  apply_presets(edit year, 0, [:half_hourly, :heat_pump, :winter])
   (year.timer.window_count, year.timer.day_choice) = (8, :any_days)
   year.add_season(0, "Summer", months([5, 6, 7, 8, 9]))
-  apply(edit year, 1, [:out_by_day, :summer])
+  apply_presets(edit year, 1, [:out_by_day, :summer])
   tab = open_plan(year)
   pick_season(tab, "Summer")
   wait_for_proposal(tab)

@@ -2,8 +2,8 @@
 import json
 import test_tabs { BrowserTab, css, open_tab }
 import ./helpers {
-  add_season, make_summer, messages, rename_season, open_plan, paint_by_times, periods, pick_season,
-  saved_year, season_on_show, season_tabs, set_sun, surface, wait_for_proposal, week_costs,
+  add_season, make_summer, messages, open_plan, paint_by_times, periods, pick_season, rename_season,
+  saved_plan, season_on_show, season_tabs, set_sun, surface, wait_for_proposal, week_costs,
 }
 import ./rules/fixtures { add_sunny_season, one_season, two_seasons }
 import ./rules/plan { Plan }
@@ -38,7 +38,7 @@ test "a season that breaks a rule is refused with the reason, and changes nothin
     add_season(tab, name, months)
     expect messages(tab) == [reason]
     tab.click("Cancel")
-    expect saved_year(tab) == two_seasons() and tab.is_disabled("Undo")
+    expect saved_plan(tab) == two_seasons() and tab.is_disabled("Undo")
   }
 
   add_season(tab, "Spring", [4])
@@ -60,7 +60,7 @@ test "picking isn't a step, and Undo and Redo show the season that they change" 
   tab.click("Undo")
   expect season_on_show(tab) == "Winter"
   tab.click("Undo")
-  expect season_on_show(tab) == "Summer" and saved_year(tab) == two_seasons()
+  expect season_on_show(tab) == "Summer" and saved_plan(tab) == two_seasons()
   pick_season(tab, "Winter")
   tab.click("Redo")
   expect season_on_show(tab) == "Summer" and periods(tab, 0) == ["hold 0 8", "supply 8 48"]
@@ -70,7 +70,7 @@ test "undoing a new season takes it away, and Redo shows it again" {
   tab = open_plan(two_seasons())
   add_season(tab, "Spring", [3, 4])
   tab.click("Undo")
-  expect season_on_show(tab) == "Winter" and saved_year(tab) == two_seasons()
+  expect season_on_show(tab) == "Winter" and saved_plan(tab) == two_seasons()
   tab.click("Redo")
   expect season_on_show(tab) == "Spring"
 }
@@ -99,13 +99,13 @@ test "a season is renamed in one step, but not to another's name" {
   expect messages(tab) == ["There’s already a season called Winter."]
   tab.type("Name", " ")
   tab.click("Save")
-  expect messages(tab) == ["Give the season a name."] and saved_year(tab) == two_seasons()
+  expect messages(tab) == ["Give the season a name."] and saved_plan(tab) == two_seasons()
   tab.type("Name", "SUMMER ")
   tab.click("Save")
   expect season_tabs(tab) == ["Winter Oct–Apr", "SUMMER May–Sep"]
     and season_on_show(tab) == "SUMMER"
   tab.click("Undo")
-  expect saved_year(tab) == two_seasons() and tab.is_disabled("Undo")
+  expect saved_plan(tab) == two_seasons() and tab.is_disabled("Undo")
 }
 
 test "months are moved in one step, so long as each season keeps one" {
@@ -117,7 +117,7 @@ test "months are moved in one step, so long as each season keeps one" {
   make_summer(tab, [1, 2, 11])
   expect season_tabs(tab) == ["Winter Mar–Oct, Dec", "Summer Jan, Feb, Nov"]
   tab.click("Undo")
-  expect saved_year(tab) == two_seasons()
+  expect saved_plan(tab) == two_seasons()
 }
 
 test "a removed season's months go to the one that she chooses, and the last can't be removed" {
@@ -137,7 +137,7 @@ test "a removed season's months go to the one that she chooses, and the last can
   tab.click("Close")
   tab.click("Undo")
   tab.click("Undo")
-  expect saved_year(tab) == plan
+  expect saved_plan(tab) == plan
 }
 
 fn save_elsewhere(tab: BrowserTab, plan: Plan) {
@@ -165,7 +165,7 @@ test "a fifth season is refused if another tab added the fourth meanwhile" {
   add_sunny_season(edit plan, "Autumn", [10], 800)
   save_elsewhere(tab, plan)
   tab.click("Save")
-  expect messages(tab) == ["A plan can have 4 seasons at most."] and saved_year(tab) == plan
+  expect messages(tab) == ["A plan can have 4 seasons at most."] and saved_plan(tab) == plan
 }
 
 test "another tab's removal of a season never turns her entry on a different one" {

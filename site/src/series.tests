@@ -1,8 +1,6 @@
 import test_tabs { BrowserTab, css, role }
-import ./helpers {
-  day_costs, messages, open_plan, plain_plan, set_hours, wait_for_proposal, week_costs,
-}
-import ./rules/fixtures { stroke }
+import ./helpers { day_costs, messages, open_plan, set_hours, wait_for_proposal, week_costs }
+import ./rules/fixtures { plain_plan, stroke }
 
 with test_tabs
 

@@ -2,8 +2,8 @@
 import json
 import test_tabs { BrowserTab, css, open_tab, role }
 import ./helpers {
-  add_season, set_hours, year_costs, choose_from_menu, paint_by_times, set_sun, open_file,
-  open_plan, saved_year, wait_for_proposal, week_costs,
+  add_season, choose_from_menu, open_file, open_plan, paint_by_times, saved_plan, set_hours,
+  set_sun, wait_for_proposal, week_costs, year_costs,
 }
 import ./rules/fixtures { one_season, over, plain_timer, stroke }
 import ./rules/plan { Plan }
@@ -14,11 +14,11 @@ with test_tabs
 // The plain home with unpaid exports and 10 kWh, which charges at night and holds until the
 // evening.
 fn evenings(standby_watts: Int) -> Plan {
-  var single = one_season()
-  (single.home.battery.capacity, single.home.battery.standby_watts) = (10_000, standby_watts)
-  single.timer = Timer { ..plain_timer, idle_mode: :hold }
-  single.painting = over(:hold, [stroke(:charge, 0, 8), stroke(:supply, 32, 40)])
-  Plan.all_year(single)
+  var plan = one_season()
+  (plan.battery.capacity, plan.battery.standby_watts) = (10_000, standby_watts)
+  plan.timer = Timer { ..plain_timer, idle_mode: :hold }
+  plan.set_painting(0, over(:hold, [stroke(:charge, 0, 8), stroke(:supply, 32, 40)]))
+  plan
 }
 
 fn set_battery(tab: BrowserTab, field: Str, entry: Str) {
@@ -104,7 +104,7 @@ test "a standby that isn't a whole number from 0 to 200 is told why, and changes
   }
 
   tab.click("Cancel")
-  expect saved_year(tab) == evenings(40) and tab.is_disabled("Undo")
+  expect saved_plan(tab) == evenings(40) and tab.is_disabled("Undo")
 }
 
 test "39 W costs what 40 does, 80 W never fills it early, and one Undo takes back a whole save" {
@@ -122,7 +122,7 @@ test "39 W costs what 40 does, 80 W never fills it early, and one Undo takes bac
   tab.click("Save")
   expect battery_card(tab) == ["50% reserve, 20% loss"]
   tab.click("Undo")
-  expect saved_year(tab) == evenings(39)
+  expect saved_plan(tab) == evenings(39)
 }
 
 test "standby doesn't count against the power that it can supply" {

@@ -1,8 +1,7 @@
 import test_tabs { css, role }
-import ./helpers { open_plan, paint_by_times, plain_plan, saved_plan, week_costs }
-import ./rules/fixtures { stroke }
+import ./helpers { open_plan, paint_by_times, saved_plan, week_costs }
+import ./rules/fixtures { make_cheap_only_in, plain_plan, stroke }
 import ./rules/proposal { fits }
-import ./rules/series { Series }
 import ./rules/week
 
 with test_tabs
@@ -45,12 +44,8 @@ test "the cheapest week found with two windows is hers, when it beats the search
   // Power is 40p, or 10p while she charges. The battery is too slow to waste any of those hours.
   cheap = [stroke(:charge, 47, 11), stroke(:charge, 11, 16, days: week.weekend)]
   var plan = plain_plan(cheap)
-  (plan.timer.day_choice, plan.home.battery.capacity) = (:week_and_weekend, 20_000)
-  Series.price.set_period(edit plan.home.week, week.between(week.every_day, 0, 0), 40_000)
-  for window in cheap {
-    Series.price.set_period(edit plan.home.week, window.period, 10_000)
-  }
-
+  (plan.timer.day_choice, plan.battery.capacity) = (:week_and_weekend, 20_000)
+  make_cheap_only_in(edit plan, cheap)
   tab = open_plan(plan)
   tab.click(role(:tab, "Proposal"))
 
@@ -72,11 +67,11 @@ test "past 8 windows, no figure is given for how many there are" {
   expect tab.texts(css(".window-count, .misfit"))
     == ["More than 8", "That’s more than your timer holds."]
   expect tab.count(css(".window")) == 10
-  expect tab.is_visible(css(".window-count.danger")) and not fits(plan.timer, plan.painting)
+  expect tab.is_visible(css(".window-count.danger")) and not fits(plan.timer, plan.paintings()[0])
 
   paint_by_times(tab, "Supply", "Every day", "22:00", "23:00")
   expect tab.texts(css(".window-count, .misfit")) == ["8 of 8"]
-  expect fits(plan.timer, saved_plan(tab).painting)
+  expect saved_plan(tab).paintings() is [saved] and fits(plan.timer, saved)
 
   tab.click("Edit Timer")
   tab.type("Windows it holds", "3")

@@ -3,7 +3,7 @@ import json
 import test_tabs { BrowserTab, css, open_tab }
 import ./helpers {
   add_season, choose_from_menu, open_file, open_plan, paint_by_times, pick_season, rename_season,
-  saved_year, season_on_show, season_tabs, set_sun, verdict, wait_for_proposal, week_costs,
+  saved_plan, season_on_show, season_tabs, set_sun, verdict, wait_for_proposal, week_costs,
   year_costs,
 }
 import ./rules/fixtures { one_season, two_seasons }
@@ -19,7 +19,7 @@ fn expect_two_seasons(tab: BrowserTab) {
   expect week_costs(tab)[0] == "£29.40"
 }
 
-test "an older file becomes a year of two seasons, which a reload and a file both keep" {
+test "a file of one season becomes a year of two, which a reload and a file both keep" {
   tab = open_tab("/")
   choose_from_menu(tab, "Open a file…")
   open_file(tab, json.encode(one_season()))
@@ -35,7 +35,7 @@ test "an older file becomes a year of two seasons, which a reload and a file bot
   expect verdict(tab) == ["The proposal saves £7.70 a week."]
   set_sun(tab, "1.5")
   expect_two_seasons(tab)
-  expect saved_year(tab) == two_seasons()
+  expect saved_plan(tab) == two_seasons()
 
   tab.reload()
   expect_two_seasons(tab)

@@ -1,14 +1,14 @@
 // A home whose figures are easy to work out by hand.
 import random
 import ./battery { Battery, Mode }
-import ./home { Conditions, Home }
+import ./home { Conditions, Home, TypicalWeek }
 import ./painting { Painting, Stroke }
-import ./plan { Plan, PlanV1 }
+import ./plan { Plan }
 import ./presets { Preset }
 import ./season { Months }
 import ./series { Series }
 import ./timer { Timer }
-import ./week { Days, HalfHour, week_size }
+import ./week { Days, HalfHour, Period, week_size }
 import ./year_search { Question }
 
 // It uses 500 Wh in every half hour, and has no sun. A kilowatt-hour is 10p until 04:00, 40p from
@@ -71,25 +71,50 @@ pub fn months(numbers: [Int]) -> Months {
   chosen
 }
 
-// The plain home with unpaid exports and a timer of one window, painted Supply.
-pub fn one_season() -> PlanV1 {
-  var home = plain_home()
-  for edit now in home.week { now.export_price = 0 }
-  timer = Timer { ..plain_timer, window_count: 1 }
-  PlanV1 { home, timer, painting: over(:supply, []), currency: :pound }
+// The plain home and timer, with these strokes over a week of Supply.
+pub fn plain_plan(strokes: [Stroke]) -> Plan {
+  Plan.all_year(plain_home(), plain_timer, over(:supply, strokes), :pound)
+}
+
+pub fn change_week(edit plan: Plan, place: Int, change: fn(edit TypicalWeek)) {
+  var typical = copy plan.seasons[place].week
+  change(edit typical)
+  plan.set_week(place, typical)
+}
+
+pub fn apply_presets(edit plan: Plan, place: Int, presets: [Preset]) {
+  for preset in presets {
+    change_week(edit plan, place, typical => preset.apply(edit typical))
+  }
+}
+
+pub fn set_period(edit plan: Plan, place: Int, series: Series, period: Period, amount: Int) {
+  change_week(edit plan, place, typical => series.set_period(edit typical, period, amount))
+}
+
+// The first season's power is 10p in these windows, and otherwise 40p.
+pub fn make_cheap_only_in(edit plan: Plan, windows: [Stroke]) {
+  set_period(edit plan, 0, :price, week.between(week.every_day, 0, 0), 40_000)
+  for window in windows { set_period(edit plan, 0, :price, window.period, 10_000) }
+}
+
+// The plain plan with unpaid exports and a timer of one window, painted Supply.
+pub fn one_season() -> Plan {
+  var plan = plain_plan([])
+  apply_presets(edit plan, 0, [:unpaid])
+  plan.timer.window_count = 1
+  plan
 }
 
 // Adds a copy of the first season, which has this much sun in each half hour from 10:00 to 15:00.
 pub fn add_sunny_season(edit plan: Plan, name: Str, numbers: [Int], sun: Int) {
   plan.add_season(0, name, months(numbers))
-  var home = plan.home(0)
-  Series.sun.set_period(edit home.week, week.between(week.every_day, 20, 30), sun)
-  plan.set_week(plan.seasons.size - 1, home.week)
+  set_period(edit plan, plan.seasons.size - 1, :sun, week.between(week.every_day, 20, 30), sun)
 }
 
 // A week with no battery is £36.40 in Winter, and £29.40 in Summer, which is May to September.
 pub fn two_seasons() -> Plan {
-  var plan = Plan.all_year(one_season())
+  var plan = one_season()
   plan.rename_season(0, "Winter")
   add_sunny_season(edit plan, "Summer", [5, 6, 7, 8, 9], 1500)
   plan

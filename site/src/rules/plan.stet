@@ -38,26 +38,29 @@ pub type Plan {
 pub Plan is Json {
   is_saved = true
   version = 2
-  fn upgrade(take old: PlanV1) -> Plan { Plan.all_year(old) }
+  fn upgrade(take old: PlanV1) -> Plan { old.as_all_year() }
+}
+
+// A plan as it was saved before there were seasons. It's only for reading those saves.
+pub data PlanV1 is Json { home: Home, timer: Timer, painting: Painting, currency: Currency }
+
+fn PlanV1.as_all_year(self) -> Plan {
+  claim result.seasons.size == 1 and result.seasons[0].name == "All year"
+  claim result.home(0) == @home and result.seasons[0].painting == @painting
+  claim result.timer == @timer and result.currency == @currency
+
+  Plan.all_year(@home, @timer, @painting, @currency)
 }
 
 const whole_year: Name = "All year"
 
-// A plan as it was saved before there were seasons.
-pub data PlanV1 is Json { home: Home, timer: Timer, painting: Painting, currency: Currency }
-
-pub fn Plan.all_year(single: PlanV1) -> Plan {
-  claim result.seasons.size == 1 and result.seasons[0].name == "All year"
-  claim result.home(0) == single.home and result.seasons[0].painting == single.painting
-  claim result.timer == single.timer and result.currency == single.currency
-
+// A plan of one season.
+pub fn Plan.all_year(home: Home, timer: Timer, painting: Painting, currency: Currency) -> Plan {
   Plan {
-    battery: single.home.battery,
-    timer: single.timer,
-    currency: single.currency,
-    seasons: [
-      Season { id: 0, name: whole_year, week: single.home.week, painting: single.painting },
-    ],
+    battery: home.battery,
+    timer,
+    currency,
+    seasons: [Season { id: 0, name: whole_year, week: home.week, painting }],
     calendar: [0; 12],
   }
 }
@@ -293,18 +296,15 @@ pub fn example() -> Plan {
     preset.apply(edit home.week)
   }
 
+  timer = Timer {
+    window_count: 3,
+    day_choice: :week_and_weekend,
+    can_cross_midnight: true,
+    idle_mode: :supply,
+  }
+
   night = Stroke { mode: :charge, period: week.between(week.every_day, 1, 11) }
-  Plan.all_year(PlanV1 {
-    home,
-    timer: Timer {
-      window_count: 3,
-      day_choice: :week_and_weekend,
-      can_cross_midnight: true,
-      idle_mode: :supply,
-    },
-    painting: painting.painted(painting.filled(:supply), night),
-    currency: :pound,
-  })
+  Plan.all_year(home, timer, painting.painted(painting.filled(:supply), night), :pound)
 }
 
 test "a preset replaces the one before it, and leaves the other series alone" (preset: Preset) {

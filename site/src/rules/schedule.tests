@@ -1,5 +1,5 @@
 import random
-import ./fixtures { add_sunny_season, over, search_year, stroke, two_seasons }
+import ./fixtures { add_sunny_season, one_season, over, search_year, stroke, two_seasons }
 import ./proposal { weekly_pennies }
 
 // Each kind's cost and number of changes.
@@ -22,7 +22,7 @@ test "a summer in two parts takes four changes, or none" {
 }
 
 test "of equal costs her paintings win, and otherwise fewer changes do" {
-  var plan = Plan.all_year(fixtures.one_season())
+  var plan = one_season()
   add_sunny_season(edit plan, "Twin", [6], 0)
   plan.set_painting(0, over(:supply, [stroke(:charge, 1, 32)]))
   expect summary(plan) == [(149_240, 0); 3]
@@ -49,7 +49,7 @@ const paintings: List<Painting> = [
 ]
 
 fn drawn_plan(seed: u32) -> Plan {
-  var rng = random.new(seed), plan = Plan.all_year(fixtures.one_season())
+  var rng = random.new(seed), plan = one_season()
   for place in 1..2 + rng.below(3) {
     add_sunny_season(edit plan, "Season {place}", [place], [0, 800, 1500][rng.below(3)])
   }
