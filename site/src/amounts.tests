@@ -1,35 +1,27 @@
 // How an amount is read, in the grid and in the forms below it.
 import random
 import test_tabs { BrowserTab, css }
-import ./helpers { messages, open_plan, saved_home, saved_plan, set_hours, week_costs }
+import ./helpers {
+  grid, messages, open_grid, open_plan, saved_home, saved_plan, set_hours, type_in_cell, week_costs,
+}
 import ./rules/fixtures { plain_plan }
 
 with test_tabs
 
-const cells = "[role=grid]"
-
-// Opens the prices as a grid, with its cursor on Monday at 00:00.
-fn open_prices(language: Str = "en-US") -> BrowserTab {
-  tab = open_plan(plain_plan([]), language: language)
-  tab.click("Edit Prices")
-  tab.click("Type or paste")
-  tab.press_in(css(cells), "right")
-  tab
-}
-
 fn monday(tab: BrowserTab, count: Size) -> List<Text> {
-  tab.texts(css("{cells} tbody td:nth-child(2)"))[..count]
+  tab.texts(css("{grid} tbody td:nth-child(2)"))[..count]
 }
 
 test "a supplier's prices are rounded as they're pasted, and then checked against the range" {
-  tab = open_prices()
+  tab = open_plan(plain_plan([]))
+  open_grid(tab, "Prices", right: 1)
   expect tab.has_text(css("dialog"), "In pence per kWh, rounded to 3 decimal places.")
-  tab.paste(css(cells), "24.0765\n-2.0005\n0.30000000000000004\n24.5000\n999.0004\n")
+  tab.paste(css(grid), "24.0765\n-2.0005\n0.30000000000000004\n24.5000\n999.0004\n")
   expect monday(tab, 5) == ["24.077", "-2.001", "0.3", "24.5", "999"]
   tab.click(css("dialog [aria-label=Undo]"))
   expect saved_plan(tab) == plain_plan([])
 
-  tab.paste(css(cells), "12\n999.0005\n")
+  tab.paste(css(grid), "12\n999.0005\n")
   expect messages(tab) == ["Nothing was changed. In 00:30, Enter a price from -999 to 999."]
   expect saved_plan(tab) == plain_plan([])
 }
@@ -52,20 +44,22 @@ test "the forms round an amount, and then check its range" {
 const with_commas = "24,5\n24,076\n24,0765\n24.076\n"
 
 test "in German, the grid takes a comma or a point" {
-  tab = open_prices(language: "de")
-  tab.paste(css(cells), with_commas)
+  tab = open_plan(plain_plan([]), language: "de")
+  open_grid(tab, "Prices", right: 1)
+  tab.paste(css(grid), with_commas)
   expect monday(tab, 4) == ["24.5", "24.076", "24.077", "24.076"]
-  tab.paste(css(cells), "1.000,5")
+  tab.paste(css(grid), "1.000,5")
   expect messages(tab) == ["Nothing was changed. In 00:00, Mon: This isn't in the right format."]
 }
 
 test "in English, the grid refuses a comma" {
-  tab = open_prices()
-  tab.paste(css(cells), with_commas)
+  tab = open_plan(plain_plan([]))
+  open_grid(tab, "Prices", right: 1)
+  tab.paste(css(grid), with_commas)
   expect messages(tab)
     == ["Nothing was changed. In 00:00, Write it with a decimal point, and no comma."]
   for text in ["1\t2,5\t3", "1,000", "1,000.5", "1\n\n2"] {
-    tab.paste(css(cells), text)
+    tab.paste(css(grid), text)
     expect messages(tab)[0].starts_with("Nothing was changed.")
   }
 
@@ -77,10 +71,9 @@ type Way = pasted | typed_in_cell | some_hours | daily_total
 // Enters Monday's first use in one of the four ways, and reads back what's stored for it.
 fn Way.enter(self, tab: BrowserTab, text: Str) -> Int {
   match self {
-    :pasted => tab.paste(css(cells), text)
+    :pasted => tab.paste(css(grid), text)
     :typed_in_cell => {
-      tab.press_in(css(cells), "enter")
-      tab.type(css("{cells} input"), text)
+      type_in_cell(tab, text)
       tab.press("enter")
       tab.press("up")
     }
@@ -99,9 +92,7 @@ test "however an amount is entered, and with however many places, the nearest is
   set_time_limit(120s)
   (language, mark) = [("en-GB", "."), ("de", ","), ("fr", ".")][each(0..3)]
   tab = open_plan(plain_plan([]), language: language)
-  tab.click("Edit Household use")
-  tab.click("Type or paste")
-  tab.press_in(css(cells), "right")
+  open_grid(tab, "Household use", right: 1)
   var rng = random.new(1)
   for way in Way.all {
     // An F64 can't tell the third of these from a half.

@@ -1,7 +1,10 @@
 // What Done does about an amount that's been typed, and isn't set yet.
 import random
 import test_tabs { BrowserTab, css }
-import ./helpers { begin_cell, day_costs, messages, open_plan, saved_plan, set_hours, week_costs }
+import ./helpers {
+  day_costs, grid, messages, open_cell, open_grid, open_plan, saved_plan, set_hours, type_in_cell,
+  week_costs,
+}
 import ./rules/fixtures { plain_plan, set_period }
 import ./rules/series { Series }
 import ./rules/week
@@ -53,11 +56,12 @@ test "an amount waits again once its hours change, until it's cleared" {
 
 test "Done waits for a cell that the grid has refused, and keeps one that it takes" {
   tab = open_plan(plain_plan([]))
-  begin_cell(tab, "1100")
+  open_grid(tab, "Prices", right: 1)
+  type_in_cell(tab, "1100")
   tab.click("Done")
-  expect is_open(tab) and tab.is_focused(css("[role=grid] input"))
+  expect is_open(tab) and tab.is_focused(css(open_cell))
   expect messages(tab) == ["Enter a price from -999 to 999.", cell_reminder]
-  tab.type(css("[role=grid] input"), "110")
+  tab.type(css(open_cell), "110")
   tab.click("Done")
   expect not is_open(tab) and day_costs(tab)[0] == "£5.70"
 }
@@ -167,16 +171,17 @@ test "whatever she does in the forms, Done closes exactly when no amount is wait
 
 test "a refused cell comes first, even once it's out of sight, until it's cleared" {
   tab = open_plan(plain_plan([]))
-  begin_cell(tab, "1100")
+  open_grid(tab, "Prices", right: 1)
+  type_in_cell(tab, "1100")
   tab.type("pence per kWh", "30")
   tab.click("Draw")
   tab.click("Done")
   expect messages(tab) == ["Enter a price from -999 to 999.", cell_reminder, hours_reminder]
-  expect tab.is_focused(css("[role=grid] input")) and tab.value(css("[role=grid] input")) == "1100"
-  tab.scroll_by(css("[role=grid]"), 0.0, 2000.0)
+  expect tab.is_focused(css(open_cell)) and tab.value(css(open_cell)) == "1100"
+  tab.scroll_by(css(grid), 0.0, 2000.0)
   tab.click("Done")
-  expect tab.is_focused(css("[role=grid] input"))
-  tab.type(css("[role=grid] input"), "")
+  expect tab.is_focused(css(open_cell))
+  tab.type(css(open_cell), "")
   expect not messages(tab).has(cell_reminder)
   tab.click("Set these hours")
   tab.click("Done")
@@ -196,18 +201,15 @@ test "a total that was set waits again if it's then refused" {
 
 test "with all three amounts waiting, Done goes to each in turn" {
   tab = test_tabs.open_tab("/")
-  tab.click("Edit Household use")
-  tab.click("Type or paste")
-  tab.press_in(css("[role=grid]"), "right")
-  tab.press("enter")
-  tab.type(css("[role=grid] input"), "26")
+  open_grid(tab, "Household use", right: 1)
+  type_in_cell(tab, "26")
   tab.type("kWh per half hour", "1")
   tab.type(total_field, "10")
   tab.click("Done")
   expect reminders(tab) == [cell_reminder, hours_reminder, total_reminder]
-  expect tab.is_focused(css("[role=grid] input"))
+  expect tab.is_focused(css(open_cell))
 
-  tab.type(css("[role=grid] input"), "")
+  tab.type(css(open_cell), "")
   tab.click("Done")
   expect reminders(tab) == [hours_reminder, total_reminder] and tab.is_focused("kWh per half hour")
 
@@ -224,7 +226,8 @@ test "with all three amounts waiting, Done goes to each in turn" {
 
 test "an amount that begins to wait again has no reminder until the next Done" {
   tab = open_plan(plain_plan([]))
-  begin_cell(tab, "1100")
+  open_grid(tab, "Prices", right: 1)
+  type_in_cell(tab, "1100")
   tab.type("pence per kWh", "30")
   tab.click("Done")
   tab.type("pence per kWh", "31")
@@ -232,6 +235,6 @@ test "an amount that begins to wait again has no reminder until the next Done" {
   tab.click("Set these hours")
   tab.type("From", "15:00")
   expect reminders(tab) == [cell_reminder]
-  for text in ["", "1200"] { tab.type(css("[role=grid] input"), text) }
+  for text in ["", "1200"] { tab.type(css(open_cell), text) }
   expect reminders(tab).is_empty()
 }

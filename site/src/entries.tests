@@ -2,7 +2,7 @@
 import json
 import random
 import test_tabs { BrowserTab, css }
-import ./helpers { begin_cell, click_beside_dialog, day_costs, open_plan, saved_plan }
+import ./helpers { click_beside_dialog, day_costs, open_grid, open_plan, saved_plan, type_in_cell }
 import ./rules/battery { Battery }
 import ./rules/fixtures { apply_presets, change_week, plain_plan, stroke }
 import ./rules/plan { Plan }
@@ -29,7 +29,8 @@ test "saving the timer keeps the number of windows that another tab has set" {
 test "typing over Monday's price keeps the Tuesday price that another tab has set" {
   var plan = plain_plan([])
   tab = open_plan(plan)
-  begin_cell(tab, "110")
+  open_grid(tab, "Prices", right: 1)
+  type_in_cell(tab, "110")
   change_week(edit plan, 0, typical => typical[48].price = 50_000)
   save_elsewhere(tab, plan)
   tab.press("enter")
@@ -76,9 +77,13 @@ table Entry  | card: Str | label: Str                  | text: Str {
 }
 
 fn Entry.begin(self, tab: BrowserTab) {
-  if self == :cell { return begin_cell(tab, @text) }
-  tab.click("Edit {@card}")
-  tab.type(@label, @text)
+  if self == :cell {
+    open_grid(tab, @card, right: 1)
+    type_in_cell(tab, @text)
+  } else {
+    tab.click("Edit {@card}")
+    tab.type(@label, @text)
+  }
 }
 
 fn Entry.finish(self, tab: BrowserTab) {

@@ -108,13 +108,22 @@ pub fn saved_home(tab: BrowserTab) -> Home {
   plan.home(0)
 }
 
-// Types a price over Monday's at 00:00, and leaves the cell open.
-pub fn begin_cell(tab: BrowserTab, price: Str) {
-  tab.click("Edit Prices")
+pub const grid = "[role=grid]"
+pub const open_cell = "[role=grid] input"
+
+// Opens a card's grid, and moves its cursor this far from where it starts, on From at 00:00.
+pub fn open_grid(tab: BrowserTab, card: Str, right: Int = 0, down: Int = 0) {
+  tab.click("Edit {card}")
   tab.click("Type or paste")
-  tab.press_in(css("[role=grid]"), "right")
-  tab.press("enter")
-  tab.type(css("[role=grid] input"), price)
+  tab.focus(css(grid))
+  for _ in 0..down { tab.press("down") }
+  for _ in 0..right { tab.press("right") }
+}
+
+// Types over the cell at the grid's cursor, and leaves it open.
+pub fn type_in_cell(tab: BrowserTab, text: Str) {
+  tab.press_in(css(grid), "enter")
+  tab.type(css(open_cell), text)
 }
 
 // Each season's name and months, such as "Summer May–Sep".

@@ -2,8 +2,8 @@
 import json
 import test_tabs { css }
 import ./helpers {
-  begin_cell, messages, open_plan, paint_by_times, pick_season, saved_plan, season_on_show,
-  set_hours, week_costs,
+  messages, open_grid, open_plan, paint_by_times, pick_season, saved_plan, season_on_show,
+  set_hours, type_in_cell, week_costs,
 }
 import ./rules/fixtures { add_sunny_season, apply_presets, one_season, two_seasons }
 import ./rules/presets { Preset }
@@ -61,15 +61,15 @@ test "each dialog names its season, changes only that, and copies only its own a
 
 test "a copy waits for an amount that isn't set, and takes a cell that's still open" {
   tab = open_plan(two_seasons())
-  begin_cell(tab, "110")
+  open_grid(tab, "Prices", right: 1)
+  type_in_cell(tab, "110")
   tab.type("pence per kWh", "30")
   tab.click("Copy to all seasons")
   expect messages(tab)
     .has("This amount isn’t set yet. Press “Set these hours”, or clear it to drop it.")
   expect saved_plan(tab).homes().map(home => home.week[0].price) == [110_000, 10_000]
   tab.type("pence per kWh", "")
-  tab.press_in(css("[role=grid]"), "enter")
-  tab.type(css("[role=grid] input"), "120")
+  type_in_cell(tab, "120")
   tab.click("Copy to all seasons")
   expect saved_plan(tab).homes().map(home => home.week[0].price) == [120_000, 120_000]
 }
@@ -77,7 +77,8 @@ test "a copy waits for an amount that isn't set, and takes a cell that's still o
 test "a cell that's open when another tab removes its season isn't set in any other" {
   var plan = two_seasons()
   tab = open_plan(plan)
-  begin_cell(tab, "110")
+  open_grid(tab, "Prices", right: 1)
+  type_in_cell(tab, "110")
   plan.remove_season(0, 1)
   tab.store(:local, "home-battery-hours", json.encode(plan))
   expect not tab.is_visible(css("dialog")) and saved_plan(tab) == plan

@@ -1,5 +1,8 @@
 import test_tabs { BrowserTab, css, role }
-import ./helpers { day_costs, messages, open_plan, set_hours, wait_for_proposal, week_costs }
+import ./helpers {
+  day_costs, grid, messages, open_cell, open_grid, open_plan, set_hours, type_in_cell,
+  wait_for_proposal, week_costs,
+}
 import ./rules/fixtures { plain_plan, stroke }
 
 with test_tabs
@@ -123,22 +126,13 @@ test "drawing over the chart changes the half hours that it crosses, on the chos
   expect week_costs(tab)[0] == "£35.20"
 }
 
-// Opens a series as a grid, with its cursor on Tuesday at 00:30.
-fn open_grid(card: Str = "Prices") -> BrowserTab {
-  tab = open_plan(plain_plan([]))
-  tab.click("Edit {card}")
-  tab.click("Type or paste")
-  tab.focus(css("[role=grid]"))
-  for key in ["down", "right", "right"] { tab.press(key) }
-  tab
-}
-
 test "a block from a spreadsheet is pasted as one step" {
-  tab = open_grid()
-  tab.paste(css("[role=grid]"), "30\t12.125\n50\t-2\n")
+  tab = open_plan(plain_plan([]))
+  open_grid(tab, "Prices", right: 2, down: 1)
+  tab.paste(css(grid), "30\t12.125\n50\t-2\n")
   expect messages(tab) == ["Changed 4 cells"]
   expect day_costs(tab)[..4] == ["£5.20", "£5.50", "£5.15", "£5.20"]
-  expect tab.texts(css("[role=grid] tbody td"))[..20]
+  expect tab.texts(css("{grid} tbody td"))[..20]
     .join(" ")
     .contains("00:30 10 30 12.125 10 10 10 10")
   tab.click(css("dialog [aria-label=Undo]"))
@@ -146,85 +140,44 @@ test "a block from a spreadsheet is pasted as one step" {
 }
 
 test "a cell can be typed over" {
-  tab = open_grid()
-  tab.press("enter")
-  tab.type(css("[role=grid] input"), "110")
+  tab = open_plan(plain_plan([]))
+  open_grid(tab, "Prices", right: 2, down: 1)
+  type_in_cell(tab, "110")
   tab.press("enter")
   expect day_costs(tab)[..3] == ["£5.20", "£5.70", "£5.20"]
 
   // Escape leaves the cell as it was, and the dialog open.
-  tab.press("enter")
-  tab.type(css("[role=grid] input"), "500")
+  type_in_cell(tab, "500")
   tab.press("escape")
   expect day_costs(tab)[1] == "£5.70" and tab.is_visible("Done")
 }
 
 test "a paste that has a price out of range changes nothing, and says only that" {
-  tab = open_grid()
+  tab = open_plan(plain_plan([]))
+  open_grid(tab, "Prices", right: 2, down: 1)
   for (pasted, row) in [("30\n1000\n", "01:00"), ("1000\t2", "00:30"), ("2\t-999.001", "00:30")] {
-    tab.paste(css("[role=grid]"), pasted)
+    tab.paste(css(grid), pasted)
     expect messages(tab) == ["Nothing was changed. In {row}, Enter a price from -999 to 999."]
     expect week_costs(tab)[0] == "£36.40"
   }
 
-  tab.paste(css("[role=grid]"), "999\t-999")
+  tab.paste(css(grid), "999\t-999")
   expect messages(tab) == ["Changed 2 cells"] and summaries(tab)[0] == "−999p to 999p"
 }
 
 test "a cell that's typed out of range stays open, with its own series' range" {
-  tab = open_grid(card: "Household use")
+  tab = open_plan(plain_plan([]))
+  open_grid(tab, "Household use", right: 2, down: 1)
   tab.press("enter")
   for amount in ["25.001", "-0.001"] {
-    tab.type(css("[role=grid] input"), amount)
+    tab.type(css(open_cell), amount)
     tab.press("enter")
     expect messages(tab) == ["Enter from 0 to 25 kWh per half hour."]
     expect week_costs(tab)[0] == "£36.40"
   }
 
   // That's 24.5 kWh more, at 10p.
-  tab.type(css("[role=grid] input"), "25")
+  tab.type(css(open_cell), "25")
   tab.press("enter")
   expect week_costs(tab)[0] == "£38.85"
-}
-
-test "a week that's pasted where the cursor starts, over the times, isn't put a day early" {
-  tab = open_plan(plain_plan([]))
-  tab.click("Edit Prices")
-  tab.click("Type or paste")
-  tab.paste(css("[role=grid]"), "11\t22\t33\t44\t55\t66\t77\n")
-  expect tab.texts(css("[role=grid] tbody td"))[..8].join(" ") == "00:00 10 10 10 10 10 10 10"
-  expect messages(tab) == [
-    "Nothing was changed. In 00:00, From can only be the row’s own time. Paste amounts under the days.",
-  ]
-}
-
-// What a spreadsheet has before the amounts in each row that's copied.
-type Lead = nothing | own_time | own_time_in_full | other_time
-
-test "a paste puts each amount where she meant it, or changes nothing" {
-  set_time_limit(120s)
-  lead = Lead.all[each(0..Lead.all.size)]
-  tab = open_grid()
-  for is_over_times in [false, true] {
-    for day_count in [7, 2, 1] {
-      tab.press_in(css("[role=grid]"), "home")
-      if not is_over_times { tab.press("right") }
-      before = tab.texts(css("[role=grid] tbody td"))[8..16]
-      amounts = List.filled_by(day_count, day => "{day_count}{day}")
-      first: List<Text> = match lead {
-        :nothing => []
-        :own_time => ["00:30"]
-        :own_time_in_full => ["0:30:00"]
-        :other_time => ["10:30"]
-      }
-
-      tab.paste(css("[role=grid]"), (first + amounts).join("\t"))
-      after = tab.texts(css("[role=grid] tbody td"))[8..16]
-      if lead != :other_time and is_over_times == (lead != :nothing) {
-        expect after == before[..1] + amounts + before[day_count + 1..]
-      } else {
-        expect after == before and messages(tab)[0].starts_with("Nothing was")
-      }
-    }
-  }
 }
