@@ -1,5 +1,5 @@
 import test_tabs { css, open_tab, role }
-import ./helpers { open_plan, verdict, wait_for_proposal }
+import ./helpers { open_plan, verdict, wait_for_proposal, wait_for_schedules }
 import ./rules/fixtures { add_sunny_season, two_seasons }
 
 with test_tabs
@@ -40,7 +40,7 @@ test "four seasons with the widest names fit a phone, and so do their dialogs an
   plan.set_painting(0, fixtures.over(:hold, [fixtures.stroke(:charge, 0, 8)]))
   tab = open_plan(plan)
   tab.resize(360, 640)
-  expect test_tabs.becomes_true(30s, () => tab.count(css(".schedule")) == 3)
+  wait_for_schedules(tab)
   tab.click(css(".kind", text: "As often as it pays"))
   for part in ["html", ".season-bar", ".year"] { expect not tab.overflows_horizontally(css(part)) }
   for button in ["Edit Export prices", "Rename", "Move months", "Remove"] {

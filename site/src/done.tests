@@ -84,7 +84,7 @@ table Select | label: Str | first: Str | second: Str {
 
 type Step = enter(Form, Typed) | choose(Select) | set(Form) | done
 
-// The ticket's rule, for one form.
+// When a form's amount is waiting, as README.md gives the rule.
 data Model { typed: Typed = :nothing, is_changed: Bool = false }
 
 fn Model.is_waiting(self) -> Bool { @is_changed and @typed is not (:nothing | :spaces) }

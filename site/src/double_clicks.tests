@@ -1,7 +1,8 @@
 // A press that closes a dialog or a menu, and the one that follows it in a double click.
 import test_tabs { BrowserTab, css, wait }
 import ./helpers {
-  add_season, choose_example, point_at, saved_plan, season_tabs, surface, wait_for_proposal,
+  add_season, choose_example, plan_key, point_at, saved_plan, season_tabs, surface,
+  wait_for_proposal,
 }
 
 with test_tabs
@@ -113,7 +114,7 @@ const closers: List<(Text, Text)> = [
 // The readout is left out, since it follows the pointer.
 fn state(tab: BrowserTab) -> (Text?, List<Text>) {
   (
-    tab.stored(:local, "home-battery-hours"),
+    tab.stored(:local, plan_key),
     tab.texts(css(":focus, [aria-selected=true], [aria-pressed=true], [role=dialog], [role=menu]")),
   )
 }

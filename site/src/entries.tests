@@ -1,18 +1,15 @@
 // What can happen while an entry is under way: a save in another tab, or a stray click.
-import json
 import random
 import test_tabs { BrowserTab, css }
-import ./helpers { click_beside_dialog, day_costs, open_grid, open_plan, saved_plan, type_in_cell }
+import ./helpers {
+  click_beside_dialog, day_costs, open_grid, open_plan, save_elsewhere, saved_plan, type_in_cell,
+}
 import ./rules/battery { Battery }
 import ./rules/fixtures { apply_presets, change_week, plain_plan, stroke }
 import ./rules/plan { Plan }
 import ./rules/timer { Timer }
 
 with test_tabs
-
-fn save_elsewhere(tab: BrowserTab, plan: Plan) {
-  tab.store(:local, "home-battery-hours", json.encode(plan))
-}
 
 test "saving the timer keeps the number of windows that another tab has set" {
   tab = open_plan(plain_plan([]))

@@ -1,6 +1,6 @@
 import json
 import test_tabs { css, open_tab, role }
-import ./helpers { choose_from_menu, open_file, open_plan, wait_for_proposal, week_costs }
+import ./helpers { choose_from_menu, open_file, open_plan, plan_key, wait_for_proposal, week_costs }
 import ./rules/fixtures { plain_plan, stroke }
 import ./rules/plan { Plan }
 
@@ -48,7 +48,7 @@ test "the first visit says that it's an example, until the home is changed" {
 
 test "a damaged save gives the example, and says why" {
   tab = open_tab("/")
-  tab.store(:local, "home-battery-hours", "[1, 2")
+  tab.store(:local, plan_key, "[1, 2")
   tab.reload()
   expect tab.has_text(css(".example-note"), "couldn’t be read")
 }

@@ -5,17 +5,39 @@ import ./rules/home { Home }
 import ./rules/plan { Plan }
 import ./wording
 
+pub const plan_key = "home-battery-hours"
+
 pub fn open_plan(plan: Plan, language: Str = "en-US") -> BrowserTab {
   tab = open_blank_tab()
   tab.set_language(language)
   tab.visit("/")
-  tab.store(:local, "home-battery-hours", json.encode(plan))
+  save_elsewhere(tab, plan)
   wait_for_proposal(tab)
   tab
 }
 
+// The page hears this as another tab's save.
+pub fn save_elsewhere(tab: BrowserTab, plan: Plan) {
+  tab.store(:local, plan_key, json.encode(plan))
+}
+
+pub fn is_working_on_proposal(tab: BrowserTab) -> Bool {
+  tab.has_text(css(".verdict"), "Working out a proposal…")
+}
+
+pub fn is_working_on_schedules(tab: BrowserTab) -> Bool {
+  tab.has_text(css(".year-status"), "Working out the schedules…")
+}
+
 pub fn wait_for_proposal(tab: BrowserTab) {
-  expect test_tabs.becomes_true(30s, () => not tab.has_text(css(".verdict"), "Working out"))
+  expect test_tabs.becomes_true(30s, () => not is_working_on_proposal(tab))
+}
+
+// The proposal is chosen from the schedules too, so it's only final after this.
+pub fn wait_for_schedules(tab: BrowserTab) {
+  wait_for_proposal(tab)
+  expect test_tabs.becomes_true(30s, () => not is_working_on_schedules(tab))
+  expect tab.count(css(".schedule")) == 3
 }
 
 // The week's cost with no battery, with her painting and with the proposal.
@@ -98,7 +120,7 @@ pub fn choose_example(tab: BrowserTab, card: Str, example: Str) {
 }
 
 pub fn saved_plan(tab: BrowserTab) -> Plan {
-  json.decode<Plan>(tab.stored(:local, "home-battery-hours") else "")
+  json.decode<Plan>(tab.stored(:local, plan_key) else "")
 }
 
 // The saved home, when the plan is all one season.

@@ -2,7 +2,8 @@
 import json
 import test_tabs { css, open_tab }
 import ./helpers {
-  choose_from_menu, open_file, open_plan, saved_plan, season_tabs, wait_for_proposal, week_costs,
+  choose_from_menu, open_file, open_plan, plan_key, saved_plan, season_tabs, wait_for_proposal,
+  week_costs,
 }
 import ./rules/fixtures { one_season, over, plain_plan, plain_timer, stroke }
 import ./rules/plan { Plan, PlanV1 }
@@ -33,7 +34,7 @@ fn in_dollars() -> Plan {
 
 test "an old plan in the browser opens as All year, with no standby" {
   tab = open_tab("/")
-  tab.store(:local, "home-battery-hours", old_text(in_dollars()), is_heard: false)
+  tab.store(:local, plan_key, old_text(in_dollars()), is_heard: false)
   tab.reload()
   wait_for_proposal(tab)
   expect season_tabs(tab) == ["All year Jan–Dec"]
@@ -44,7 +45,7 @@ test "an old plan in the browser opens as All year, with no standby" {
 
 test "so does one that's saved by a tab which still has the old page" {
   tab = open_tab("/")
-  tab.store(:local, "home-battery-hours", old_text(in_dollars()))
+  tab.store(:local, plan_key, old_text(in_dollars()))
   wait_for_proposal(tab)
   expect week_costs(tab) == ["$36.40", "$34.30", "$28.70"]
 }
@@ -57,7 +58,7 @@ test "an old file opens with every figure as it was, and is kept in today's form
   choose_from_menu(tab, "Open a file…")
   open_file(tab, old_text(plan))
   expect season_tabs(tab) == ["All year Jan–Dec"] and saved_plan(tab) == plan
-  expect (tab.stored(:local, "home-battery-hours") else "").contains("seasons")
+  expect (tab.stored(:local, plan_key) else "").contains("seasons")
 }
 
 test "an old file that breaks a limit changes nothing" {

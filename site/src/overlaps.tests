@@ -1,8 +1,7 @@
 // What she's told when two of the listed windows are open at once.
-import json
 import random
 import test_tabs { BrowserTab, css, role }
-import ./helpers { open_plan, paint_by_times }
+import ./helpers { open_plan, paint_by_times, save_elsewhere }
 import ./rules/fixtures { make_cheap_only_in, plain_plan, stroke }
 import ./rules/week { Days, week_size }
 
@@ -120,7 +119,7 @@ test "the marks and the warning are just what the listed rows would do on a time
 
     var plan = plain_plan(strokes)
     (plan.timer.day_choice, plan.timer.window_count) = (:week_and_weekend, strokes.size)
-    tab.store(:local, "home-battery-hours", json.encode(plan))
+    save_elsewhere(tab, plan)
 
     rows = tab.texts(css(".window"))
     open = rows.flat_map(keyed_in)

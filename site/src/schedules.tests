@@ -1,8 +1,8 @@
 // The schedules that the year's panel offers.
 import test_tabs { BrowserTab, css }
 import ./helpers {
-  add_season, make_summer, open_plan, paint_by_times, pick_season, rename_season, saved_plan,
-  set_sun, week_costs, year_costs,
+  add_season, is_working_on_schedules, make_summer, open_plan, paint_by_times, pick_season,
+  rename_season, saved_plan, set_sun, wait_for_schedules, week_costs, year_costs,
 }
 import ./rules/fixtures { make_cheap_only_in, over, set_period, stroke, two_seasons }
 import ./rules/week
@@ -10,13 +10,13 @@ import ./rules/week
 with test_tabs
 
 fn schedules(tab: BrowserTab) -> List<Text> {
-  expect test_tabs.becomes_true(30s, () => not tab.has_text(css(".year-status"), "Working out"))
+  wait_for_schedules(tab)
   tab.texts(css(".schedule"))
 }
 
 // Chooses a schedule, and reads its dates and windows.
 fn choose(tab: BrowserTab, kind: Str) -> List<Text> {
-  _ = schedules(tab)
+  wait_for_schedules(tab)
   tab.click(css(".kind", text: kind))
   tab.texts(css(".setting h4, .setting .window"))
 }
@@ -141,13 +141,11 @@ test "a schedule's overlaps are marked, and copied with its dates" {
   ]
 }
 
-fn is_working(tab: BrowserTab) -> Bool { tab.has_text(css(".year-status"), "Working out") }
-
 test "painting, picking and renaming update the panel with no wait" {
   tab = open_plan(two_seasons())
-  _ = schedules(tab)
+  wait_for_schedules(tab)
   always(
-    () => not is_working(tab),
+    () => not is_working_on_schedules(tab),
     () => {
       pick_season(tab, "Summer")
       rename_season(tab, "Sunny")
@@ -165,11 +163,11 @@ test "no schedule is offered while they're being worked out" {
   tab.click("Edit Timer")
   tab.type("Windows it holds", "2")
   always(
-    () => is_working(tab) == (tab.count(css(".schedule, .setting")) == 0),
+    () => is_working_on_schedules(tab) == (tab.count(css(".schedule, .setting")) == 0),
     () => {
       tab.click("Save")
-      expect is_working(tab)
-      _ = schedules(tab)
+      expect is_working_on_schedules(tab)
+      wait_for_schedules(tab)
     },
   )
 

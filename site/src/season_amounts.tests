@@ -1,9 +1,8 @@
 // The four dialogs, when there are several seasons.
-import json
 import test_tabs { css }
 import ./helpers {
-  messages, open_grid, open_plan, paint_by_times, pick_season, saved_plan, season_on_show,
-  set_hours, type_in_cell, week_costs,
+  messages, open_grid, open_plan, paint_by_times, pick_season, save_elsewhere, saved_plan,
+  season_on_show, set_hours, type_in_cell, week_costs,
 }
 import ./rules/fixtures { add_sunny_season, apply_presets, one_season, two_seasons }
 import ./rules/presets { Preset }
@@ -80,7 +79,7 @@ test "a cell that's open when another tab removes its season isn't set in any ot
   open_grid(tab, "Prices", right: 1)
   type_in_cell(tab, "110")
   plan.remove_season(0, 1)
-  tab.store(:local, "home-battery-hours", json.encode(plan))
+  save_elsewhere(tab, plan)
   expect not tab.is_visible(css("dialog")) and saved_plan(tab) == plan
 }
 

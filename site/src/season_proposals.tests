@@ -1,20 +1,14 @@
 // A season's proposal, beside the year's schedules and the other seasons.
-import json
 import test_tabs { BrowserTab, css, role }
 import ./helpers {
-  choose_from_menu, open_plan, pick_season, saved_plan, set_sun, verdict, wait_for_proposal,
-  week_costs,
+  choose_from_menu, is_working_on_proposal, open_plan, pick_season, save_elsewhere, saved_plan,
+  set_sun, verdict, wait_for_proposal, wait_for_schedules, week_costs,
 }
 import ./rules/fixtures { apply_presets, months, over, stroke, two_seasons }
 import ./rules/plan { Plan }
 import ./rules/presets { Preset }
 
 with test_tabs
-
-fn wait_for_schedules(tab: BrowserTab) {
-  wait_for_proposal(tab)
-  expect test_tabs.becomes_true(30s, () => tab.count(css(".schedule")) == 3)
-}
 
 fn pennies(money: Str) -> Int {
   money.replace("£", "").replace(".", "").replace("−", "-").to_int() else panic("it isn't money")
@@ -84,8 +78,6 @@ test "so is one that she has painted for another season" {
   expect_cold_at_most(year, 2853)
 }
 
-fn is_working(tab: BrowserTab) -> Bool { tab.has_text(css(".verdict"), "Working out a proposal…") }
-
 // Whether Proposed windows says that it's working, and offers nothing else.
 fn withholds_windows(tab: BrowserTab) -> Bool {
   tab.texts(css("{panel} :is(h2, h3, li, p, .window-count)"))
@@ -106,10 +98,10 @@ test "the last season's windows can't be copied as this one's proposal" {
   tab.click(role(:tab, "Proposal"))
 
   pick_season(tab, "All year")
-  expect is_working(tab) and withholds_windows(tab)
+  expect is_working_on_proposal(tab) and withholds_windows(tab)
   tab.click(role(:tab, "Your painting"))
   tab.click("Copy the windows")
-  expect is_working(tab)
+  expect is_working_on_proposal(tab)
   expect tab.copied() == "Charge 00:30–05:30, Every day\nSupply at all other times."
 
   tab.click(role(:tab, "Proposal"))
@@ -142,7 +134,7 @@ fn make(tab: BrowserTab, change: Change) {
       wait_for_schedules(tab)
       tab.click("Undo")
     }
-    :other_tab => tab.store(:local, "home-battery-hours", json.encode(plan.example()))
+    :other_tab => save_elsewhere(tab, plan.example())
     :start_again => choose_from_menu(tab, "Start again from the example")
   }
 }
@@ -154,10 +146,10 @@ test "after any change, Proposed windows is withheld for just as long as the ver
   wait_for_schedules(tab)
   tab.click(role(:tab, "Proposal"))
   always(
-    () => is_working(tab) == withholds_windows(tab),
+    () => is_working_on_proposal(tab) == withholds_windows(tab),
     () => {
       make(tab, change)
-      expect is_working(tab)
+      expect is_working_on_proposal(tab)
       wait_for_proposal(tab)
     },
   )

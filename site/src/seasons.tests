@@ -1,12 +1,11 @@
 // Adding, picking and changing seasons.
-import json
 import test_tabs { BrowserTab, css, open_tab }
 import ./helpers {
   add_season, make_summer, messages, open_plan, paint_by_times, periods, pick_season, rename_season,
-  saved_plan, season_on_show, season_tabs, set_sun, surface, wait_for_proposal, week_costs,
+  save_elsewhere, saved_plan, season_on_show, season_tabs, set_sun, surface, wait_for_proposal,
+  week_costs,
 }
 import ./rules/fixtures { add_sunny_season, one_season, two_seasons }
-import ./rules/plan { Plan }
 
 with test_tabs
 
@@ -138,10 +137,6 @@ test "a removed season's months go to the one that she chooses, and the last can
   tab.click("Undo")
   tab.click("Undo")
   expect saved_plan(tab) == plan
-}
-
-fn save_elsewhere(tab: BrowserTab, plan: Plan) {
-  tab.store(:local, "home-battery-hours", json.encode(plan))
 }
 
 test "moving a month keeps one that another tab has moved meanwhile" {

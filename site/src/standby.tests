@@ -2,8 +2,8 @@
 import json
 import test_tabs { BrowserTab, css, open_tab, role }
 import ./helpers {
-  add_season, choose_from_menu, open_file, open_plan, paint_by_times, saved_plan, set_hours,
-  set_sun, wait_for_proposal, week_costs, year_costs,
+  add_season, choose_from_menu, is_working_on_schedules, open_file, open_plan, paint_by_times,
+  saved_plan, set_hours, set_sun, wait_for_proposal, wait_for_schedules, week_costs, year_costs,
 }
 import ./rules/fixtures { one_season, over, plain_timer, stroke }
 import ./rules/plan { Plan }
@@ -196,7 +196,7 @@ test "the proposal allows for standby" {
 }
 
 fn expect_all_schedules(tab: BrowserTab, cost: Str) {
-  expect test_tabs.becomes_true(30s, () => not tab.has_text(css(".year-status"), "Working out"))
+  wait_for_schedules(tab)
   expect tab.texts(css(".schedule strong")) == [cost, cost, cost]
   expect tab.texts(css(".schedule")).all(text => text.ends_with("No changes"))
 }
@@ -213,7 +213,7 @@ test "the seasons share the standby, and the schedules are worked out again when
   expect_all_schedules(tab, "£879.36")
 
   set_battery(tab, "Standby (W)", "0")
-  expect tab.has_text(css(".year-status"), "Working out")
+  expect is_working_on_schedules(tab)
   expect_all_schedules(tab, "£835.68")
   expect year_costs(tab)[0] == "£1,498.47"
 }

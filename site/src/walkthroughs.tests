@@ -1,6 +1,9 @@
 // Whole jobs that start from the example, with the exact figures and windows that they come to.
 import test_tabs { BrowserTab, css, open_tab, role }
-import ./helpers { add_season, choose_example, verdict, wait_for_proposal, week_costs, year_costs }
+import ./helpers {
+  add_season, choose_example, verdict, wait_for_proposal, wait_for_schedules, week_costs,
+  year_costs,
+}
 
 with test_tabs
 
@@ -68,8 +71,7 @@ test "a sunny summer makes it pay to change the timer in May and October" {
   tab = open_tab("/")
   add_season(tab, "Summer", [5, 6, 7, 8, 9])
   choose_example(tab, "Solar", "Summer")
-  wait_for_proposal(tab)
-  expect test_tabs.becomes_true(30s, () => tab.count(css(".schedule")) == 3)
+  wait_for_schedules(tab)
   expect week_costs(tab) == ["£12.82", "£1.81", "£1.10"]
   expect year_costs(tab) == ["£996.06", "£389.26"]
   expect tab.texts(css(".schedule strong")) == ["£358.63", "£343.24", "£343.24"]
