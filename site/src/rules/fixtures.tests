@@ -1,4 +1,4 @@
-// A home whose figures are easy to work out by hand.
+// Homes, plans and paintings that the tests share. The plain ones are easy to work out by hand.
 import random
 import ./battery { Battery, Mode }
 import ./home { Conditions, Home, TypicalWeek }
@@ -8,7 +8,7 @@ import ./presets { Preset }
 import ./season { Months }
 import ./series { Series }
 import ./timer { Timer }
-import ./week { Days, HalfHour, Period, week_size }
+import ./week { Days, HalfHour, Period, day_size, week_size }
 import ./year_search { Question }
 
 // It uses 500 Wh in every half hour, and has no sun. A kilowatt-hour is 10p until 04:00, 40p from
@@ -33,14 +33,24 @@ pub fn plain_home() -> Home {
   Home { battery, week: half_hours }
 }
 
-// A mix of the examples, with a battery of an ordinary size.
-pub fn drawn_home(edit rng: random.Rng) -> Home {
+// The example home, with these presets in place of its own.
+pub fn example_with(presets: [Preset]) -> Home {
   var home = plan.example().home(0)
-  for series in Series.all {
-    choices = Preset.all.filter(preset => preset.series == series)
-    choices[rng.below(choices.size)].apply(edit home.week)
-  }
+  for preset in presets { preset.apply(edit home.week) }
+  home
+}
 
+// The example's battery, with a preset drawn for each series.
+pub fn drawn_mix(edit rng: random.Rng) -> Home {
+  example_with(Series.all.map(series => {
+    choices = Preset.all.filter(preset => preset.series == series)
+    choices[rng.below(choices.size)]
+  }))
+}
+
+// The same, with any battery of an ordinary size.
+pub fn drawn_home(edit rng: random.Rng) -> Home {
+  var home = drawn_mix(edit rng)
   home.battery.capacity = 2000 + rng.below(25_000)
   home.battery.charge_watts = 1000 + rng.below(4000)
   home.battery.standby_watts = [0, 40, 100][rng.below(3)]
@@ -62,6 +72,22 @@ pub const plain_timer = Timer {
   day_choice: :every_day,
   can_cross_midnight: true,
   idle_mode: :supply,
+}
+
+// The least that any one daily window costs on this timer, by trying them all. The search is
+// checked against this, so it uses none of the search's code.
+pub fn least_with_one_window(timer: Timer, cost: fn(Painting) -> Int) -> Int {
+  var least = Int.max_value()
+  for start in 0..day_size {
+    for end in 0..day_size {
+      if not timer.can_cross_midnight and 0 < end <= start { continue }
+      for mode in Mode.all {
+        least = min(least, cost(over(timer.idle_mode, [stroke(mode, start, end)])))
+      }
+    }
+  }
+
+  least
 }
 
 // Months by their usual numbers, from 1 for January.

@@ -72,7 +72,8 @@ fn drawn_plan(seed: u32) -> Plan {
   plan
 }
 
-// The ticket's rules, for paintings that are given by their places in `paintings`.
+// A year's cost and changes, worked out afresh from README.md's rules. The paintings are given by
+// their places in `paintings`.
 fn cost_and_changes(plan: Plan, weekly: [List<Int>], picks: [Int]) -> (Int, Int) {
   var total = 0, changes = 0, before = picks[plan.calendar[11]]
   for place in plan.calendar {

@@ -1,22 +1,28 @@
 import random
 import ./battery { Battery, Mode }
-import ./fixtures { drawn_home, over, plain_home, plain_timer, stroke }
+import ./fixtures {
+  drawn_home, example_with, least_with_one_window, over, plain_home, plain_timer, stroke,
+}
 import ./home { Conditions }
 import ./ledger { penny }
 import ./painting { Stroke, painted }
 import ./plan
 import ./presets { Preset }
 import ./pricer { Pricer }
-import ./proposal
+import ./proposal { weekly_pennies }
 import ./series { Series }
 import ./week { HalfHour, Period, day_size, week_size }
 
-fn pennies(home: Home, painting: Painting) -> Int {
-  ledger.pennies(ledger.follow(home, painting).cost)
+fn costs_found(home: Home, timer: Timer) -> List<Int> {
+  cheapest_paintings(home, timer).map(painting => weekly_pennies(home, painting))
 }
 
-fn costs_found(home: Home, timer: Timer) -> List<Int> {
-  cheapest_paintings(home, timer).map(painting => pennies(home, painting))
+// What's saved by the best setting of one daily window, over what's found for that timer.
+fn single_window_miss(home: Home, idle_mode: timer.IdleMode, can_cross_midnight: Bool) -> Int {
+  timer = Timer { window_count: 1, day_choice: :every_day, can_cross_midnight, idle_mode }
+  pricer = Pricer(home)
+  found = pricer.cost(cheapest_paintings(home, timer)[0])
+  found - least_with_one_window(timer, painting => pricer.cost(painting))
 }
 
 test "it charges at night and keeps the charge for the evening" (idle_mode: timer.IdleMode) {
@@ -40,28 +46,16 @@ test "it gives a single free half hour a window, if the timer can name the day" 
 }
 
 test "no single daily window beats the one that it finds" {
-  timer = Timer { ..plain_timer, window_count: 1 }
   for preset in Preset.all {
-    var home = plan.example().home(0)
-    preset.apply(edit home.week)
-    pricer = Pricer(home)
-    found = pricer.cost(cheapest_paintings(home, timer)[0])
-    for start in 0..day_size {
-      for end in 0..day_size {
-        for mode in [Mode.charge, :hold] {
-          expect pricer.cost(over(:supply, [stroke(mode, start, end)])) >= found - penny
-        }
-      }
-    }
+    expect single_window_miss(example_with([preset]), :supply, true) <= penny
   }
 }
 
 test "with a market's prices in summer, it charges briefly at night and again after noon" {
-  var home = plan.example().home(0)
-  for preset in [Preset.half_hourly, :summer] { preset.apply(edit home.week) }
+  home = example_with([:half_hourly, :summer])
   best = cheapest_paintings(home, plain_timer)[1]
   expect plain_timer.stretches(best) == [stroke(:charge, 6, 8), stroke(:charge, 26, 29)]
-  expect pennies(home, best) == 141
+  expect weekly_pennies(home, best) == 141
 }
 
 // slow/full_search.stet writes this, and says what's in it.
@@ -72,11 +66,8 @@ test "for every mix of the examples, two daily windows do as well as a full sear
   var misses = List<(Text, Bool, Int)>()
   for line in cheapest_weeks.lines() {
     words = line.words().list()
-    var home = plan.example().home(0)
-    for name in words[..4] {
-      (Preset.from_name(name) else panic("no such example")).apply(edit home.week)
-    }
-
+    home =
+      example_with(words[..4].map(name => Preset.from_name(name) else panic("no such example")))
     idle_mode = Mode.from_name(words[4]) else panic("no such mode")
     for (can_cross_midnight, word) in [(true, words[5]), (false, words[6])] {
       timer = Timer { ..plain_timer, idle_mode, can_cross_midnight }
@@ -97,8 +88,7 @@ test "for every mix of the examples, two daily windows do as well as a full sear
 }
 
 test "each painting fits its number of windows, and another window never costs more" {
-  var home = plan.example().home(0)
-  Preset.half_hourly.apply(edit home.week)
+  home = example_with([:half_hourly])
   timer = Timer {
     window_count: 4,
     day_choice: :any_days,
@@ -110,11 +100,11 @@ test "each painting fits its number of windows, and another window never costs m
   for index, painting in found {
     expect Timer { ..timer, window_count: index + 1 }.accepts(timer.stretches(painting))
     if index > 0 {
-      expect pennies(home, painting) <= pennies(home, found[index - 1])
+      expect weekly_pennies(home, painting) <= weekly_pennies(home, found[index - 1])
     }
   }
 
-  expect pennies(home, found[3]) < pennies(home, found[1])
+  expect weekly_pennies(home, found[3]) < weekly_pennies(home, found[1])
 }
 
 test "of the timings that cost the same, it takes the tariff's own" {
@@ -135,12 +125,11 @@ test "for any battery and prices, what's found fits and is no dearer than settin
   timer = Timer { ..plain_timer, idle_mode, can_cross_midnight }
   best = cheapest_paintings(home, timer)[1]
   expect timer.accepts(timer.stretches(best))
-  expect pennies(home, best) <= pennies(home, over(idle_mode, []))
+  expect weekly_pennies(home, best) <= weekly_pennies(home, over(idle_mode, []))
 }
 
 test "on a heat pump's tariff, a timer that holds gets both of the night's cheap spells" {
-  var home = plan.example().home(0)
-  for preset in [Preset.heat_pump, :no_panels] { preset.apply(edit home.week) }
+  var home = example_with([:heat_pump, :no_panels])
   (home.battery.capacity, home.battery.charge_watts) = (27_000, 5000)
   for (from, until, price) in [(0, 0, 27), (8, 14, 13), (26, 32, 13), (32, 38, 40), (44, 0, 13)] {
     Series.price.set_period(edit home.week, week.between(week.every_day, from, until), price * 1000)
@@ -148,15 +137,14 @@ test "on a heat pump's tariff, a timer that holds gets both of the night's cheap
 
   timer = Timer { ..plain_timer, window_count: 3, idle_mode: :hold }
   by_hand = over(:hold, [stroke(:charge, 8, 14), stroke(:supply, 14, 44), stroke(:charge, 44, 0)])
-  expect costs_found(home, timer)[2] <= pennies(home, by_hand)
+  expect costs_found(home, timer)[2] <= weekly_pennies(home, by_hand)
 }
 
 type Several = Int where 3 <= it <= 5
 
 // A day of six spells that are cheap and dear by turns, and a battery of an ordinary size.
 fn home_with_six_rates(seed: u32) -> Home {
-  var rng = random.new(seed), home = plan.example().home(0)
-  Preset.heat_pump.apply(edit home.week)
+  var rng = random.new(seed), home = example_with([:heat_pump])
   home.battery.capacity = 2000 + rng.below(25_000)
   home.battery.charge_watts = 1000 + rng.below(4000)
   starts = List.filled_by(6, index => HalfHour(index * 8 + rng.below(8)))
@@ -195,7 +183,9 @@ test "no daily setting that follows a tariff's six changes of price beats what i
   found = costs_found(home, timer)[window_count - 1]
   for painting in paintings_by_rate(home) {
     // Each window has to save a penny.
-    if pennies(home, painting) < found - window_count { expect not proposal.fits(timer, painting) }
+    if weekly_pennies(home, painting) < found - window_count {
+      expect not proposal.fits(timer, painting)
+    }
   }
 }
 
@@ -210,8 +200,7 @@ fn pointless_windows(home: Home, timer: Timer, painting: Painting) -> List<Strok
 
 test "in a summer of unpaid exports, she isn't asked to set a window for half a penny" {
   example = plan.example()
-  var home = example.home(0)
-  for preset in [Preset.summer, :unpaid] { preset.apply(edit home.week) }
+  home = example_with([:summer, :unpaid])
   found = cheapest_paintings(home, example.timer)
   proposed = proposal.propose(home, example.timer, example.seasons[0].painting, found)
   expect pointless_windows(home, example.timer, proposed.painting) == []
@@ -223,8 +212,7 @@ test "in any summer of the examples, every window that it finds saves a penny a 
   timer: Timer,
 ) {
   set_time_limit(120s)
-  var home = plan.example().home(0)
-  for preset in presets + [Preset.summer] { preset.apply(edit home.week) }
+  home = example_with(presets + [Preset.summer])
   for painting in cheapest_paintings(home, timer) {
     expect pointless_windows(home, timer, painting) == []
   }
@@ -239,12 +227,6 @@ test "with no window left to supply in, it still charges at night to pay for its
   // 5.75 kWh for the rest.
   expect costs_found(home, timer) == [7 * 520 + 417]
   expect timer.stretches(cheapest_paintings(home, timer)[0]) == [stroke(:charge, 2, 8)]
-}
-
-fn example_with(presets: [Preset]) -> Home {
-  var home = plan.example().home(0)
-  for preset in presets { preset.apply(edit home.week) }
-  home
 }
 
 const holding_timer = Timer {
@@ -270,32 +252,14 @@ test "it leaves a gap in every day's Supply, to charge in Tuesday's free hours" 
   home.battery.capacity = 13_500
   by_hand = over(:hold, [stroke(:charge, 22, 26, days: week.only(1)), stroke(:supply, 26, 22)])
   timer = Timer { ..holding_timer, can_cross_midnight: true }
-  expect pennies(home, by_hand) == 91 and costs_found(home, timer)[1] <= 91
+  expect weekly_pennies(home, by_hand) == 91 and costs_found(home, timer)[1] <= 91
 }
 
 test "with 40 W of standby and one daily window, it finds the short Charge that's best" {
   var home = plan.example().home(0)
   home.battery.standby_watts = 40
-  expect pennies(home, over(:supply, [stroke(:charge, 5, 15)])) == 1302
+  expect weekly_pennies(home, over(:supply, [stroke(:charge, 5, 15)])) == 1302
   expect costs_found(home, Timer { ..plain_timer, window_count: 1 })[0] <= 1303
-}
-
-// What's saved by the best setting of one daily window, over what's found for that timer.
-fn single_window_miss(home: Home, idle_mode: timer.IdleMode, can_cross_midnight: Bool) -> Int {
-  timer = Timer { window_count: 1, day_choice: :every_day, can_cross_midnight, idle_mode }
-  pricer = Pricer(home)
-  found = pricer.cost(cheapest_paintings(home, timer)[0])
-  var least = found
-  for start in 0..day_size {
-    for end in 0..day_size {
-      if not can_cross_midnight and 0 < end <= start { continue }
-      for mode in Mode.all {
-        least = min(least, pricer.cost(over(idle_mode, [stroke(mode, start, end)])))
-      }
-    }
-  }
-
-  found - least
 }
 
 test "whatever the tariff, standby and capacity, one daily window is within a penny of the best" {
@@ -345,7 +309,7 @@ test "on any day with free hours, it does as well as keeping that day for a Char
 
     // Each window has to save a penny.
     if timer.stretches(by_hand).size <= fewer + 1 {
-      expect pennies(home, found[fewer]) <= pennies(home, by_hand) + fewer + 1
+      expect weekly_pennies(home, found[fewer]) <= weekly_pennies(home, by_hand) + fewer + 1
     }
   }
 }

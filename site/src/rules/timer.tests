@@ -1,6 +1,9 @@
 import ./fixtures { over, plain_timer, stroke }
 
-fn fits(timer: Timer, painting: Painting) -> Bool { timer.accepts(timer.stretches(painting)) }
+// This asks more than `fits` in proposal.stet, which allows any way to choose the windows.
+fn accepts_stretches(timer: Timer, painting: Painting) -> Bool {
+  timer.accepts(timer.stretches(painting))
+}
 
 test "only what differs from the idle mode takes a window" {
   painting = over(:supply, [stroke(:charge, 4, 10)])
@@ -23,16 +26,16 @@ test "a mode that lasts all week is one window of a whole day" {
 
 test "one window too many doesn't fit" {
   two = [stroke(:charge, 4, 10), stroke(:hold, 10, 32)]
-  expect fits(plain_timer, over(:supply, two))
-  expect not fits(plain_timer, over(:supply, two + [stroke(:hold, 44, 46)]))
+  expect accepts_stretches(plain_timer, over(:supply, two))
+  expect not accepts_stretches(plain_timer, over(:supply, two + [stroke(:hold, 44, 46)]))
 }
 
 test "days that differ fit only a timer that can tell them apart" {
   weekdays = over(:supply, [stroke(:charge, 4, 10, days: week.weekdays)])
   tuesday = over(:supply, [stroke(:charge, 4, 10, days: week.only(1))])
   timers = DayChoice.all.map(day_choice => Timer { ..plain_timer, day_choice })
-  expect timers.map(timer => fits(timer, weekdays)) == [false, true, true]
-  expect timers.map(timer => fits(timer, tuesday)) == [false, false, true]
+  expect timers.map(timer => accepts_stretches(timer, weekdays)) == [false, true, true]
+  expect timers.map(timer => accepts_stretches(timer, tuesday)) == [false, false, true]
 }
 
 test "stretches aren't joined at midnight if the timer has no such days" {

@@ -1,11 +1,10 @@
 import random
-import ./battery { Mode }
-import ./fixtures { add_sunny_season, over, search_year, stroke, two_seasons }
+import ./fixtures {
+  add_sunny_season, drawn_mix, least_with_one_window, over, search_year, stroke, two_seasons,
+}
 import ./ledger
-import ./presets { Preset }
 import ./pricer { Blend }
 import ./proposal { fits }
-import ./series { Series }
 
 test "it finds a painting for the whole year that's no season's own" {
   var plan = two_seasons()
@@ -23,15 +22,7 @@ test "it finds a painting for the whole year that's no season's own" {
 // Two to four seasons, each with its own mix of the examples.
 fn mixed_shares(seed: Int) -> List<Share> {
   var rng = random.new(seed)
-  List.filled_by(2 + seed % 3, _ => {
-    var home = plan.example().home(0)
-    for series in Series.all {
-      choices = Preset.all.filter(preset => preset.series == series)
-      choices[rng.below(choices.size)].apply(edit home.week)
-    }
-
-    Share { home, months: 1 + rng.below(3) }
-  })
+  List.filled_by(2 + seed % 3, _ => Share { home: drawn_mix(edit rng), months: 1 + rng.below(3) })
 }
 
 test "no single daily window suits a group of seasons 2p a week better than the one it finds" {
@@ -45,11 +36,5 @@ test "no single daily window suits a group of seasons 2p a week better than the 
   expect fits(timer, best) and blend.cost(best) == cost
 
   margin = 2 * ledger.penny * shares.sum(share => share.months)
-  for start in 0..48 {
-    for end in 0..48 {
-      for mode in [Mode.charge, :hold] {
-        expect blend.cost(over(:supply, [stroke(mode, start, end)])) > cost - margin
-      }
-    }
-  }
+  expect least_with_one_window(timer, painting => blend.cost(painting)) > cost - margin
 }
