@@ -14,6 +14,8 @@ const month_names: List<Text> = [
   "July", "August", "September", "October", "November", "December",
 ]
 
+pub const proposal_not_ready = "Working out a proposal…"
+
 pub fn month_name(month: Month) -> Text { month_names[month] }
 pub fn day_name(day: Day) -> Text { day_names[day] }
 pub fn short_day_name(day: Day) -> Text { day_names[day].first_bytes(3) }

@@ -1,9 +1,9 @@
 // Which of the two paintings is on the board, and what follows from each.
-import ../rules/ledger { follow, pennies, without_battery }
+import ../rules/ledger { Ledger, follow, pennies, without_battery }
 import ../rules/painting { Stroke }
 import ../rules/setting { windows_for }
 import ../rules/spells { find_spells }
-import ../rules/verdict { judge }
+import ../rules/verdict { Verdict, judge }
 import ./brush
 import ./proposer
 import ./saved
@@ -17,23 +17,26 @@ pub var side = Side.own
 
 pub live bare_ledger = without_battery(saved.home)
 pub live own_ledger = follow(saved.home, brush.painting)
-pub live proposed_ledger = follow(saved.home, proposer.proposal.painting)
+live preview_ledger = follow(saved.home, proposer.preview)
 pub live own_windows = windows_for(saved.timer, brush.painting)
 
 pub live pennies_without_battery = pennies(@bare_ledger.cost)
 pub live own_pennies = pennies(@own_ledger.cost)
-pub live proposed_pennies = pennies(@proposed_ledger.cost)
-pub live verdict = judge(saved.home, brush.painting, proposer.proposal)
+pub live preview_pennies = pennies(@preview_ledger.cost)
 
-pub live painting = if @side == :own { brush.painting } else { proposer.proposal.painting }
-pub live ledger = if @side == :own { @own_ledger } else { @proposed_ledger }
-pub live other_ledger = if @side == :own { @proposed_ledger } else { @own_ledger }
+// The board always has something to draw.
+pub live painting = if @side == :own { brush.painting } else { proposer.preview }
+pub live ledger = if @side == :own { @own_ledger } else { @preview_ledger }
+pub live other_ledger = if @side == :own { @preview_ledger } else { @own_ledger }
 pub live spells = find_spells(saved.home, @painting, @ledger)
 
-// It's none while the proposal is being worked out, since it may still be another season's.
+// What follows from the proposal is none while that's being worked out.
+pub live proposed_ledger: Ledger? = proposer.proposal.map(_ => @preview_ledger)
+pub live verdict: Verdict? = proposer.proposal.map(it => judge(saved.home, brush.painting, it))
+
 pub live windows: List<Stroke>? = match @side {
   :own => @own_windows
-  :proposed => if proposer.is_searching { none } else { proposer.proposal.windows }
+  :proposed => proposer.proposal?.windows
 }
 
 pub fn show(chosen: Side) {
@@ -42,6 +45,6 @@ pub fn show(chosen: Side) {
 }
 
 pub fn take_proposal() {
-  saved.repaint(proposer.proposal.painting)
+  saved.repaint(proposer.proposal?.painting else return)
   show(:own)
 }

@@ -5,9 +5,10 @@ import ../rules/year { weeks_in_year }
 import ../state/proposer
 import ../state/saved
 import ../state/shown
+import ../wording
 
 pub view Costs() {
-  live amounts = [shown.pennies_without_battery, shown.own_pennies, shown.proposed_pennies]
+  live amounts = [shown.pennies_without_battery, shown.own_pennies, shown.preview_pennies]
   live range = (min(@amounts.min() else 0, 0), max(@amounts.max() else 0, 1))
 
   <section class="panel" aria-labelledby="costs-title">
@@ -17,10 +18,10 @@ pub view Costs() {
       <Cost label="Your painting" pennies={shown.own_pennies} range={@range} class="own"/>
       <Cost
         label="Proposal"
-        pennies={shown.proposed_pennies}
+        pennies={shown.preview_pennies}
         range={@range}
         class="proposed"
-        aria-busy={proposer.is_searching}
+        aria-busy={proposer.proposal is none}
       />
     </dl>
     <div class="verdict" role="status"><Verdict/></div>
@@ -48,24 +49,22 @@ view Cost(label: Str, pennies: Int, range: (Int, Int), ...div) {
 }
 
 view Verdict() {
-  if proposer.is_searching {
-    <strong>"Working out a proposal…"</strong>
-    <span>"Trying thousands of settings for your timer."</span>
-    return
-  }
-
   match shown.verdict {
-    :saves(pennies) => {
+    none => {
+      <strong>{wording.proposal_not_ready}</strong>
+      <span>"Trying thousands of settings for your timer."</span>
+    }
+    some(:saves(pennies)) => {
       <strong>"The proposal saves {saved.money(pennies)} a week."</strong>
       if not saved.has_seasons {
         <span>"That’s {saved.money(pennies * weeks_in_year)} in a year of weeks like this."</span>
       }
     }
-    :already_best => {
+    some(:already_best) => {
       <strong>"Nothing cheaper was found."</strong>
       <span>"Your painting fits your timer as it is."</span>
     }
-    :fits_for(extra) => {
+    some(:fits_for(extra)) => {
       <strong>"Your painting doesn’t fit your timer."</strong>
       if extra == 0 {
         <span>"The proposal does, and costs the same."</span>
@@ -77,7 +76,7 @@ view Verdict() {
 }
 
 view Actions() {
-  live has_nothing_new = proposer.is_searching or shown.verdict == :already_best
+  live has_nothing_new = shown.verdict is none | some(:already_best)
 
   <div class="actions">
     <button disabled={@has_nothing_new and shown.side == :own} on.click={show_other_side()}>

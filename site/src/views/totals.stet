@@ -2,7 +2,6 @@
 import fields
 import extra/data_table
 import ../rules/ledger { Ledger, pennies }
-import ../state/proposer
 import ../state/saved
 import ../state/shown
 import ../wording { kwh }
@@ -37,7 +36,7 @@ pub view Totals() {
     label: measure.label,
     bare: if measure.needs_battery { "–" } else { measure.of(shown.bare_ledger) },
     own: measure.of(shown.own_ledger),
-    proposed: if proposer.is_searching { "…" } else { measure.of(shown.proposed_ledger) },
+    proposed: shown.proposed_ledger.map(ledger => measure.of(ledger)) else "…",
   })
 
   live columns = [

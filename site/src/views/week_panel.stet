@@ -1,9 +1,9 @@
 // The board, with the tabs and the tools that go with it.
 import widgets/tabs
 import ../state/brush
-import ../state/proposer
 import ../state/saved
 import ../state/shown { Side }
+import ../wording
 import ./board { Board }
 import ./brushes { Brushes }
 import ./readout { Readout }
@@ -32,12 +32,11 @@ pub view WeekPanel() {
 }
 
 fn proposal_note() -> Str {
-  if proposer.is_searching { return "Working out a proposal…" }
-  if shown.verdict == :already_best {
-    return "This is your own painting, since nothing cheaper was found."
+  match shown.verdict {
+    none => wording.proposal_not_ready
+    some(:already_best) => "This is your own painting, since nothing cheaper was found."
+    else => "The cheapest painting that was found for your timer. To paint over it, use it first."
   }
-
-  "The cheapest painting that was found for your timer. To paint over it, use it first."
 }
 
 view Legend() {

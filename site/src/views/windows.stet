@@ -3,7 +3,7 @@ import icons { Icon }
 import widgets/toasts
 import ../rules/overlap { first_overlap, overlaps_another }
 import ../rules/painting { Stroke }
-import ../rules/proposal { by_count, weekly_pennies }
+import ../rules/proposal { weekly_pennies }
 import ../rules/setting { stated_count }
 import ../rules/timer { max_windows }
 import ../state/proposer
@@ -48,7 +48,7 @@ pub view Windows() {
       }
       if shown.side == :proposed { <CostByCount/> }
     } else {
-      <p class="note">"Working out a proposal…"</p>
+      <p class="note">{wording.proposal_not_ready}</p>
     }
   </section>
 }
@@ -87,11 +87,11 @@ view WindowRow(window: Stroke, is_overlapping: Bool) {
 
 // This shows why a proposal may leave some of the timer's windows unused.
 view CostByCount() {
-  live proposals = by_count(saved.home, saved.timer, saved.painting, proposer.choices)
+  proposals = proposer.proposals_by_count else return
 
   <h3>"Cheapest week found with"</h3>
   <ul class="by-count">
-    for proposed in @proposals key proposed.timer.window_count {
+    for proposed in proposals key proposed.timer.window_count {
       <li>
         "{proposed.timer.window_count.with_noun("window", "windows")} "
         <strong>{saved.money(weekly_pennies(saved.home, proposed.painting))}</strong>

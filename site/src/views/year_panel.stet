@@ -4,8 +4,8 @@ import widgets/toasts
 import ../rules/proposal { fits }
 import ../rules/schedule { Kind, Schedule, Setting }
 import ../rules/year
+import ../state/proposer
 import ../state/saved
-import ../state/scheduler
 import ../state/shown
 import ../wording
 import ./windows { WindowList, windows_text }
@@ -27,13 +27,13 @@ pub view YearPanel() {
     }
     <h3>"The cheapest schedules found"</h3>
     <p class="note year-status" role="status">
-      if scheduler.schedules is none {
+      if proposer.schedules is none {
         "Working out the schedules…"
       } else {
         "Choose one to see when to change the timer, and what to set."
       }
     </p>
-    if scheduler.schedules is some(schedules) {
+    if proposer.schedules is some(schedules) {
       <div class="schedules" role="group" aria-label="Schedules">
         for each in schedules key each.kind {
           <button
