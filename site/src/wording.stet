@@ -3,6 +3,7 @@ import ./rules/overlap { Overlap }
 import ./rules/plan { Currency }
 import ./rules/runs { runs }
 import ./rules/season { Month, Months, Refusal, max_name_length, max_seasons }
+import ./rules/series { Series }
 import ./rules/week { Day, Days, Period, day_size }
 
 const day_names: List<Text> = [
@@ -100,6 +101,11 @@ pub fn decimal(thousandths: Int) -> Text {
   while digits > 0 and fraction % 10 == 0 { (fraction, digits) = (fraction / 10, digits - 1) }
   whole = "{if thousandths < 0 { "-" } else { "" }}{thousandths.abs() / 1000}"
   if digits == 0 { whole } else { "{whole}.{fraction.zero_pad(digits)}" }
+}
+
+// The amounts that a series allows.
+pub fn range(series: Series) -> Text {
+  "from {decimal(series.lowest())} to {decimal(series.highest())}"
 }
 
 fn sign(amount: Int) -> Str {

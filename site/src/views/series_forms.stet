@@ -9,9 +9,7 @@ pub fn unit(series: Series) -> Text {
   if series.is_price { "{saved.plan.currency.small_name} per kWh" } else { "kWh per half hour" }
 }
 
-fn range_problem(series: Series) -> Text {
-  "Enter from {wording.decimal(series.lowest())} to {wording.decimal(series.highest())} {unit(series)}."
-}
+fn range_problem(series: Series) -> Text { "Enter {wording.range(series)} {unit(series)}." }
 
 pub view PeriodForm(series: Series, entry: entry) {
   var choice = Choice {}
