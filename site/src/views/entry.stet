@@ -11,15 +11,10 @@ pub helper entry(name: HtmlName) {
   var text = ""
   var is_set = false
 
-  // Whether Done has stopped for it since it began to wait.
-  pub var is_reminded = false
+  // The field's id, while its amount waits to be set.
+  pub live waiting: HtmlName? = if @is_set or @text.is_blank() { none } else { @id }
 
-  pub live is_waiting = not @is_set and not @text.is_blank()
-
-  pub fn enter(typed: Str) {
-    (@text, @is_set) = (typed, false)
-    if typed.is_blank() { @is_reminded = false }
-  }
+  pub fn enter(typed: Str) { (@text, @is_set) = (typed, false) }
 
   // `number` is the form's own reading of the field, which knows other scripts and separators, and
   // refuses what could be two numbers. It may have lost digits, so the text itself goes first.
@@ -30,7 +25,6 @@ pub helper entry(name: HtmlName) {
     if plain.char_count() <= exact_digits { nearest_thousandths("{try number}") } else { none }
   }
 
-  pub fn mark_set() { (@is_set, @is_reminded) = (true, false) }
+  pub fn mark_set() { @is_set = true }
   pub fn mark_unset() { @is_set = false }
-  pub fn remind() { @is_reminded = @is_waiting }
 }

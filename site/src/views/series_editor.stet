@@ -23,24 +23,25 @@ pub view SeriesEditor(series: Series, on.done) {
   live is_shared =
     saved.plan.seasons.all(each => series.amounts(each.week) == series.amounts(saved.home.week))
 
+  // The fields whose amounts are waiting, from the top, and those that she has been stopped for
+  // since they began to wait.
+  live waiting = [@cells.waiting, @hours.waiting, @total.waiting].filter_map(id => id)
+  var reminded: List<HtmlName> = []
+
+  task forget_reminders {
+    restart on @waiting
+
+    @reminded = @reminded.filter(id => @waiting.has(id))
+  }
+
   // Takes her to the first amount that's waiting, and says whether there is one.
   fn stop_for_waiting() -> Bool {
     // A tap doesn't always take the focus from a cell, which is what sets it.
-    if @cells.is_waiting { _ = @cells.cursor.keep() }
-    @cells.remind()
-    @hours.remind()
-    @total.remind()
-    if @cells.is_waiting {
-      @way = :grid
-      Window.focus(@cells.cursor.editor_id)
-    } else if @hours.is_waiting {
-      Window.focus(@hours.id)
-    } else if @total.is_waiting {
-      Window.focus(@total.id)
-    } else {
-      return false
-    }
-
+    if @cells.waiting is not none { _ = @cells.cursor.keep() }
+    @reminded = @waiting
+    first = @waiting.first() else return false
+    if first == @cells.waiting { @way = :grid }
+    Window.focus(first)
     true
   }
 
@@ -80,12 +81,14 @@ pub view SeriesEditor(series: Series, on.done) {
     <tabs.Panel id="ways">
       match @way {
         :chart => <SeriesChart series={series}/>
-        :grid => <SeriesGrid series={series} sheet={@cells}/>
+        :grid => <SeriesGrid series={series} sheet={@cells} reminded={@reminded}/>
       }
     </tabs.Panel>
   </div>
-  <PeriodForm series={series} entry={@hours}/>
-  if not series.is_price { <ScaleForm series={series} entry={@total}/> }
+  <PeriodForm series={series} entry={@hours} reminded={@reminded}/>
+  if not series.is_price {
+    <ScaleForm series={series} entry={@total} reminded={@reminded}/>
+  }
   if saved.has_seasons {
     <div class="sharing">
       <button on.click={copy_to_all()}>"Copy to all seasons"</button>

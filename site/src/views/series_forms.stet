@@ -11,7 +11,7 @@ pub fn unit(series: Series) -> Text {
 
 fn range_problem(series: Series) -> Text { "Enter {wording.range(series)} {unit(series)}." }
 
-pub view PeriodForm(series: Series, entry: entry) {
+pub view PeriodForm(series: Series, entry: entry, reminded: [HtmlName]) {
   var choice = Choice {}
   var problem = ""
 
@@ -41,11 +41,11 @@ pub view PeriodForm(series: Series, entry: entry) {
         on.input={entry.enter(value)}
       />
     </label>
-    <SetButton label="Set these hours" problem={@problem} entry={entry}/>
+    <SetButton label="Set these hours" problem={@problem} is_reminded={reminded.has(entry.id)}/>
   </form>
 }
 
-pub view ScaleForm(series: Series, entry: entry) {
+pub view ScaleForm(series: Series, entry: entry, reminded: [HtmlName]) {
   var problem = ""
 
   fn submit(daily: F64?) {
@@ -78,15 +78,15 @@ pub view ScaleForm(series: Series, entry: entry) {
       "kWh in an average day"
       <input inputmode="decimal" name="daily" id={entry.id} on.input={entry.enter(value)}/>
     </label>
-    <SetButton label="Scale the week" problem={@problem} entry={entry}/>
+    <SetButton label="Scale the week" problem={@problem} is_reminded={reminded.has(entry.id)}/>
   </form>
 }
 
 // A form's button, and what there is to say about its amount.
-view SetButton(label: Str, problem: Str, entry: entry) {
+view SetButton(label: Str, problem: Str, is_reminded: Bool) {
   <button>{label}</button>
   if not problem.is_empty() { <p role="alert">{problem}</p> }
-  if entry.is_reminded {
+  if is_reminded {
     <p role="alert">"This amount isn’t set yet. Press “{label}”, or clear it to drop it."</p>
   }
 }

@@ -33,20 +33,16 @@ pub helper sheet(series: Series) {
   // Monday and land a day early. This way the row's own check refuses it.
   pub live cursor = grid.cursor(@table, can_edit: (_, _) => true, on.edit: save(series, value))
 
-  // Leaving a cell sets it, so one that stays open has been refused.
-  pub live is_waiting = @cursor.editing is some(cell) and not cell.text.is_blank()
-  pub var is_reminded = false
-
-  pub fn remind() { @is_reminded = @is_waiting }
-
-  task forget_reminder {
-    run while not @is_waiting
-
-    @is_reminded = false
+  // The open cell's id, while it has an amount. Leaving a cell sets it, so one that stays open has
+  // been refused.
+  pub live waiting: HtmlName? = if @cursor.editing is some(cell) and not cell.text.is_blank() {
+    @cursor.editor_id
+  } else {
+    none
   }
 }
 
-pub view SeriesGrid(series: Series, sheet: sheet) {
+pub view SeriesGrid(series: Series, sheet: sheet, reminded: [HtmlName]) {
   <p class="note">
     "In {unit(series)}, rounded to 3 decimal places. Type over a cell, or paste a column or a block from a spreadsheet."
   </p>
@@ -63,7 +59,7 @@ pub view SeriesGrid(series: Series, sheet: sheet) {
       }
     }
   </grid.Grid>
-  if sheet.is_reminded {
+  if reminded.has(sheet.cursor.editor_id) {
     <p class="reminder" role="alert">
       "The open cell isn’t set yet. Press Enter there, or clear it to drop it."
     </p>
