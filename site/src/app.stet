@@ -15,7 +15,7 @@ import ./views/help { Help }
 import ./views/plan_menu { PlanMenu }
 import ./views/season_bar { SeasonBar }
 import ./views/setup { Setup }
-import ./views/shield { Shield }
+import ./views/stray_presses { Shield }
 import ./views/totals { Totals }
 import ./views/undo_buttons { UndoButtons }
 import ./views/week_panel { WeekPanel }

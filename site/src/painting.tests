@@ -41,6 +41,15 @@ test "a drag can paint the weekend, or only the days that it crosses" {
   for day in [0, 3, 4] { expect periods(tab, day) == unpainted }
 }
 
+test "a drag that leaves the board paints up to its edge" {
+  tab = open_plan(plain_plan([]))
+  begin_drag(tab, (0, 40), (0, 44))
+  (x, y) = position(tab, 0, 49)
+  tab.point_at(surface, x, y)
+  tab.pointer_up()
+  expect periods(tab, 0) == ["supply 0 40", "hold 40 48"] and not tab.is_disabled("Undo")
+}
+
 test "Escape or Undo drops a drag, and letting go then paints nothing" {
   tab = open_plan(plain_plan([]))
   for key in ["escape", "ctrl+z"] {

@@ -8,10 +8,6 @@
   user-select: none;
 }
 
-/* The list of "Paint on" is the browser's own, so the page can't tell where a click closed it. */
-.surface { transition: pointer-events 0s 0.5s allow-discrete; }
-:global(.above:has(select:open) + .board) .surface { pointer-events: none; transition: none; }
-
 .surface.locked { --mode: var(--foreground); cursor: default; }
 
 .footprint { position: absolute; inset-block: 0; opacity: 0; pointer-events: none; }

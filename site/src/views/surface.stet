@@ -3,9 +3,9 @@ import ../rules/reach { Cell, Reach }
 import ../rules/runs { runs }
 import ../rules/week { HalfHour, day_size }
 import ../state/brush
-import ../state/presses
 import ../state/shown
 import ../wording
+import ./stray_presses { GuardedSurface }
 import ./track { across }
 
 pub view Surface(children: view()) {
@@ -14,9 +14,6 @@ pub view Surface(children: view()) {
 
   fn press(event: PointerEvent) {
     if event.button != 0 or @painter is not none { return }
-
-    // This press is for closing the menu.
-    if presses.began_with_popup { return }
     @painter = event.id
     brush.cancel()
     brush.point_at(cell_under(event))
@@ -34,7 +31,7 @@ pub view Surface(children: view()) {
     if is_finished { brush.finish() } else { brush.cancel() }
   }
 
-  <div
+  <GuardedSurface
     class="surface {brush.mode.name}"
     class.locked={shown.side != :own}
     class.painting={brush.stroke is not none}
@@ -42,7 +39,7 @@ pub view Surface(children: view()) {
     tabindex="0"
     aria-label="The week’s half hours"
     aria-description="The arrow keys move, Shift and the arrows stretch a stroke, and Space paints."
-    on.pointerdown={press(event)}
+    on.press={press(value)}
     on.pointermove={move(event)}
     on.pointerup={release(event, true)}
     on.pointercancel={release(event, false)}
@@ -54,7 +51,7 @@ pub view Surface(children: view()) {
   >
     children()
     <Footprint/>
-  </div>
+  </GuardedSurface>
 }
 
 // The proposal can be pointed at, but not painted on.

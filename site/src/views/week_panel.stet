@@ -7,6 +7,7 @@ import ../wording
 import ./board { Board }
 import ./brushes { Brushes }
 import ./readout { Readout }
+import ./stray_presses { GuardedLists }
 
 pub view WeekPanel() {
   <section class="panel" aria-label="The week">
@@ -21,9 +22,9 @@ pub view WeekPanel() {
       view label(side) { {side.label} }
     </tabs.Tabs>
     <tabs.Panel id="sides">
-      <div class="above">
+      <GuardedLists class="above">
         if shown.side == :own { <Brushes/> } else { <p class="note">{proposal_note()}</p> }
-      </div>
+      </GuardedLists>
       <Board/>
     </tabs.Panel>
     <Legend/>
