@@ -31,6 +31,9 @@ test "the example's proposal adds an hour's Charge in the afternoon" {
   expect tab.texts(css(".window"))
     == ["Charge 00:30–05:30 Every day", "Charge 14:30–15:30 Every day"]
   expect costs_by_count(tab) == ["£11.42", "£10.53", "£10.53"]
+  tab.click("Use the proposal")
+  expect week_costs(tab)[1] == "£10.53"
+  expect tab.texts(css("#windows-title, .window-count")) == ["Your windows", "2 of 3"]
 }
 
 test "on a market's prices, three of six windows are worth setting" {
